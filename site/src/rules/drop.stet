@@ -1,0 +1,94 @@
+// Everything that lives in the drop. It's a constant, so nobody is ever added, lost or renamed,
+// and a name in the notebook means the same creature on the next visit.
+import math { pi }
+import ./creature { Creature, Length }
+import ./point { Point }
+import ./species { Species }
+
+pub const drop_radius = 1080.0
+
+// A strand of weed, which curves from `start` to `end` and is pulled toward `bend`.
+pub data Weed { start: Point, bend: Point, end: Point }
+
+pub const weed_radius = 15.0
+
+pub fn Weed.point(self, along: F64) -> Point {
+  rest = 1.0 - along
+  @start * (rest * rest) + @bend * (2.0 * rest * along) + @end * (along * along)
+}
+
+pub fn Weed.direction(self, along: F64) -> F64 { (@point(along + 0.001) - @point(along)).angle() }
+
+pub const weeds = [
+  Weed { start: Point(-960, 360), bend: Point(-100, -60), end: Point(720, 680) },
+  Weed { start: Point(-620, -780), bend: Point(40, -380), end: Point(700, -700) },
+  Weed { start: Point(960, -300), bend: Point(700, 0), end: Point(940, 340) },
+]
+
+pub const creatures: List<Creature> = out_of_step([
+  roaming("Mabel", :lantern, 190, Point(-23, 0), range: 20, bearing: 0),
+  roaming("Hugo", :lantern, 150, Point(-420, 700), range: -30, bearing: 1),
+  roaming("Odile", :lantern, 215, Point(-760, -330), range: 30, bearing: 4),
+  roaming("Iris", :window, 140, Point(215, -150), range: -18, bearing: 2),
+  roaming("Clement", :window, 195, Point(190, 780), range: 30, bearing: 5.5),
+  roaming("Vera", :window, 170, Point(-150, -880), range: 25, bearing: 0.7),
+  roaming("Neve", :star, 175, Point(-205, -175), range: 18, bearing: 3.3),
+  roaming("Caspar", :star, 220, Point(520, 110), range: -30, bearing: 1.9),
+  roaming("Sigrid", :star, 150, Point(-700, 560), range: 25, bearing: 5),
+  rooted("Lily", :bell, 200, weeds[0], along: 0.385, side: -1),
+  rooted("Tobias", :bell, 180, weeds[1], along: 0.62, side: -1),
+  rooted("Posy", :bell, 220, weeds[0], along: 0.66, side: 1),
+  rooted("Rex", :crown, 215, weeds[0], along: 0.44, side: 1),
+  rooted("Augusta", :crown, 225, weeds[1], along: 0.8, side: 1),
+  rooted("Perrin", :crown, 185, weeds[0], along: 0.12, side: -1),
+  rooted("Lucia", :candelabra, 195, weeds[0], along: 0.665, side: -1),
+  rooted("Ambrose", :candelabra, 225, weeds[1], along: 0.17, side: 1),
+  rooted("Goldie", :candelabra, 180, weeds[2], along: 0.22, side: 1),
+  roaming("Otto", :slipper, 205, Point(-330, -190), range: 360, bearing: 3.0),
+  roaming("Dinah", :slipper, 170, Point(380, 330), range: -320, bearing: 0.3),
+  roaming("Felix", :slipper, 225, Point(0, 0), range: 760, bearing: 1.75),
+  roaming("Ruby", :corkscrew, 185, Point(300, -260), range: 330, bearing: 3.5),
+  roaming("Jasper", :corkscrew, 210, Point(-300, 380), range: -340, bearing: 2.9),
+  roaming("Wren", :corkscrew, 160, Point(0, 0), range: -780, bearing: 5.2),
+  roaming("Ulysses", :galley, 225, Point(60, 80), range: -600, bearing: 0.95),
+  roaming("Marina", :galley, 190, Point(330, -330), range: 340, bearing: 6.1),
+  roaming("Bram", :galley, 205, Point(-380, -120), range: -400, bearing: 2.0),
+])
+
+fn roaming(
+  name: Str,
+  species: Species,
+  length: Length,
+  home: Point,
+  range: F64 = 0.0,
+  bearing: F64 = 0.0,
+) -> Creature {
+  Creature { name, species, length, home, bearing, range }
+}
+
+// `side` is 1 for the right of the weed, and -1 for its left.
+fn rooted(
+  name: Str,
+  species: Species,
+  length: Length,
+  weed: Weed,
+  along: F64 = 0.0,
+  side: F64 = 1.0,
+) -> Creature {
+  bearing = weed.direction(along) + side * pi / 2.0
+  home = weed.point(along) + Point.toward(bearing) * weed_radius
+  Creature { name, species, length, home, bearing }
+}
+
+// Staggers their rests, so that something is always moving.
+fn out_of_step(take all: List<Creature>) -> List<Creature> {
+  for index, edit creature in all { creature.head_start = index * 6_700 }
+  all
+}
+
+// The creature whose circle holds a point. If several do, it's the one whose middle is nearest.
+pub fn creature_at(point: Point, time: Size) -> Creature? {
+  creatures
+    .filter(creature => creature.pose(time).center.distance_to(point) <= F64(creature.reach()))
+    .min_by(creature => creature.pose(time).center.distance_to(point))
+}

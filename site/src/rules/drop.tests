@@ -1,0 +1,44 @@
+import ./optics { water_depth }
+
+test "every creature has a name of its own, and there are three of each species" {
+  expect Set.of(creatures.map(creature => creature.name)).size == 27
+  for species in Species.all { expect creatures.count(one => one.species == species) == 3 }
+}
+
+test "nobody leaves the water" (time: u32) {
+  for creature in creatures {
+    pose = creature.pose(time)
+    half = F64(creature.species.thickness) / 2.0
+    expect pose.center.length() + F64(creature.length) / 2.0 < drop_radius
+    expect half < pose.depth < F64(water_depth) - half
+  }
+}
+
+// A creature that jumped could be taken for another one.
+test "nobody jumps, even as a rest starts or ends" {
+  for creature in creatures {
+    for time in 0..75_000 by 20 {
+      (before, after) = (creature.pose(time), creature.pose(time + 20))
+      expect before.center.distance_to(after.center) < 7.0
+      expect (before.depth - after.depth).abs() < 1.0
+      expect (before.heading - after.heading).cos() > 0.99
+    }
+  }
+}
+
+test "an alga rests for 17 seconds, drifts for 7, and rests somewhere else" {
+  mabel = creatures[0]
+  resting = [0, 17_000, 17_001, 23_999, 24_000].map(time => mabel.progress(time).is_resting())
+  expect resting == [true, true, false, false, true]
+  expect [0, 16_500, 17_001, 23_999].map(time => mabel.seconds_until_change(time)) == [17, 1, 7, 1]
+  expect mabel.pose(0).center.distance_to(mabel.pose(24_000).center) > 10.0
+  expect (mabel.pose(0).depth - mabel.pose(24_000).depth).abs() > 10.0
+}
+
+test "pointing at the middle of a creature finds that one" (time: u32) {
+  for creature in creatures {
+    expect creature_at(creature.pose(time).center, time)?.name == creature.name
+  }
+}
+
+expect creature_at(Point(2000, 0), 0) is none
