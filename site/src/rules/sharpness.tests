@@ -1,0 +1,27 @@
+import ./picture { opaque }
+
+fn gray(shade: fn(Int, Int) -> Int) -> Picture {
+  Picture {
+    width: 21,
+    pixels: List.filled_by(441, at => opaque(0, u8(shade(at % 21, at / 21)), 0)),
+  }
+}
+
+test "a smooth glow has no sharpness, however bright" {
+  expect sharpness_of(gray((x, y) => 150 + 2 * x + 3 * y)).all(score => score == 0)
+}
+
+test "a crisp line beats the same light spread out, on the line and beside it" {
+  crisp = sharpness_of(gray((x, _) => if x == 10 { 180 } else { 0 }))
+  blurred = sharpness_of(gray((x, _) => max(0, 60 - 20 * (x - 10).abs())))
+  for x in 6..=14 { expect crisp[210 + x] > blurred[210 + x] }
+}
+
+test "a speck's score peaks on the speck, and reaches five pixels each way" {
+  scores = sharpness_of(gray((x, y) => if (x, y) == (13, 7) { 250 } else { 0 }))
+  speck = 7 * 21 + 13
+  expect scores.max() == scores[speck]
+  for step in [1, -1, 21, -21] {
+    expect scores[speck + 5 * step] > 0 and scores[speck + 6 * step] == 0
+  }
+}
