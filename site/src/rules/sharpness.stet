@@ -11,7 +11,7 @@ pub fn sharpness_of(picture: Picture) -> List<i32> {
 // while a smooth glow has none, however bright it is.
 fn detail_of(picture: Picture) -> List<i32> {
   width = Int(picture.width)
-  light = picture.pixels.map(brightness)
+  light = picture.pixels().map(brightness)
   var detail = List.filled(light.size, i32(0))
   for row in 1..width - 1 {
     for at in row * width + 1..(row + 1) * width - 1 {

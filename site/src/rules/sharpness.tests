@@ -1,10 +1,5 @@
-import ./picture { opaque }
-
 fn gray(shade: fn(Int, Int) -> Int) -> Picture {
-  Picture {
-    width: 21,
-    pixels: List.filled_by(441, at => opaque(0, u8(shade(at % 21, at / 21)), 0)),
-  }
+  Picture.from_pixels(List.filled_by(441, at => u32(shade(at % 21, at / 21)) * 0x01_01_01), 21)
 }
 
 test "a smooth glow has no sharpness, however bright" {

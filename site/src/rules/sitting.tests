@@ -7,7 +7,7 @@ const mabel = creatures[0]
 // Each pixel of the picture holds its own position.
 fn sight(focus: Depth, time: Size = 0, lens: Lens = :medium, nudge: F64 = 0.0) -> Sight {
   Sight {
-    picture: Picture { width: 720, pixels: List.filled_by(720 * 720, at => u32(at)) },
+    picture: Picture.from_pixels(List.filled_by(720 * 720, at => u32(at)), 720),
     scope: Scope { stage: mabel.pose(0).center + Point(nudge, 0), lens, focus },
     time,
   }

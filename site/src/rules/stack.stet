@@ -8,7 +8,7 @@ pub data Frame { focus: Depth, pixels: List<u32>, sharpness: List<i32> }
   where pixels.size == sharpness.size
 
 pub fn Frame.new(picture: Picture, focus: Depth) -> Frame {
-  Frame { focus, pixels: picture.pixels, sharpness: sharpness_of(picture) }
+  Frame { focus, pixels: picture.pixels(), sharpness: sharpness_of(picture) }
 }
 
 // Only the best of each pixel is kept. `sources` says which frame that came from, and `depths` has

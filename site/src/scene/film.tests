@@ -11,7 +11,7 @@ test "a spot keeps its place and its total light, however blurred it is" {
   film.add_spot(Point(300.3, 411.8), radius, Light(F32(total), 0, 0))
 
   var gathered = 0.0, moment = Point(0, 0)
-  for at, pixel in film.develop().pixels {
+  for at, pixel in film.develop().pixels() {
     gathered += red_light(pixel)
     moment += (Point(F64(at % 720), F64(at / 720)) + 0.5) * red_light(pixel)
   }
@@ -26,7 +26,7 @@ test "a spot may hang over any edge of the film, or miss it" {
     for y in [-500.0, 0.0, 720.0, 5000.0] { film.add_spot(Point(x, y), 9, Light(50, 0, 0)) }
   }
 
-  pixels = film.develop().pixels
+  pixels = film.develop().pixels()
   expect [0, 719, 719 * 720, 720 * 720 - 1].all(corner => red_light(pixels[corner]) > 0.3)
   expect red_light(pixels[360]) == 0.0
 }

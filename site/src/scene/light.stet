@@ -1,5 +1,4 @@
 import math { tau }
-import ../rules/picture { opaque }
 
 // An amount of light. The slide is lit from the side, as in a dark-field microscope, so things glow
 // against the dark and their light simply adds up.
@@ -26,10 +25,3 @@ pub fn rainbow(turn: F64) -> Light {
 }
 
 fn crest(turn: F64) -> F32 { F32((0.56 + 0.44 * (turn * tau).cos()).powi(2)) }
-
-pub fn Light.pixel(self) -> u32 { opaque(exposed(@red), exposed(@green), exposed(@blue)) }
-
-// Bright light fades gently toward white, and the square root stands in for a screen's gamma.
-fn exposed(amount: F32) -> u8 {
-  u8((255.0 * (amount / (amount + 0.8)).sqrt()).to_int_clamped(0, 255))
-}

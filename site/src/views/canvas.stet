@@ -9,6 +9,5 @@ pub fn show(canvas: HTMLCanvasElement, picture: Picture) {
   }
 
   pen = canvas.get_context("2d") else return
-  bytes = Uint8ClampedArray(Uint32Array(picture.pixels).buffer)
-  pen.put_image_data(ImageData(bytes, picture.width), 0, 0)
+  pen.put_image_data(ImageData(Uint8ClampedArray(picture.bytes), picture.width), 0, 0)
 }
