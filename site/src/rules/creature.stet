@@ -26,9 +26,8 @@ pub data Progress { bouts: Int, into_bout: Int }
 
 pub fn Progress.is_resting(self) -> Bool { @into_bout == 0 }
 
-// `travel` grows smoothly by 1 in each bout. `vigor` is 0 at rest and 1 at full effort, and
-// `seconds` is the time since the bout began.
-pub data Pose { center: Point, depth: F64, heading: F64, travel: F64, vigor: F64, seconds: F64 }
+// `travel` grows smoothly by 1 in each bout. `vigor` is 0 at rest and 1 at full effort.
+pub data Pose { center: Point, depth: F64, heading: F64, travel: F64, vigor: F64 }
 
 // Times are in milliseconds since the drop was put on the slide.
 pub fn Creature.progress(self, time: Size) -> Progress {
@@ -62,7 +61,6 @@ fn Creature.pose_after(self, progress: Progress) -> Pose {
     heading: @heading_after(travel),
     travel,
     vigor: min(1.0, 3.0 * (part * pi).sin()),
-    seconds: F64(progress.into_bout) / 1000.0,
   }
 }
 

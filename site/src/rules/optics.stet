@@ -14,10 +14,10 @@ pub type Depth = Int where 0 <= it <= water_depth
 // A lens is sharp to within `sharp_within` microns of its focus. Beyond that, a point spreads by
 // `blur` pixels for each micron.
 pub table Lens | power: Int | sharp_within: Int | blur: F64 {
-  scanning     | 5          | 9                 | 0.13
-  low          | 10         | 5                 | 0.26
-  medium       | 20         | 3                 | 0.48
-  high         | 40         | 2                 | 0.8
+  scanning     | 5          | 9                 | 0.17
+  low          | 10         | 5                 | 0.36
+  medium       | 20         | 3                 | 0.68
+  high         | 40         | 2                 | 1.15
 }
 
 pub Lens is Json

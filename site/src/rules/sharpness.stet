@@ -1,6 +1,10 @@
 // Sharpness is judged from a picture's pixels alone, as a camera would have to judge it.
 import ./picture { Picture, brightness }
 
+// Where there's no detail to go by, the darker frame is the sharper, since blur spills light onto
+// dark water. Without this, a portrait has a ragged halo.
+const haze_penalty = 3
+
 // Scores each pixel by the amount of fine detail within a few pixels of it.
 pub fn sharpness_of(picture: Picture) -> List<i32> {
   width = picture.width
@@ -12,12 +16,12 @@ pub fn sharpness_of(picture: Picture) -> List<i32> {
 fn detail_of(picture: Picture) -> List<i32> {
   width = Int(picture.width)
   light = picture.pixels().map(brightness)
-  var detail = List.filled(light.size, i32(0))
+  var detail = light.map(amount => -haze_penalty * amount)
   for row in 1..width - 1 {
     for at in row * width + 1..(row + 1) * width - 1 {
       contrast =
         4 * light[at] - light[at - 1] - light[at + 1] - light[at - width] - light[at + width]
-      detail[at] = contrast * contrast
+      detail[at] += contrast * contrast
     }
   }
 

@@ -2,8 +2,9 @@ fn gray(shade: fn(Int, Int) -> Int) -> Picture {
   Picture.from_pixels(List.filled_by(441, at => u32(shade(at % 21, at / 21)) * 0x01_01_01), 21)
 }
 
-test "a smooth glow has no sharpness, however bright" {
-  expect sharpness_of(gray((x, y) => 150 + 2 * x + 3 * y)).all(score => score == 0)
+test "a smooth glow is less sharp than clear dark water" {
+  expect sharpness_of(gray((_, _) => 0)).all(score => score == 0)
+  expect sharpness_of(gray((x, y) => 150 + 2 * x + 3 * y)).all(score => score < 0)
 }
 
 test "a crisp line beats the same light spread out, on the line and beside it" {

@@ -1,9 +1,16 @@
 // This module runs as Wasm, which app.stet asks for.
+import ../rules/creature { Creature }
+import ../rules/drop { creatures }
+import ./algae { paint_lantern, paint_star, paint_window }
+import ./body { Body }
 import ../rules/optics { Scope }
 import ../rules/picture { Picture }
 import ./brush { Brush }
 import ./film { Film }
 import ./water { paint_water, water_glow }
+
+// Something that's out of focus can glow this many microns beyond its edge.
+const widest_blur = 80.0
 
 // What the eyepiece shows at a time.
 export fn render(scope: Scope, time: Size) -> Picture {
@@ -11,5 +18,19 @@ export fn render(scope: Scope, time: Size) -> Picture {
   film.add_wash(pixel => water_glow(scope.to_slide(pixel)))
   var brush = Brush(film, scope)
   paint_water(edit brush, time)
+  for creature in creatures { paint_creature(edit brush, creature, time) }
   brush.finish()
+}
+
+fn paint_creature(edit brush: Brush, creature: Creature, time: Size) {
+  pose = creature.pose(time)
+  if not brush.scope.shows_any(pose.center, F64(creature.reach()) + widest_blur) { return }
+  brush.move_to(pose.center, pose.heading, F64(creature.length) / 200.0)
+  var body = Body(creature, pose)
+  match creature.species {
+    :lantern => paint_lantern(edit brush, edit body)
+    :window => paint_window(edit brush, edit body)
+    :star => paint_star(edit brush, edit body)
+    else => {}
+  }
 }

@@ -39,7 +39,7 @@ fn paint_motes(edit brush: Brush, seconds: F64) {
   for index in 0..mote_count {
     home = (Point(rng.float(), rng.float()) * 2.0 - 1.0) * drop_radius
     (depth, size) = (rng.float() * F64(water_depth), rng.float())
-    if home.length() > drop_radius - 20.0 or not brush.scope.shows_any(home, 60) { continue }
+    if home.length() > drop_radius - 20.0 or not brush.scope.shows_any(home, 90) { continue }
     at = home + Point.toward(F64(index) + seconds * 0.3 * (size - 0.5)) * 12.0
     light = if index % 4 == 0 { gold } else { glass }
     brush.dot(Place(at.x, at.y, depth), 0.4 + 1.2 * size.powi(5), light * 2.2)
@@ -52,7 +52,7 @@ fn paint_weed(edit brush: Brush, weed: Weed) {
   for cell in 0..count {
     start = weed.point(F64(cell) / F64(count))
     end = weed.point(F64(cell + 1) / F64(count))
-    if not brush.scope.shows_any((start + end) / 2.0, weed_cell_length) { continue }
+    if not brush.scope.shows_any((start + end) / 2.0, 1.5 * weed_cell_length) { continue }
     length = start.distance_to(end)
     brush.move_to(start, (end - start).angle(), 1)
     brush.sink_to(
@@ -63,7 +63,7 @@ fn paint_weed(edit brush: Brush, weed: Weed) {
   }
 }
 
-fn weed_depth(cell: Int) -> F64 { 94.0 + 7.0 * (F64(cell) * 0.8).sin() }
+fn weed_depth(cell: Int) -> F64 { 82.0 + 6.0 * (F64(cell) * 0.8).sin() }
 
 // Two green ribbons wind round the inside of a glassy tube.
 fn paint_weed_cell(edit brush: Brush, length: F64) {

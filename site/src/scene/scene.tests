@@ -1,0 +1,84 @@
+import ../rules/optics { Depth, Lens }
+import ../rules/picture { brightness }
+import ../rules/point { Point }
+import ../rules/sharpness { sharpness_of }
+import ../rules/sitting { Sight, Sitting, layer_of }
+import ../rules/species { Species }
+
+const painted = Species.all.filter(species => species.habit is :alga)
+
+fn one_of(species: Species) -> Creature {
+  creature = creatures.first_where(one => one.species == species) else panic("there are three")
+  Creature { ..creature, head_start: 0 }
+}
+
+// The creature at rest, with nothing else on the slide.
+fn alone(creature: Creature, lens: Lens, focus: Depth) -> Sight {
+  scope = Scope { stage: creature.pose(0).center, lens, focus }
+  var brush = Brush(Film(), scope)
+  paint_creature(edit brush, creature, 0)
+  Sight { picture: brush.finish(), scope, time: 0 }
+}
+
+fn swept(creature: Creature, lens: Lens) -> Sitting {
+  layer = layer_of(creature, 0)
+  var sitting = Sitting.begin(creature, alone(creature, lens, layer.bottom)) else panic("it rests")
+  for focus in layer.top..layer.bottom by 2 * lens.sharp_within {
+    sitting.capture(alone(creature, lens, focus))
+  }
+
+  sitting
+}
+
+// The well-lit pixels of a portrait: where each is in microns from the middle, and its depth. The
+// scale is written out here, so that it doesn't come from the code under test.
+fn lit_parts(sitting: Sitting) -> List<(Point, Int)> {
+  microns_per_pixel = [3.2, 1.6, 0.8, 0.4][Int(sitting.lens)]
+  width = F64(sitting.stack.pixels.size).sqrt().to_int_clamped(1, 720)
+  var parts = List<(Point, Int)>()
+  for at, pixel in sitting.stack.pixels {
+    if brightness(pixel) < 110 { continue }
+    offset = Point(F64(at % width), F64(at / width)) + 0.5 - F64(width) / 2.0
+    parts.push((offset * microns_per_pixel, sitting.stack.depth_at(at)))
+  }
+
+  parts
+}
+
+test "a portrait's pixels span the creature's length under every lens" {
+  set_time_limit(120s)
+  (creature, lens) = (one_of(each(painted)), each(Lens.all))
+  forward = Point.toward(creature.pose(0).heading)
+  along = lit_parts(swept(creature, lens)).map(((at, _)) => at.x * forward.x + at.y * forward.y)
+  length = (along.max() else 0.0) - (along.min() else 0.0)
+
+  // Each end may be out by a pixel, and by the half micron that its outline is thick.
+  expect (length - F64(creature.length)).abs() <= 1.0 + lens.microns(2)
+}
+
+test "a portrait takes its parts from many depths, and is sharper than the middle frame" {
+  set_time_limit(120s)
+  creature = one_of(each(painted))
+  sitting = swept(creature, :medium)
+  parts = lit_parts(sitting)
+  expect sitting.percent_sharp() == 100
+  expect parts.all(((at, _)) => at.length() < F64(creature.reach()))
+  for focus in sitting.stack.depths {
+    expect parts.count(((_, depth)) => depth == focus) < parts.size / 3
+  }
+
+  portrait = Picture.from_pixels(sitting.stack.pixels, u16(creature.reach() * 5 / 2))
+  expect crisp_pixels(portrait)
+    > 2 * crisp_pixels(
+      alone(creature, :medium, sitting.layer.top + creature.species.thickness / 2).picture
+    )
+}
+
+fn crisp_pixels(picture: Picture) -> Int { sharpness_of(picture).count(score => score > 5_000) }
+
+test "what shows depends on the time, and not on what was looked at before" {
+  here = Scope { stage: Point(0, 0), lens: :low, focus: 70 }
+  first = render(here, 19_000)
+  expect render(Scope { stage: Point(700, 0), lens: :high, focus: 0 }, 19_000) != first
+  expect render(here, 19_000) == first and render(here, 19_100) != first
+}
