@@ -85,6 +85,12 @@ pub fn Brush.curve(edit self, steps: Int, width: F64, light: Light, path: fn(F64
   }
 }
 
+// Draws both edges of a round body. `skin` takes how far along the body it is, and an angle round
+// it.
+pub fn Brush.outline(edit self, width: F64, light: Light, skin: fn(F64, F64) -> Place) {
+  for angle in [0.0, pi] { @curve(40, width, light, t => skin(t, angle)) }
+}
+
 pub fn Brush.ring(edit self, at: Place, radius: F64, width: F64, light: Light) {
   steps = (12.0 * radius.sqrt()).to_int_clamped(12, 400)
   @curve(steps, width, light, t => at + Place((t * tau).cos(), (t * tau).sin(), 0) * radius)

@@ -7,6 +7,7 @@ import ../rules/optics { Scope }
 import ../rules/picture { Picture }
 import ./brush { Brush }
 import ./film { Film }
+import ./swimmers { paint_corkscrew, paint_galley, paint_slipper }
 import ./water { paint_water, water_glow }
 
 // Something that's out of focus can glow this many microns beyond its edge.
@@ -28,6 +29,9 @@ fn paint_creature(edit brush: Brush, creature: Creature, time: Size) {
   brush.move_to(pose.center, pose.heading, F64(creature.length) / 200.0)
   var body = Body(creature, pose)
   match creature.species {
+    :slipper => paint_slipper(edit brush, edit body)
+    :corkscrew => paint_corkscrew(edit brush, edit body)
+    :galley => paint_galley(edit brush, edit body)
     :lantern => paint_lantern(edit brush, edit body)
     :window => paint_window(edit brush, edit body)
     :star => paint_star(edit brush, edit body)

@@ -5,7 +5,7 @@ import ../rules/sharpness { sharpness_of }
 import ../rules/sitting { Sight, Sitting, layer_of }
 import ../rules/species { Species }
 
-const painted = Species.all.filter(species => species.habit is :alga)
+const painted = Species.all.filter(species => species.habit is not :feeder)
 
 fn one_of(species: Species) -> Creature {
   creature = creatures.first_where(one => one.species == species) else panic("there are three")
