@@ -5,6 +5,8 @@ import ./optics { water_depth }
 import ./point { Point }
 import ./species { Species }
 
+const stops_per_lap = 5.0
+
 // The longest still fits in the field of the strongest lens.
 pub type Length = Int where 100 <= it <= 230
 
@@ -69,8 +71,8 @@ fn Creature.center_after(self, travel: F64) -> Point {
     return @home + Point.toward(@heading_after(travel)) * (F64(@length) / 2.0)
   }
 
-  angle = @bearing + 1.3 * travel * @range.sign()
-  @home + (Point.toward(angle) + Point.toward(-2.3 * angle) * 0.16) * @range.abs()
+  angle = @bearing + tau * travel / stops_per_lap * @range.sign()
+  @home + (Point.toward(angle) + Point.toward(-2.0 * angle) * 0.16) * @range.abs()
 }
 
 fn Creature.heading_after(self, travel: F64) -> F64 {

@@ -29,30 +29,31 @@ pub const creatures: List<Creature> = out_of_step([
   roaming("Mabel", :lantern, 190, Point(-23, 0), range: 20, bearing: 0),
   roaming("Hugo", :lantern, 150, Point(-420, 700), range: -30, bearing: 1),
   roaming("Odile", :lantern, 215, Point(-760, -330), range: 30, bearing: 4),
-  roaming("Iris", :window, 140, Point(215, -150), range: -18, bearing: 2),
+  roaming("Iris", :window, 140, Point(175, -135), range: -18, bearing: 2),
   roaming("Clement", :window, 195, Point(190, 780), range: 30, bearing: 5.5),
   roaming("Vera", :window, 170, Point(-150, -880), range: 25, bearing: 0.7),
-  roaming("Neve", :star, 175, Point(-205, -175), range: 18, bearing: 3.3),
+  roaming("Neve", :star, 175, Point(-135, -160), range: 18, bearing: 3.3),
   roaming("Caspar", :star, 220, Point(520, 110), range: -30, bearing: 1.9),
   roaming("Sigrid", :star, 150, Point(-700, 560), range: 25, bearing: 5),
-  rooted("Lily", :bell, 200, weeds[0], along: 0.385, side: -1),
+  rooted("Lily", :bell, 200, weeds[0], along: 0.47, side: -1),
   rooted("Tobias", :bell, 180, weeds[1], along: 0.62, side: -1),
   rooted("Posy", :bell, 220, weeds[0], along: 0.66, side: 1),
-  rooted("Rex", :crown, 215, weeds[0], along: 0.44, side: 1),
+  rooted("Rex", :crown, 215, weeds[0], along: 0.34, side: 1),
   rooted("Augusta", :crown, 225, weeds[1], along: 0.8, side: 1),
   rooted("Perrin", :crown, 185, weeds[0], along: 0.12, side: -1),
-  rooted("Lucia", :candelabra, 195, weeds[0], along: 0.665, side: -1),
+  rooted("Lucia", :candelabra, 195, weeds[0], along: 0.635, side: -1),
   rooted("Ambrose", :candelabra, 225, weeds[1], along: 0.17, side: 1),
   rooted("Goldie", :candelabra, 180, weeds[2], along: 0.22, side: 1),
-  roaming("Otto", :slipper, 205, Point(-330, -190), range: 360, bearing: 3.0),
-  roaming("Dinah", :slipper, 170, Point(380, 330), range: -320, bearing: 0.3),
-  roaming("Felix", :slipper, 225, Point(0, 0), range: 760, bearing: 1.75),
-  roaming("Ruby", :corkscrew, 185, Point(300, -260), range: 330, bearing: 3.5),
-  roaming("Jasper", :corkscrew, 210, Point(-300, 380), range: -340, bearing: 2.9),
-  roaming("Wren", :corkscrew, 160, Point(0, 0), range: -780, bearing: 5.2),
-  roaming("Ulysses", :galley, 225, Point(60, 80), range: -600, bearing: 0.95),
-  roaming("Marina", :galley, 190, Point(330, -330), range: 340, bearing: 6.1),
-  roaming("Bram", :galley, 205, Point(-380, -120), range: -400, bearing: 2.0),
+  // The swimmers' routes were picked so that they rest in clear water.
+  roaming("Otto", :slipper, 205, Point(-50, 30), range: 480, bearing: 3.2),
+  roaming("Dinah", :slipper, 170, Point(330, -580), range: -270, bearing: 0.21),
+  roaming("Felix", :slipper, 225, Point(10, 110), range: 490, bearing: 4.41),
+  roaming("Ruby", :corkscrew, 185, Point(10, 310), range: 570, bearing: 0.35),
+  roaming("Jasper", :corkscrew, 210, Point(-230, -460), range: -370, bearing: 1.67),
+  roaming("Wren", :corkscrew, 160, Point(-240, 90), range: -430, bearing: 1.1),
+  roaming("Ulysses", :galley, 225, Point(110, 100), range: -530, bearing: 0.66),
+  roaming("Marina", :galley, 190, Point(270, 130), range: 460, bearing: 0.3),
+  roaming("Bram", :galley, 205, Point(-310, -510), range: -310, bearing: 2.88),
 ])
 
 fn roaming(

@@ -8,6 +8,7 @@ import ../rules/picture { Picture }
 import ./brush { Brush }
 import ./film { Film }
 import ./swimmers { paint_corkscrew, paint_galley, paint_slipper }
+import ./feeders { paint_bell, paint_candelabra, paint_crown }
 import ./water { paint_water, water_glow }
 
 // Something that's out of focus can glow this many microns beyond its edge.
@@ -32,9 +33,11 @@ fn paint_creature(edit brush: Brush, creature: Creature, time: Size) {
     :slipper => paint_slipper(edit brush, edit body)
     :corkscrew => paint_corkscrew(edit brush, edit body)
     :galley => paint_galley(edit brush, edit body)
+    :bell => paint_bell(edit brush, edit body)
+    :crown => paint_crown(edit brush, edit body)
+    :candelabra => paint_candelabra(edit brush, edit body)
     :lantern => paint_lantern(edit brush, edit body)
     :window => paint_window(edit brush, edit body)
     :star => paint_star(edit brush, edit body)
-    else => {}
   }
 }

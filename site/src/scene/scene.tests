@@ -5,8 +5,6 @@ import ../rules/sharpness { sharpness_of }
 import ../rules/sitting { Sight, Sitting, layer_of }
 import ../rules/species { Species }
 
-const painted = Species.all.filter(species => species.habit is not :feeder)
-
 fn one_of(species: Species) -> Creature {
   creature = creatures.first_where(one => one.species == species) else panic("there are three")
   Creature { ..creature, head_start: 0 }
@@ -47,7 +45,7 @@ fn lit_parts(sitting: Sitting) -> List<(Point, Int)> {
 
 test "a portrait's pixels span the creature's length under every lens" {
   set_time_limit(120s)
-  (creature, lens) = (one_of(each(painted)), each(Lens.all))
+  (creature, lens) = (one_of(each(Species.all)), each(Lens.all))
   forward = Point.toward(creature.pose(0).heading)
   along = lit_parts(swept(creature, lens)).map(((at, _)) => at.x * forward.x + at.y * forward.y)
   length = (along.max() else 0.0) - (along.min() else 0.0)
@@ -58,7 +56,7 @@ test "a portrait's pixels span the creature's length under every lens" {
 
 test "a portrait takes its parts from many depths, and is sharper than the middle frame" {
   set_time_limit(120s)
-  creature = one_of(each(painted))
+  creature = one_of(each(Species.all))
   sitting = swept(creature, :medium)
   parts = lit_parts(sitting)
   expect sitting.percent_sharp() == 100
