@@ -1,25 +1,23 @@
-import browser
 import site
-import ./rules/optics { Scope, field_pixels }
-import ./rules/point { Point }
-import ./scene/scene { render }
-import ./views/canvas { show }
+import ./views/controls { Lenses, Tools }
+import ./views/eyepiece { Eyepiece }
+import ./views/focus { FocusGauge }
 
 const config = site.Config { base: "./", wasm: ["site/src/scene/scene"] }
 
-fn animate(canvas: HTMLCanvasElement) {
-  loop {
-    time = (await Window.next_frame()).to_int_clamped(0, 1_000_000_000)
-    show(canvas, render(Scope { stage: Point(0, 0), lens: :medium, focus: 94 }, time))
-  }
-}
-
 view Page() {
-  <canvas
-    width={field_pixels}
-    height={field_pixels}
-    role="img"
-    aria-label="Eyepiece"
-    on.mount={await animate(element)}
-  ></canvas>
+  <main class="dark">
+    <div class="bench">
+      <div class="left">
+        <header>
+          <h1>"One Drop " <em>"of Pond"</em></h1>
+          <p>"Only one thin depth is ever sharp. Sweep the focus through a resting creature to see all of it at once."</p>
+        </header>
+        <Lenses/>
+        <Tools/>
+      </div>
+      <Eyepiece/>
+      <FocusGauge/>
+    </div>
+  </main>
 }

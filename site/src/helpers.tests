@@ -1,0 +1,34 @@
+import test_tabs { BrowserTab, css, open_blank_tab, wait }
+
+pub const eyepiece = css("#eyepiece")
+pub const frame = 250ms
+
+// Opens the page at a low frame rate, since a test has to render every frame that it waits for.
+pub fn open_microscope() -> BrowserTab {
+  tab = open_blank_tab()
+  tab.set_frame_rate(4)
+  tab.visit("/")
+  wait(2 * frame)
+  tab
+}
+
+// How many of the screen's pixels one of the eyepiece's 720 takes up.
+pub fn zoom(tab: BrowserTab) -> F64 { tab.bounding_box(eyepiece).width / 720.0 }
+
+pub fn point_at(tab: BrowserTab, x: F64, y: F64) { tab.point_at(eyepiece, x * zoom(tab), y * zoom(tab)) }
+
+pub fn drag(tab: BrowserTab, from: (F64, F64), to: (F64, F64)) {
+  point_at(tab, from.0, from.1)
+  tab.pointer_down()
+  point_at(tab, to.0, to.1)
+  tab.pointer_up()
+  wait(frame)
+}
+
+pub fn text_of(tab: BrowserTab, selector: Str) -> Text { tab.texts(css(selector)).join(" | ") }
+
+// Mabel, who starts in the middle, is the only green thing near it.
+pub fn is_green_at(tab: BrowserTab, x: F64, y: F64) -> Bool {
+  color = tab.color_at(eyepiece, x * zoom(tab), y * zoom(tab))
+  color.g > 60 and color.g > color.b + 15
+}

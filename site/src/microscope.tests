@@ -1,0 +1,58 @@
+import test_tabs { css, wait }
+import ./helpers { drag, eyepiece, frame, is_green_at, open_microscope, text_of, zoom }
+
+with test_tabs
+
+test "each lens draws Mabel and the scale bar to the same scale" {
+  tab = open_microscope()
+  for (lens, bar, pixels_per_micron) in [
+    ("40×", 50, 2.5), ("20×", 100, 1.25), ("10×", 200, 0.625), ("5×", 500, 0.3125),
+  ] {
+    tab.click(lens)
+    wait(frame)
+    expect text_of(tab, ".scale text") == "{bar} µm"
+    drawn = tab.bounding_box(css(".scale rect")).width / zoom(tab)
+    expect drawn.is_near(F64(bar) * pixels_per_micron, 0.1)
+
+    // Her radius is 95 microns.
+    expect is_green_at(tab, 360.0 + 80.0 * pixels_per_micron, 360)
+    expect not is_green_at(tab, 360.0 + 104.0 * pixels_per_micron, 360)
+  }
+}
+
+test "dragging slides the drop along with the pointer" {
+  tab = open_microscope()
+  expect is_green_at(tab, 360, 360) and not is_green_at(tab, 610, 400)
+  drag(tab, (300, 300), (550, 340))
+  expect is_green_at(tab, 610, 400) and not is_green_at(tab, 360, 360)
+}
+
+test "the wheel turns the focus, adds up small steps, and stops at the glass" {
+  tab = open_microscope()
+  tab.scroll_by(eyepiece, 0, 100)
+  expect text_of(tab, ".reading") == "66 µm" and tab.value("Focus") == "66"
+  for _ in 0..5 { tab.scroll_by(eyepiece, 0, 5) }
+  expect text_of(tab, ".reading") == "67 µm"
+  tab.scroll_by(eyepiece, 0, -9000)
+  tab.scroll_by(eyepiece, 0, 100)
+  expect text_of(tab, ".reading") == "4 µm"
+}
+
+test "the slider and the wheel turn the same knob" {
+  tab = open_microscope()
+  tab.type("Focus", "100")
+  tab.scroll_by(eyepiece, 0, 100)
+  expect text_of(tab, ".reading") == "104 µm" and tab.value("Focus") == "104"
+}
+
+test "a pinch changes the lens, and an interrupted one leaves no finger behind" {
+  tab = open_microscope()
+  tab.finger_down(eyepiece, 250, 280)
+  tab.finger_down(eyepiece, 310, 280, finger: 2)
+  tab.finger_move(eyepiece, 370, 280, finger: 2)
+  expect text_of(tab, ".lens[aria-pressed=true]") == "40×"
+  tab.cancel_touch()
+  tab.finger_down(eyepiece, 450, 280, finger: 3)
+  tab.finger_move(eyepiece, 260, 280, finger: 3)
+  expect text_of(tab, ".lens[aria-pressed=true]") == "40×"
+}

@@ -1,0 +1,76 @@
+import browser
+import extra/gestures
+import ../rules/optics { field_pixels }
+import ../rules/point { Point }
+import ../scene/scene { render }
+import ../state/microscope
+import ./canvas { show }
+import ./reticle { Reticle }
+
+// A hidden tab gets no frames, and the drop shouldn't leap ahead when it comes back.
+const longest_frame = 250
+
+// A mouse's notch of 100 or 120 stays within the sharp depth of the strongest lens.
+const microns_per_wheel_pixel = 0.04
+
+const pinch_per_lens = 1.6
+
+var pointers = gestures.Pointers.new()
+var pinched = 1.0
+
+pub view Eyepiece() {
+  <div class="eyepiece">
+    <canvas
+      id="eyepiece"
+      role="img"
+      aria-label="The drop at {microscope.lens.power}×, focused {microscope.focus} microns deep"
+      on.mount={await keep_showing(element)}
+      on.pointerdown={press(event)}
+      on.pointermove={move(event)}
+      on.pointerup={@pointers.lift(event)}
+      on.pointercancel={@pointers.cancel(event)}
+      on.wheel.prevent={turn_wheel(event)}
+    ></canvas>
+    <Reticle/>
+    // A new key replays the shadow of the lens swinging into place.
+    <div class="shutter" key={microscope.lens}></div>
+  </div>
+}
+
+fn keep_showing(canvas: HTMLCanvasElement) {
+  var last_frame = await Window.next_frame()
+  loop {
+    now = await Window.next_frame()
+    microscope.advance((now.floor() - last_frame.floor()).to_int_clamped(0, longest_frame))
+    last_frame = now
+    show(canvas, render(microscope.scope, microscope.time))
+  }
+}
+
+fn press(event: PointerEvent) {
+  if event.button != 0 { return }
+  @pointers.press(event)
+  @pinched = 1.0
+}
+
+fn move(event: PointerEvent) {
+  motion = @pointers.move(event) else return
+  microscope.slide_by(Point(motion.dx, motion.dy) * (F64(field_pixels) / event.width))
+  pinch(motion.scale)
+}
+
+// A pinch on a trackpad arrives as a wheel with Ctrl held.
+fn turn_wheel(event: PointerEvent) {
+  if event.ctrl {
+    pinch(gestures.wheel(event).scale)
+  } else {
+    microscope.turn_focus(event.dy * microns_per_wheel_pixel)
+  }
+}
+
+fn pinch(scale: F64) {
+  @pinched *= scale
+  if 1.0 / pinch_per_lens < @pinched < pinch_per_lens { return }
+  microscope.step_lens(if @pinched > 1.0 { 1 } else { -1 })
+  @pinched = 1.0
+}
