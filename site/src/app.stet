@@ -1,5 +1,7 @@
 import site
 import ./views/controls { Lenses, Tools }
+import ./views/easel { Easel }
+import ./views/map { DropMap }
 import ./views/eyepiece { Eyepiece }
 import ./views/focus { FocusGauge }
 
@@ -11,13 +13,17 @@ view Page() {
       <div class="left">
         <header>
           <h1>"One Drop " <em>"of Pond"</em></h1>
-          <p>"Only one thin depth is ever sharp. Sweep the focus through a resting creature to see all of it at once."</p>
+          <p>
+            "Only one thin depth is ever sharp. Sweep the focus through a resting creature to see all of it at once."
+          </p>
         </header>
         <Lenses/>
+        <DropMap/>
         <Tools/>
       </div>
       <Eyepiece/>
       <FocusGauge/>
+      <Easel/>
     </div>
   </main>
 }

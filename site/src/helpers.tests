@@ -15,7 +15,9 @@ pub fn open_microscope() -> BrowserTab {
 // How many of the screen's pixels one of the eyepiece's 720 takes up.
 pub fn zoom(tab: BrowserTab) -> F64 { tab.bounding_box(eyepiece).width / 720.0 }
 
-pub fn point_at(tab: BrowserTab, x: F64, y: F64) { tab.point_at(eyepiece, x * zoom(tab), y * zoom(tab)) }
+pub fn point_at(tab: BrowserTab, x: F64, y: F64) {
+  tab.point_at(eyepiece, x * zoom(tab), y * zoom(tab))
+}
 
 pub fn drag(tab: BrowserTab, from: (F64, F64), to: (F64, F64)) {
   point_at(tab, from.0, from.1)
@@ -25,6 +27,8 @@ pub fn drag(tab: BrowserTab, from: (F64, F64), to: (F64, F64)) {
   wait(frame)
 }
 
+pub fn click_at(tab: BrowserTab, x: F64, y: F64) { drag(tab, (x, y), (x, y)) }
+
 pub fn text_of(tab: BrowserTab, selector: Str) -> Text { tab.texts(css(selector)).join(" | ") }
 
 // Mabel, who starts in the middle, is the only green thing near it.
@@ -32,3 +36,14 @@ pub fn is_green_at(tab: BrowserTab, x: F64, y: F64) -> Bool {
   color = tab.color_at(eyepiece, x * zoom(tab), y * zoom(tab))
   color.g > 60 and color.g > color.b + 15
 }
+
+// Stops at each of these depths for long enough that the eyepiece shows it.
+pub fn focus_on(tab: BrowserTab, depths: [Int]) {
+  for depth in depths {
+    tab.type("Focus", "{depth}")
+    wait(frame)
+  }
+}
+
+// Mabel starts from 32 to 108 microns deep, and the 20× lens is sharp to within 3.
+pub const full_sweep = [35, 42, 49, 56, 63, 70, 77, 84, 91, 98, 105]

@@ -93,3 +93,11 @@ pub fn creature_at(point: Point, time: Size) -> Creature? {
     .filter(creature => creature.pose(time).center.distance_to(point) <= F64(creature.reach()))
     .min_by(creature => creature.pose(time).center.distance_to(point))
 }
+
+// The next stop on a tour that shows one of each species before it shows a second of any.
+pub fn creature_after(creature: Creature) -> Creature {
+  tour = creatures.sorted_by(
+    one => creatures.filter(other => other.species == one.species).find(one) else 0
+  )
+  tour[((tour.find(creature) else panic("it lives in the drop")) + 1) % tour.size]
+}

@@ -42,3 +42,10 @@ test "pointing at the middle of a creature finds that one" (time: u32) {
 }
 
 expect creature_at(Point(2000, 0), 0) is none
+
+test "the tour shows all nine species first, and everybody before it repeats" {
+  var seen: List<Creature> = [creatures[0]]
+  for stop in 0..27 { seen.push(creature_after(seen[stop])) }
+  expect Set.of(seen[..9].map(one => one.species)).size == 9
+  expect Set.of(seen[..27].map(one => one.name)).size == 27 and seen[27] == seen[0]
+}

@@ -82,21 +82,40 @@ pub fn Sitting.capture(edit self, sight: Sight) {
   if @wants(sight.scope, sight.time) { @stack.add(frame_of(@creature, sight)) }
 }
 
+pub fn Sitting.portrait(self) -> Picture {
+  Picture.from_pixels(@stack.pixels, frame_width(@creature, @lens))
+}
+
 // Cuts the square round a creature out of the picture that the viewer saw.
 fn frame_of(creature: Creature, sight: Sight) -> Frame {
-  center = sight.scope.to_eyepiece(creature.pose(sight.time).center)
-  radius = sight.scope.lens.pixels(F64(creature.reach()))
-  width = u16(whole(2.0 * radius))
-  Frame(
-    sight.picture.crop(whole(center.x - radius), whole(center.y - radius), width),
-    sight.scope.focus,
-  )
+  width = frame_width(creature, sight.scope.lens)
+  corner = sight.scope.to_eyepiece(creature.pose(sight.time).center) - F64(width) / 2.0
+  Frame(sight.picture.crop(whole(corner.x), whole(corner.y), width), sight.scope.focus)
+}
+
+fn frame_width(creature: Creature, lens: Lens) -> u16 {
+  u16(whole(lens.pixels(F64(2 * creature.reach()))))
 }
 
 fn whole(pixels: F64) -> Int { pixels.round().to_int() else panic("a position is finite") }
 
-pub fn Sitting.has_seen(self, depth: Int) -> Bool {
+fn Sitting.has_seen(self, depth: Int) -> Bool {
   @stack.depths.any(focus => (focus - depth).abs() <= @lens.sharp_within)
+}
+
+// The stretches of the creature's depth that have been sharp in some frame.
+pub fn Sitting.seen_layers(self) -> List<Layer> {
+  var layers = List<Layer>()
+  for depth in @layer.top..=@layer.bottom {
+    if not @has_seen(depth) { continue }
+    if layers.last()?.bottom == depth - 1 {
+      layers[layers.size - 1].bottom = depth
+    } else {
+      layers.push(Layer { top: depth, bottom: depth })
+    }
+  }
+
+  layers
 }
 
 // How much of the creature's depth has been sharp in some frame, rounded down.

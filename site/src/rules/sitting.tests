@@ -37,6 +37,7 @@ test "depths that the knob jumped over aren't counted" {
   var sitting = begun_at(32)
   sitting.capture(sight(108))
   expect sitting.stack.depths == [32, 108]
+  expect sitting.seen_layers() == [Layer { top: 32, bottom: 35 }, Layer { top: 105, bottom: 108 }]
   expect sitting.percent_sharp() == 10  // That's 8 of 77 depths.
 }
 

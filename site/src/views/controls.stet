@@ -5,7 +5,11 @@ import ../state/microscope
 pub view Lenses() {
   <div class="lenses" role="group" aria-label="Lenses">
     for lens in Lens.all {
-      <button class="plain lens lens-{lens.name}" aria-pressed={lens == microscope.lens} on.click={microscope.set_lens(lens)}>
+      <button
+        class="plain lens lens-{lens.name}"
+        aria-pressed={lens == microscope.lens}
+        on.click={microscope.set_lens(lens)}
+      >
         "{lens.power}×"
       </button>
     }
@@ -14,7 +18,11 @@ pub view Lenses() {
 
 pub view Tools() {
   <div class="tools">
-    <button class="ghost small" aria-pressed={microscope.is_paused} on.click={microscope.toggle_pause()}>
+    <button
+      class="ghost small"
+      aria-pressed={microscope.is_paused}
+      on.click={microscope.toggle_pause()}
+    >
       <Icon name={icons.pause}/>"Pause"
     </button>
   </div>

@@ -1,9 +1,12 @@
 import browser
 import extra/gestures
+import ../rules/drop { creature_at }
 import ../rules/optics { field_pixels }
 import ../rules/point { Point }
 import ../scene/scene { render }
 import ../state/microscope
+import ../rules/sitting { Sight }
+import ../state/studio
 import ./canvas { show }
 import ./reticle { Reticle }
 
@@ -27,7 +30,7 @@ pub view Eyepiece() {
       on.mount={await keep_showing(element)}
       on.pointerdown={press(event)}
       on.pointermove={move(event)}
-      on.pointerup={@pointers.lift(event)}
+      on.pointerup={lift(event)}
       on.pointercancel={@pointers.cancel(event)}
       on.wheel.prevent={turn_wheel(event)}
     ></canvas>
@@ -43,7 +46,10 @@ fn keep_showing(canvas: HTMLCanvasElement) {
     now = await Window.next_frame()
     microscope.advance((now.floor() - last_frame.floor()).to_int_clamped(0, longest_frame))
     last_frame = now
-    show(canvas, render(microscope.scope, microscope.time))
+    (scope, time) = (microscope.scope, microscope.time)
+    sight = Sight { picture: render(scope, time), scope, time }
+    show(canvas, sight.picture)
+    studio.see(sight)
   }
 }
 
@@ -57,6 +63,17 @@ fn move(event: PointerEvent) {
   motion = @pointers.move(event) else return
   microscope.slide_by(Point(motion.dx, motion.dy) * (F64(field_pixels) / event.width))
   pinch(motion.scale)
+}
+
+fn lift(event: PointerEvent) {
+  was_tap = @pointers.lift(event)
+  if was_tap and creature_at(point_under(event), microscope.time) is some(creature) {
+    microscope.follow(creature)
+  }
+}
+
+fn point_under(event: PointerEvent) -> Point {
+  microscope.scope.to_slide(Point(event.x, event.y) * (F64(field_pixels) / event.width))
 }
 
 // A pinch on a trackpad arrives as a wheel with Ctrl held.

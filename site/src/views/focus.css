@@ -15,6 +15,10 @@ label { color: var(--muted-foreground); font-size: inherit }
   outline: 1px solid #31505a;
 }
 
+.band, .seen { position: absolute; inset-block: 0 }
+.band { background: #2b6f7c }
+.seen { background: #f3b93f; box-shadow: 0 0 10px #f3b93f66 }
+
 input { position: absolute; inset: 0; width: 100%; height: 100%; margin: 0; padding: 0; appearance: none; background: none; cursor: pointer; touch-action: none; writing-mode: inherit }
 input::-webkit-slider-runnable-track { block-size: 52px; inline-size: 100%; background: none; box-shadow: none }
 input::-moz-range-track, input::-moz-range-progress { background: none }

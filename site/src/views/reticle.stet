@@ -1,9 +1,10 @@
 // The marks that lie over the eyepiece. They aren't on the canvas, so no portrait has them.
-import ../rules/optics { field_pixels, scale_bar }
+import ../rules/optics { field_pixels, field_radius, scale_bar }
+import ../rules/point { Point }
 import ../state/microscope
 
 pub view Reticle() {
-  <svg viewBox="0 0 {field_pixels} {field_pixels}"><ScaleBar/></svg>
+  <svg viewBox="0 0 {field_pixels} {field_pixels}"><NameTag/><ScaleBar/></svg>
 }
 
 view ScaleBar() {
@@ -13,5 +14,28 @@ view ScaleBar() {
   <g class="scale" transform="translate(360 655)">
     <rect x={-@width / 2.0} width={@width} height="3"/>
     <text dy="1.4em">"{@microns} µm"</text>
+  </g>
+}
+
+// Rings the chosen creature, or points to it from the edge if it's out of view.
+view NameTag() {
+  live center = microscope.scope.to_eyepiece(microscope.chosen.pose(microscope.time).center)
+  live radius = microscope.lens.pixels(F64(microscope.chosen.reach()))
+  live offset = @center - field_radius
+
+  <g class="name" transform="translate({field_radius} {field_radius})">
+    if @offset.length() < field_radius {
+      label = (@offset - Point(0, @radius + 10.0)).limited_to(field_radius - 34.0)
+      <circle cx={@offset.x} cy={@offset.y} r={@radius}/>
+      <text x={label.x} y={label.y}>{microscope.chosen.name}</text>
+    } else {
+      label = @offset.limited_to(field_radius - 80.0)
+      <path
+        class="arrow"
+        d="M 346 0 l -18 -9 v 18 z"
+        transform="rotate({@offset.angle().to_degrees().round()})"
+      />
+      <text x={label.x} y={label.y} dy="0.35em">{microscope.chosen.name}</text>
+    }
   </g>
 }

@@ -1,0 +1,56 @@
+// Watches what the eyepiece shows, and gathers it into a portrait while the focus is turned.
+import ../rules/drop { creature_at }
+import ../rules/optics { Depth }
+import ../rules/sitting { Sight, Sitting, obstacle }
+import ./microscope
+
+// A finished sitting stays on show until the next one begins.
+pub var sitting: Sitting? = none
+pub var is_finished = false
+
+var last_focus: Depth? = none
+
+// This is the only way that a frame gets into a portrait.
+pub fn see(sight: Sight) {
+  has_turned = @last_focus is some(before) and before != sight.scope.focus
+  @last_focus = sight.scope.focus
+  if has_turned { choose_whoever_is_centered(sight) }
+  end_if_interrupted(sight)
+  if has_turned { begin_if_free(sight) }
+  gather(sight)
+}
+
+pub fn start_over() {
+  @sitting = none
+  @is_finished = false
+}
+
+fn finish() { @is_finished = true }
+
+// Sliding up to a creature and focusing is enough to choose it, but a nudge of the stage mustn't
+// cut short a sweep of its neighbor.
+fn choose_whoever_is_centered(sight: Sight) {
+  is_in_view = obstacle(microscope.chosen, sight.scope, sight.time) != :out_of_view
+  is_sweeping = @sitting is not none and not @is_finished and is_in_view
+  if microscope.is_following or is_sweeping { return }
+  microscope.choose(creature_at(sight.scope.stage, sight.time) else return)
+}
+
+fn end_if_interrupted(sight: Sight) {
+  current = @sitting else return
+  is_abandoned = current.creature != microscope.chosen or current.lens != sight.scope.lens
+  if not @is_finished and (is_abandoned or current.is_over(sight.scope.lens, sight.time)) { finish() }
+  if is_abandoned { start_over() }
+}
+
+fn begin_if_free(sight: Sight) {
+  if @sitting is some(sitting) and not sitting.is_over(sight.scope.lens, sight.time) { return }
+  @sitting = Sitting.begin(microscope.chosen, sight) else return
+  @is_finished = false
+}
+
+fn gather(sight: Sight) {
+  if @is_finished or not (@sitting?.wants(sight.scope, sight.time) else false) { return }
+  if edit @sitting is some(sitting) { sitting.capture(sight) }
+  if @sitting?.percent_sharp() == 100 { finish() }
+}
