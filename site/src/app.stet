@@ -5,7 +5,10 @@ import ./views/map { DropMap }
 import ./views/eyepiece { Eyepiece }
 import ./views/focus { FocusGauge }
 
-const config = site.Config { base: "./", wasm: ["site/src/scene/scene"] }
+const config = site.Config {
+  base: "./",
+  wasm: ["site/src/scene/scene", "site/src/rules/sharpness"],
+}
 
 view Page() {
   <main class="dark">

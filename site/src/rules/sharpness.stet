@@ -1,4 +1,5 @@
-// Sharpness is judged from a picture's pixels alone, as a camera would have to judge it.
+// Sharpness is judged from a picture's pixels alone, as a camera would have to judge it. This
+// module runs as Wasm, which app.stet asks for.
 import ./picture { Picture, brightness }
 
 // Where there's no detail to go by, the darker frame is the sharper, since blur spills light onto
@@ -6,7 +7,7 @@ import ./picture { Picture, brightness }
 const haze_penalty = 3
 
 // Scores each pixel by the amount of fine detail within a few pixels of it.
-pub fn sharpness_of(picture: Picture) -> List<i32> {
+export fn sharpness_of(picture: Picture) -> List<i32> {
   width = picture.width
   smoothed(smoothed(detail_of(picture), width), width)
 }
@@ -29,22 +30,17 @@ fn detail_of(picture: Picture) -> List<i32> {
 }
 
 // The mean of the 5 by 5 square round each score.
-fn smoothed(scores: [i32], width: u16) -> List<i32> {
-  smooth_and_flip(smooth_and_flip(scores, width), width)
-}
+fn smoothed(scores: [i32], width: u16) -> List<i32> { mean_of_five(mean_of_five(scores, 1), width) }
 
-// Smooths each row and writes it as a column, so a second pass smooths the other way.
-fn smooth_and_flip(scores: [i32], width: u16) -> List<i32> {
-  size = Int(width)
-  var flipped = List.filled(scores.size, i32(0))
-  for row in 0..size {
-    var total = i32(0)
-    for ahead in 0..size + 2 {
-      if ahead < size { total += scores[row * size + ahead] }
-      if ahead >= 5 { total -= scores[row * size + ahead - 5] }
-      if ahead >= 2 { flipped[(ahead - 2) * size + row] = total / 5 }
-    }
+// Averages each score with the two on either side of it, which are `step` apart in the list. A
+// row's ends get a little from the next row, but a round portrait hardly shows them.
+fn mean_of_five(scores: [i32], step: u16) -> List<i32> {
+  var means: List<i32> = scores
+  (near, far) = (Int(step), 2 * Int(step))
+  for at in far..scores.size - far {
+    means[at] =
+      (scores[at - far] + scores[at - near] + scores[at] + scores[at + near] + scores[at + far]) / 5
   }
 
-  flipped
+  means
 }

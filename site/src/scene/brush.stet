@@ -91,7 +91,12 @@ pub fn Brush.outline(edit self, width: F64, light: Light, skin: fn(F64, F64) -> 
   for angle in [0.0, pi] { @curve(40, width, light, t => skin(t, angle)) }
 }
 
+// A ring that's too small or too blurred to show its hole is just a dot with the same light.
 pub fn Brush.ring(edit self, at: Place, radius: F64, width: F64, light: Light) {
+  if radius * @scale < 0.6 * spread(0, @blur_of(at)) {
+    return @dot(at, radius, light * F32(2.0 * width / radius))
+  }
+
   steps = (12.0 * radius.sqrt()).to_int_clamped(12, 400)
   @curve(steps, width, light, t => at + Place((t * tau).cos(), (t * tau).sin(), 0) * radius)
 }

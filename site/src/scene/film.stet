@@ -69,20 +69,24 @@ fn exposed(amount: F32) -> u8 {
 simd fn Grid.add_spot(edit self, center: Point, radius: F64, total: Light) {
   (left, right) = @cells_within(center.x, radius)
   (top, bottom) = @cells_within(center.y, radius)
-  steepness = 1.0 / (radius * radius)
-  light = total * F32(3.0 / pi * steepness)
+  steepness = F32(1.0 / (radius * radius))
+  light = total * (F32(3.0 / pi) * steepness)
   peak: Cell = [light.red, light.green, light.blue, 0]
+  first_across = F32(F64(left) - center.x)
+  var down = F32(F64(top) - center.y)
   for row in top..bottom {
-    down = F64(row) - center.y
-    var across = F64(left) - center.x
-    for at in row * @width + left..row * @width + right {
-      height = 1.0 - (across * across + down * down) * steepness
-      if height > 0.0 {
-        add_cell(edit @channels, at, scaled(peak, F32(height * height)))
-      }
-
+    ridge = 1.0 - down * down * steepness
+    var across = first_across
+    edit cells = @channels[4 * (row * @width + left)..4 * (row * @width + right)]
+    for at in 0..cells.size / 4 {
+      // This is the height or 0, whichever is more. A branch here would often be mispredicted.
+      signed = ridge - across * across * steepness
+      height = 0.5 * (signed + signed.abs())
+      add_cell(edit cells, at, scaled(peak, height * height))
       across += 1.0
     }
+
+    down += 1.0
   }
 }
 

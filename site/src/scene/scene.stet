@@ -1,5 +1,5 @@
 // This module runs as Wasm, which app.stet asks for.
-import ../rules/creature { Creature }
+import ../rules/creature { Creature, Pose }
 import ../rules/drop { creatures }
 import ./algae { paint_lantern, paint_star, paint_window }
 import ./body { Body }
@@ -10,9 +10,6 @@ import ./film { Film }
 import ./swimmers { paint_corkscrew, paint_galley, paint_slipper }
 import ./feeders { paint_bell, paint_candelabra, paint_crown }
 import ./water { paint_water, water_glow }
-
-// Something that's out of focus can glow this many microns beyond its edge.
-const widest_blur = 80.0
 
 // What the eyepiece shows at a time.
 export fn render(scope: Scope, time: Size) -> Picture {
@@ -26,7 +23,7 @@ export fn render(scope: Scope, time: Size) -> Picture {
 
 fn paint_creature(edit brush: Brush, creature: Creature, time: Size) {
   pose = creature.pose(time)
-  if not brush.scope.shows_any(pose.center, F64(creature.reach()) + widest_blur) { return }
+  if not brush.scope.shows_any(pose.center, glow_radius(creature, pose, brush.scope)) { return }
   brush.move_to(pose.center, pose.heading, F64(creature.length) / 200.0)
   var body = Body(creature, pose)
   match creature.species {
@@ -40,4 +37,10 @@ fn paint_creature(edit brush: Brush, creature: Creature, time: Size) {
     :window => paint_window(edit brush, edit body)
     :star => paint_star(edit brush, edit body)
   }
+}
+
+// A creature that's out of focus glows beyond its own edge.
+fn glow_radius(creature: Creature, pose: Pose, scope: Scope) -> F64 {
+  farthest = (pose.depth - F64(scope.focus)).abs() + F64(creature.species.thickness) / 2.0
+  F64(creature.reach()) + scope.lens.microns(farthest * scope.lens.blur)
 }

@@ -10,6 +10,9 @@ import ./light { Light, glass, gold, ice, leaf, lime, pearl }
 const mote_count = 2600
 const weed_cell_length = 84.0
 
+// Something that's this many microns out of view can still glow into it.
+const widest_blur = 90.0
+
 // The lamplight that the water scatters at a point of the slide.
 pub fn water_glow(point: Point) -> Light {
   wetness = ((drop_radius + 10.0 - point.length()) / 50.0).clamp(0.04, 1.0)
@@ -26,6 +29,8 @@ pub fn paint_water(edit brush: Brush, time: Size) {
 
 // The drop's edge curves in between the cover slip and the slide.
 fn paint_rim(edit brush: Brush) {
+  nearest = Point.toward(brush.scope.stage.angle()) * drop_radius
+  if not brush.scope.shows_any(nearest, widest_blur) { return }
   for layer in 0..=4 {
     part = F64(layer) / 4.0
     radius = drop_radius + 36.0 * (part - 0.3).powi(2)
@@ -39,7 +44,10 @@ fn paint_motes(edit brush: Brush, seconds: F64) {
   for index in 0..mote_count {
     home = (Point(rng.float(), rng.float()) * 2.0 - 1.0) * drop_radius
     (depth, size) = (rng.float() * F64(water_depth), rng.float())
-    if home.length() > drop_radius - 20.0 or not brush.scope.shows_any(home, 90) { continue }
+    if home.length() > drop_radius - 20.0 or not brush.scope.shows_any(home, widest_blur) {
+      continue
+    }
+
     at = home + Point.toward(F64(index) + seconds * 0.3 * (size - 0.5)) * 12.0
     light = if index % 4 == 0 { gold } else { glass }
     brush.dot(Place(at.x, at.y, depth), 0.4 + 1.2 * size.powi(5), light * 2.2)
@@ -52,7 +60,10 @@ fn paint_weed(edit brush: Brush, weed: Weed) {
   for cell in 0..count {
     start = weed.point(F64(cell) / F64(count))
     end = weed.point(F64(cell + 1) / F64(count))
-    if not brush.scope.shows_any((start + end) / 2.0, 1.5 * weed_cell_length) { continue }
+    if not brush.scope.shows_any((start + end) / 2.0, weed_cell_length / 2.0 + widest_blur) {
+      continue
+    }
+
     length = start.distance_to(end)
     brush.move_to(start, (end - start).angle(), 1)
     brush.sink_to(

@@ -23,9 +23,9 @@ pub live scope = Scope { stage: @stage, lens: @lens, focus: @focus }
 pub fn advance(milliseconds: Size) {
   lag = @stage - @chosen.pose(@time).center
   if not @is_paused { @time += milliseconds }
-  if @is_following {
-    @stage = @chosen.pose(@time).center + lag * (-F64(milliseconds) / glide_time).exp()
-  }
+  if not @is_following { return }
+  remaining = if lag.length() < 0.1 { 0.0 } else { (-F64(milliseconds) / glide_time).exp() }
+  @stage = @chosen.pose(@time).center + lag * remaining
 }
 
 pub fn toggle_pause() { @is_paused = not @is_paused }

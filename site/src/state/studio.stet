@@ -39,7 +39,10 @@ fn choose_whoever_is_centered(sight: Sight) {
 fn end_if_interrupted(sight: Sight) {
   current = @sitting else return
   is_abandoned = current.creature != microscope.chosen or current.lens != sight.scope.lens
-  if not @is_finished and (is_abandoned or current.is_over(sight.scope.lens, sight.time)) { finish() }
+  if not @is_finished and (is_abandoned or current.is_over(sight.scope.lens, sight.time)) {
+    finish()
+  }
+
   if is_abandoned { start_over() }
 }
 

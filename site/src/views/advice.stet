@@ -5,7 +5,8 @@ import ../state/studio
 // Says what to do next.
 pub live advice = {
   name = microscope.chosen.name
-  is_current = studio.sitting is some(sitting) and not sitting.is_over(microscope.lens, microscope.time)
+  is_current =
+    studio.sitting is some(sitting) and not sitting.is_over(microscope.lens, microscope.time)
   match obstacle(microscope.chosen, microscope.scope, microscope.time) {
     some(:out_of_view) if microscope.is_following => "Sliding over to {name}…"
     some(:out_of_view) => "{name} isn't wholly in view. Slide the stage, or press Follow."

@@ -1,13 +1,20 @@
 import browser
 import ../rules/picture { Picture }
 
+// One for each width. Making a new one for every frame is slow.
+var buffers = Map<u16, ImageData>()
+
 // Makes a canvas hold exactly this picture.
 pub fn show(canvas: HTMLCanvasElement, picture: Picture) {
-  if canvas.width != picture.width {
-    canvas.width = picture.width
-    canvas.height = picture.width
+  width = picture.width
+  if canvas.width != width or canvas.height != width {
+    canvas.width = width
+    canvas.height = width
   }
 
+  if not @buffers.has(width) { @buffers[width] = ImageData(width, width) }
+  buffer = @buffers[width]
+  buffer.data.update(bytes => bytes.copy_from(picture.bytes))
   pen = canvas.get_context("2d") else return
-  pen.put_image_data(ImageData(Uint8ClampedArray(picture.bytes), picture.width), 0, 0)
+  pen.put_image_data(buffer, 0, 0)
 }

@@ -1,8 +1,8 @@
 import browser
+import icons { Icon }
 import ../state/studio
 import ./advice
 import ./canvas { show }
-import icons { Icon }
 import ../state/microscope
 
 // The card for the chosen creature, where its portrait builds up.
@@ -59,11 +59,20 @@ view Portrait() {
 
   <figure>
     <div class="plate" style.--done="{@percent}%">
-      <canvas id="portrait" role="img" aria-label="The portrait so far" hidden={@frames == 0}></canvas>
+      <canvas
+        id="portrait"
+        role="img"
+        aria-label="The portrait so far"
+        hidden={@frames == 0}
+      ></canvas>
       if @frames == 0 { <span>"Sharp parts gather here"</span> }
     </div>
     <figcaption class="tally">
-      if @frames == 0 { "No frames yet" } else { "{@percent}% sharp, from {@frames.with_noun("frame", "frames")}" }
+      if @frames == 0 {
+        "No frames yet"
+      } else {
+        "{@percent}% sharp, from {@frames.with_noun("frame", "frames")}"
+      }
     </figcaption>
   </figure>
 }

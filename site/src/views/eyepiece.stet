@@ -1,7 +1,7 @@
 import browser
 import extra/gestures
 import ../rules/drop { creature_at }
-import ../rules/optics { field_pixels }
+import ../rules/optics { Scope, field_pixels }
 import ../rules/point { Point }
 import ../scene/scene { render }
 import ../state/microscope
@@ -9,6 +9,9 @@ import ../rules/sitting { Sight }
 import ../state/studio
 import ./canvas { show }
 import ./reticle { Reticle }
+
+// In milliseconds. A frame is a lot of work, so a very fast screen doesn't get all of them.
+const shortest_frame = 12.0
 
 // A hidden tab gets no frames, and the drop shouldn't leap ahead when it comes back.
 const longest_frame = 250
@@ -20,6 +23,7 @@ const pinch_per_lens = 1.6
 
 var pointers = gestures.Pointers.new()
 var pinched = 1.0
+var is_on_screen = true
 
 pub view Eyepiece() {
   <div class="eyepiece">
@@ -41,15 +45,24 @@ pub view Eyepiece() {
 }
 
 fn keep_showing(canvas: HTMLCanvasElement) {
+  IntersectionObserver(changes => {
+    for change in changes { @is_on_screen = change.is_intersecting }
+  }).observe(canvas)
+
   var last_frame = await Window.next_frame()
+  var shown: (Scope, Size)? = none
   loop {
     now = await Window.next_frame()
+    if now - last_frame < shortest_frame { continue }
     microscope.advance((now.floor() - last_frame.floor()).to_int_clamped(0, longest_frame))
     last_frame = now
+
     (scope, time) = (microscope.scope, microscope.time)
+    if not @is_on_screen or shown == (scope, time) { continue }
     sight = Sight { picture: render(scope, time), scope, time }
     show(canvas, sight.picture)
     studio.see(sight)
+    shown = (scope, time)
   }
 }
 
