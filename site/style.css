@@ -10,8 +10,8 @@
   --font-heading: "Iowan Old Style", "Palatino Linotype", Palatino, Charter, Georgia, serif;
 }
 
-body { background: #070c0f }
-h1, h2, h3 { font-weight: 400 }
+html, body, main { background: #070c0f }
+h1, h2, h3 { font-family: var(--font-heading); font-weight: 400 }
 
 /* On a phone the bench is one column. It gains a second and a third as there's room. */
 .bench {

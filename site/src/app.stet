@@ -1,4 +1,6 @@
 import site
+import widgets/toasts
+import ./views/notebook { Notebook }
 import ./views/controls { Lenses, Tools }
 import ./views/easel { Easel }
 import ./views/map { DropMap }
@@ -12,7 +14,7 @@ const config = site.Config {
 
 view Page() {
   <main class="dark">
-    <div class="bench">
+    <div class="bench" id="bench">
       <div class="left">
         <header>
           <h1>"One Drop " <em>"of Pond"</em></h1>
@@ -28,5 +30,7 @@ view Page() {
       <FocusGauge/>
       <Easel/>
     </div>
+    <Notebook/>
+    <toasts.ToastList/>
   </main>
 }

@@ -1,4 +1,4 @@
-import test_tabs { BrowserTab, css, open_blank_tab, wait }
+import test_tabs { BrowserTab, becomes_true, css, open_blank_tab, wait }
 
 pub const eyepiece = css("#eyepiece")
 pub const frame = 250ms
@@ -47,3 +47,9 @@ pub fn focus_on(tab: BrowserTab, depths: [Int]) {
 
 // Mabel starts from 32 to 108 microns deep, and the 20× lens is sharp to within 3.
 pub const full_sweep = [35, 42, 49, 56, 63, 70, 77, 84, 91, 98, 105]
+
+// Waits until the notebook has this many portraits, and returns their captions.
+pub fn captions(tab: BrowserTab, count: Int) -> List<Text> {
+  expect becomes_true(10s, () => tab.count(css(".entry")) == count)
+  tab.texts(css(".entry"))
+}

@@ -101,3 +101,10 @@ pub fn creature_after(creature: Creature) -> Creature {
   )
   tour[((tour.find(creature) else panic("it lives in the drop")) + 1) % tour.size]
 }
+
+pub fn nearest_of(species: Species, point: Point, time: Size) -> Creature {
+  creatures
+    .filter(creature => creature.species == species)
+    .min_by(creature => creature.pose(time).center.distance_to(point))
+    else panic("the drop has every species")
+}

@@ -3,10 +3,16 @@ import ../rules/drop { creature_at }
 import ../rules/optics { Depth }
 import ../rules/sitting { Sight, Sitting, obstacle }
 import ./microscope
+import ./notebook
+import widgets/toasts
+
+// A sweep that's cut short is kept if it's at least this sharp. Less is usually idle focusing.
+const percent_worth_keeping = 50
 
 // A finished sitting stays on show until the next one begins.
 pub var sitting: Sitting? = none
 pub var is_finished = false
+pub live is_gathering = @sitting is not none and not @is_finished
 
 var last_focus: Depth? = none
 
@@ -25,22 +31,31 @@ pub fn start_over() {
   @is_finished = false
 }
 
-fn finish() { @is_finished = true }
+// Puts the portrait in the notebook as it stands.
+pub fn finish() {
+  if not @is_gathering { return }
+  notebook.add(@sitting else return)
+  @is_finished = true
+}
 
 // Sliding up to a creature and focusing is enough to choose it, but a nudge of the stage mustn't
 // cut short a sweep of its neighbor.
 fn choose_whoever_is_centered(sight: Sight) {
   is_in_view = obstacle(microscope.chosen, sight.scope, sight.time) != :out_of_view
-  is_sweeping = @sitting is not none and not @is_finished and is_in_view
-  if microscope.is_following or is_sweeping { return }
+  if microscope.is_following or (@is_gathering and is_in_view) { return }
   microscope.choose(creature_at(sight.scope.stage, sight.time) else return)
 }
 
 fn end_if_interrupted(sight: Sight) {
   current = @sitting else return
   is_abandoned = current.creature != microscope.chosen or current.lens != sight.scope.lens
-  if not @is_finished and (is_abandoned or current.is_over(sight.scope.lens, sight.time)) {
-    finish()
+  if @is_gathering and (is_abandoned or current.is_over(sight.scope.lens, sight.time)) {
+    if current.percent_sharp() >= percent_worth_keeping {
+      finish()
+    } else if not is_abandoned {
+      toasts.show("{current.creature.name} moved before the portrait was half done.")
+      start_over()
+    }
   }
 
   if is_abandoned { start_over() }

@@ -11,7 +11,7 @@ pub live advice = {
     some(:out_of_view) if microscope.is_following => "Sliding over to {name}…"
     some(:out_of_view) => "{name} isn't wholly in view. Slide the stage, or press Follow."
     some(:moving) => "{name} won't hold still. Wait for the next rest, and then sweep."
-    _ if is_current and studio.is_finished => "That's done. Try another lens, or another creature."
+    _ if is_current and studio.is_finished => "It's in your notebook. Try another lens or creature."
     some(:focus_too_shallow) => "{name} is deeper than this. Focus toward the lit band."
     some(:focus_too_deep) => "{name} is shallower than this. Focus toward the lit band."
     none if is_current => "Keep sweeping, both ways, until the whole band is gold."

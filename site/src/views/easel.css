@@ -26,7 +26,7 @@ figure { margin: 0 }
 .plate span { display: grid; place-items: center; padding: 1em; color: #8aa3a8; font: italic 1rem var(--font-heading); text-align: center }
 .advice { min-height: 2lh; font-size: 0.85rem; line-height: 1.4 }
 .actions { display: flex; gap: 8px }
-.actions button { flex: 1 }
+.actions button { flex: 1; border: 1px solid #bfb28d; background: #fbf6e9 }
 
 /* On a phone the portrait is small and comes first, so that it shows along with the eyepiece. */
 @media (max-width: 620px) {

@@ -2,7 +2,7 @@ import browser
 import icons { Icon }
 import ../state/studio
 import ./advice
-import ./canvas { show }
+import ../canvas { show }
 import ../state/microscope
 
 // The card for the chosen creature, where its portrait builds up.
@@ -82,5 +82,6 @@ view Actions() {
     <button class="small" disabled={studio.sitting is none} on.click={studio.start_over()}>
       if studio.is_finished { "Take another" } else { "Start over" }
     </button>
+    <button class="small" disabled={not studio.is_gathering} on.click={studio.finish()}>"Keep as it is"</button>
   </div>
 }

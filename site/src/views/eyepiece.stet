@@ -7,7 +7,7 @@ import ../scene/scene { render }
 import ../state/microscope
 import ../rules/sitting { Sight }
 import ../state/studio
-import ./canvas { show }
+import ../canvas { show }
 import ./reticle { Reticle }
 
 // In milliseconds. A frame is a lot of work, so a very fast screen doesn't get all of them.

@@ -1,0 +1,80 @@
+import test_tabs { css, wait }
+import ./helpers { captions, focus_on, frame, full_sweep, open_microscope, text_of }
+
+with test_tabs
+
+test "a full sweep goes into the notebook once, and is still there after a reload" {
+  set_time_limit(120s)
+  tab = open_microscope()
+  expect tab.has_text(css(".blank"), "The pages are blank")
+  focus_on(tab, full_sweep)
+  focus_on(tab, [100, 90])
+  expected = "20 µm Mabel Lantern globe, 190 µm 20× · 11 frames · 100% sharp"
+  expect captions(tab, 1) == [expected] and tab.is_disabled("Keep as it is")
+  tab.click("Next creature")
+  wait(1s)
+  tab.reload()
+  expect captions(tab, 1) == [expected] and tab.count(css(".blank")) == 0
+}
+
+test "every lens gives the same length and the same scale bar, and the newest comes first" {
+  set_time_limit(120s)
+  tab = open_microscope()
+  for index, lens in ["5×", "10×", "20×", "40×"] {
+    tab.click(lens)
+    focus_on(tab, [70 + index])
+    tab.click("Keep as it is")
+    expect captions(tab, index + 1)[0]
+      .starts_with("20 µm Mabel Lantern globe, 190 µm {lens} · 1 frame ·")
+  }
+
+  // Each picture is 224 microns across.
+  pictures = tab.bounding_boxes(css(".entry img"))
+  for index, bar in tab.bounding_boxes(css(".entry .bar")) {
+    expect (bar.width / pictures[index].width * 224.0).is_near(20.0, 0.1)
+  }
+
+  expect text_of(tab, ".totals, .found") == "4 portraits, 1 of 9 species | Lantern globe , found"
+}
+
+test "a sweep that's cut short is kept only if it's half done" {
+  set_time_limit(120s)
+  tab = open_microscope()
+  focus_on(tab, full_sweep[..5])
+  tab.click("10×")
+  wait(frame)
+  expect text_of(tab, ".tally") == "No frames yet"
+  focus_on(tab, [37, 48, 59, 65])
+  tab.click("Next creature")
+  expect captions(tab, 1) == ["20 µm Mabel Lantern globe, 190 µm 10× · 4 frames · 50% sharp"]
+  expect text_of(tab, ".easel h2, .tally") == "Iris | No frames yet"
+}
+
+test "a creature that wakes ends its portrait, and its next rest starts a new one" {
+  set_time_limit(120s)
+  tab = open_microscope()
+  focus_on(tab, [35, 42])
+  wait(17s)
+  expect tab.is_visible("Mabel moved before the portrait was half done.")
+  wait(7s)
+  focus_on(tab, [60, 67, 74, 81, 88, 95])
+  wait(15s)
+  expect captions(tab, 1) == ["20 µm Mabel Lantern globe, 190 µm 20× · 6 frames · 54% sharp"]
+}
+
+test "two tabs that finish portraits together keep both" {
+  set_time_limit(120s)
+  tabs = [open_microscope(), open_microscope()]
+  for tab in tabs { focus_on(tab, [70]) }
+  for tab in tabs { tab.click("Keep as it is") }
+  expect captions(tabs[0], 2) == captions(tabs[1], 2)
+}
+
+test "the checklist slides to the nearest of a species" {
+  tab = open_microscope()
+  tab.point_at(css("#map"), 600, 200)
+  tab.pointer_down()
+  tab.pointer_up()
+  tab.click("Frost star")
+  expect text_of(tab, ".easel h2") == "Caspar"
+}

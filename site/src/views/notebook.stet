@@ -1,0 +1,61 @@
+import codec
+import icons { Icon }
+import ../rules/drop { nearest_of }
+import ../rules/entry { Entry }
+import ../rules/optics { scale_bar }
+import ../rules/species { Species }
+import ../state/microscope
+import ../state/notebook
+
+pub view Notebook() {
+  <section class="notebook light" id="notebook" tabindex="-1" aria-label="Notebook">
+    <header>
+      <h2><a href="#notebook">"Notebook"</a></h2>
+      <p class="totals">
+        "{notebook.entries.size.with_noun("portrait", "portraits")}, "
+        "{notebook.species_found.size} of {Species.all.size} species"
+      </p>
+    </header>
+    <Checklist/>
+    if notebook.entries.size == 0 and not notebook.is_loading {
+      <p class="blank">"The pages are blank. Sweep the focus all the way through a resting creature, and its portrait comes here."</p>
+    }
+    <ul class="entries">
+      for id in notebook.newest_first {
+        entry = notebook.entries.get(id) else continue
+        <li><Card entry={entry}/></li>
+      }
+    </ul>
+  </section>
+}
+
+view Checklist() {
+  <div class="checklist" role="group" aria-label="Species to find">
+    for species in Species.all {
+      is_found = notebook.species_found.has(species)
+      <button class="plain" class.found={is_found} title="Slide to the nearest one" on.click={find(species)}>
+        <Icon name={if is_found { icons.check } else { icons.search }}/>
+        {species.title}
+        if is_found { <span class="sr-only">", found"</span> }
+      </button>
+    }
+  </div>
+}
+
+fn find(species: Species) {
+  microscope.follow(nearest_of(species, microscope.stage, microscope.time))
+  Window.scroll_to("bench")
+}
+
+view Card(entry: Entry) {
+  live bar = scale_bar(entry.width)
+
+  <div class="entry">
+    <img src={Url.picture("data:image/png;base64,{codec.base64(entry.photo)}")} alt=""/>
+    <span class="bar" style.width="{100.0 * F64(@bar) / F64(entry.width)}%"></span>
+    <small>"{@bar} µm"</small>
+    <strong>{entry.name}</strong>
+    <em>"{entry.species.title}, {entry.length} µm"</em>
+    <small>{entry.summary()}</small>
+  </div>
+}
