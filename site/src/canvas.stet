@@ -21,7 +21,15 @@ pub fn to_png(picture: Picture) -> List<u8> {
   (await blob.array_buffer()).list()
 }
 
-fn offscreen(picture: Picture) -> OffscreenCanvas {
+pub fn from_png(png: [u8]) -> Picture {
+  bitmap = await window.create_image_bitmap(Blob([Uint8Array(png)]))
+  width = u16(bitmap.width)
+  pen = OffscreenCanvas(width, width).get_context("2d") else panic("a new canvas has a 2D context")
+  pen.draw_image(bitmap, 0, 0)
+  Picture { width, bytes: pen.get_image_data(0, 0, width, width).data.list() }
+}
+
+pub fn offscreen(picture: Picture) -> OffscreenCanvas {
   canvas = OffscreenCanvas(picture.width, picture.width)
   pen = canvas.get_context("2d") else panic("a new canvas has a 2D context")
   pen.put_image_data(image_data(picture), 0, 0)

@@ -7,6 +7,9 @@ import ../rules/sitting { Sitting }
 
 live saved = storage.records<Entry>("portraits")
 
+// The id of the entry that's shown at full size.
+pub var opened: Text? = none
+
 pub live entries = @saved.all
 pub live is_loading = @saved.is_loading
 pub live newest_first = @entries.keys().sorted_by(id => (-@entries[id].taken.ms(), id))
@@ -20,4 +23,18 @@ pub action add(sitting: Sitting) {
   entry = Entry(sitting, Clock.now(), photo, depth_map)
   toasts.show("{entry.name} is in your notebook, {entry.percent_sharp}% sharp.", kind: :success)
   @saved.set(page.uuid(), entry)
+}
+
+pub fn open(id: Str) { @opened = id }
+pub fn close() { @opened = none }
+
+pub action tear_out(id: Text) {
+  overlap if running
+
+  entry = copy (@entries.get(id) else return)
+  close()
+  @saved.remove(id)
+  if await toasts.show_with_button("{entry.name}'s portrait was torn out.", "Undo") {
+    @saved.set(id, entry)
+  }
 }

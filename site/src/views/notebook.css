@@ -27,6 +27,7 @@ h2 a { color: inherit; font: inherit; text-decoration: none }
 .entries { display: grid; grid-template-columns: repeat(auto-fill, minmax(min(220px, 44%), 1fr)); gap: 32px 4%; margin: 0; padding: 0; list-style: none }
 .entry { display: grid; grid-template-columns: 100%; justify-items: center; gap: 1px; width: 100%; text-align: center; white-space: normal }
 .entry img { width: 100%; aspect-ratio: 1; border-radius: 50%; box-shadow: 0 0 0 3px var(--paper), 0 0 0 4px #a3946c }
+.entry:hover img { box-shadow: 0 0 0 3px var(--paper), 0 0 0 6px #d99a1c }
 .bar { height: 3px; margin-top: 12px; background: var(--ink) }
 .entry strong { font: 1.4rem var(--font-heading) }
 .entry em { font: italic 1rem var(--font-heading) }

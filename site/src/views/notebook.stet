@@ -1,6 +1,8 @@
 import codec
 import icons { Icon }
-import ../rules/drop { nearest_of }
+import ../rules/drop { creatures, nearest_of }
+import ../rules/creature { Creature }
+import ./entry_page { EntryPage }
 import ../rules/entry { Entry }
 import ../rules/optics { scale_bar }
 import ../rules/species { Species }
@@ -23,9 +25,12 @@ pub view Notebook() {
     <ul class="entries">
       for id in notebook.newest_first {
         entry = notebook.entries.get(id) else continue
-        <li><Card entry={entry}/></li>
+        <li><Card entry={entry} on.open={notebook.open(id)}/></li>
       }
     </ul>
+    if notebook.opened is some(id) and notebook.entries.get(id) is some(entry) {
+      <EntryPage id={id} entry={entry} on.find={find(creatures.first_where(one => one.name == entry.name) else return)}/>
+    }
   </section>
 }
 
@@ -33,7 +38,7 @@ view Checklist() {
   <div class="checklist" role="group" aria-label="Species to find">
     for species in Species.all {
       is_found = notebook.species_found.has(species)
-      <button class="plain" class.found={is_found} title="Slide to the nearest one" on.click={find(species)}>
+      <button class="plain" class.found={is_found} title="Slide to the nearest one" on.click={find(nearest_of(species, microscope.stage, microscope.time))}>
         <Icon name={if is_found { icons.check } else { icons.search }}/>
         {species.title}
         if is_found { <span class="sr-only">", found"</span> }
@@ -42,20 +47,26 @@ view Checklist() {
   </div>
 }
 
-fn find(species: Species) {
-  microscope.follow(nearest_of(species, microscope.stage, microscope.time))
+action find(creature: Creature) {
+  restart if running
+
+  microscope.follow(creature)
+  notebook.close()
+
+  // A dialog that closes scrolls back to its button, so let it go first.
+  await next_draw()
   Window.scroll_to("bench")
 }
 
-view Card(entry: Entry) {
+view Card(entry: Entry, on.open) {
   live bar = scale_bar(entry.width)
 
-  <div class="entry">
+  <button class="plain entry" aria-label="Open {entry.name}, {entry.summary()}" on.click={on.open()}>
     <img src={Url.picture("data:image/png;base64,{codec.base64(entry.photo)}")} alt=""/>
     <span class="bar" style.width="{100.0 * F64(@bar) / F64(entry.width)}%"></span>
     <small>"{@bar} µm"</small>
     <strong>{entry.name}</strong>
     <em>"{entry.species.title}, {entry.length} µm"</em>
     <small>{entry.summary()}</small>
-  </div>
+  </button>
 }

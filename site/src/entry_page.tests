@@ -1,0 +1,64 @@
+import test_tabs { BrowserTab, TestColor, becomes_true, css, wait }
+import ./helpers { captions, eyepiece, focus_on, open_microscope, text_of }
+
+with test_tabs
+
+const plate = css("#plate")
+
+fn open_portrait(depths: [Int], lens: Str = "20×") -> BrowserTab {
+  tab = open_microscope()
+  tab.click(lens)
+  focus_on(tab, depths)
+  tab.click("Keep as it is")
+  _ = captions(tab, 1)
+  tab.click(css(".entry"))
+  expect becomes_true(10s, () => on_plate(tab, 5, 5).a == 255)
+  tab
+}
+
+fn on_plate(tab: BrowserTab, x: F64, y: F64) -> TestColor {
+  zoom = tab.bounding_box(plate).width / 720.0
+  tab.color_at(plate, x * zoom, y * zoom)
+}
+
+test "on a plate, Mabel is nine and a half scale bars wide under any lens" {
+  tab = open_portrait([70], lens: each("10×", "40×"))
+
+  // The picture has 640 pixels for 224 microns, so 20 microns are 57 pixels, and 190 are 543.
+  for side in [-1.0, 1.0] {
+    expect on_plate(tab, 610.0 + side * 27.5, 662).r < 60
+    expect on_plate(tab, 610.0 + side * 29.5, 662).r > 230
+    var radius = 285.0
+    while on_plate(tab, 360.0 + side * radius, 360).g < 70 { radius -= 1.0 }
+    expect radius.is_near(271.5, 4.6)  // That's one pixel of the 10× lens.
+  }
+}
+
+test "Download saves the plate as a PNG" {
+  tab = open_portrait([70])
+  tab.click("Download")
+  expect becomes_true(10s, () => tab.downloads().size == 1)
+  file = tab.downloads()[0]
+  expect file.name == "Mabel at 20x.png" and file.body[1..4] == "PNG".bytes
+  expect file.body.be32(16) == 720 and file.body.be32(20) == 820
+}
+
+test "a portrait that's torn out can be put back" {
+  tab = open_portrait([70])
+  before = captions(tab, 1)
+  tab.click("Tear out")
+  expect text_of(tab, ".totals") == "0 portraits, 0 of 9 species"
+  tab.click("Undo")
+  expect captions(tab, 1) == before and tab.count(plate) == 0
+}
+
+test "a portrait leads back to the creature that sat for it" {
+  tab = open_portrait([70])
+  tab.click("Close")
+  tab.click("Next creature")
+  tab.click(css(".entry"))
+  tab.click("Find Mabel")
+  wait(1s)
+  expect text_of(tab, ".easel h2") == "Mabel" and tab.count(plate) == 0
+  expect tab.bounding_box(eyepiece).y >= 0.0
+}

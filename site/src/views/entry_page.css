@@ -1,0 +1,14 @@
+.page { width: min(960px, 94vw); max-width: none; max-height: 94dvh; padding: 12px; background: var(--paper); color: var(--ink) }
+.spread { display: grid; align-items: center; gap: 8px }
+canvas { width: min(100%, 78dvh); margin-inline: auto }
+.notes { display: grid; gap: 16px; padding: 12px }
+.close { position: absolute; top: 10px; right: 10px }
+h2 { font-size: 2rem; font-weight: 400 }
+hgroup p, .facts { color: var(--faded-ink); font-size: 0.85rem }
+.field-note { font: 1.15rem/1.4 var(--font-heading) }
+.row { --gap: 6px }
+.row button { border: 1px solid #bfb28d; background: #fbf6e9 }
+
+@media (min-width: 760px) {
+  .spread { grid-template-columns: minmax(0, 1fr) 390px }
+}

@@ -1,0 +1,49 @@
+// Draws a portrait as a page of the notebook, which is also the picture that's downloaded.
+import browser
+import math { tau }
+import ../canvas { offscreen }
+import ../rules/entry { Entry }
+import ../rules/optics { scale_bar }
+import ../rules/picture { Picture }
+
+pub const plate_width = 720
+pub const plate_height = 820
+
+const margin = 40
+const diameter = plate_width - 2 * margin
+const middle = plate_width / 2
+
+const paper = "#f2ead7"
+const ink = "#2c2618"
+const serif = "Palatino, Georgia, serif"
+
+pub fn draw_plate(pen: CanvasRenderingContext2D, entry: Entry, picture: Picture) {
+  pen.fill_style = paper
+  pen.fill_rect(0, 0, plate_width, plate_height)
+
+  pen.save()
+  pen.begin_path()
+  pen.arc(middle, middle, diameter / 2, 0, tau)
+  pen.clip()
+  pen.draw_image(offscreen(picture), margin, margin, diameter, diameter)
+  pen.restore()
+
+  draw_scale_bar(pen, entry)
+  write(pen, entry.name, middle, 748, "44px")
+  write(pen, "{entry.species.latin}, {entry.length} µm", middle, 784, "italic 25px")
+}
+
+fn draw_scale_bar(pen: CanvasRenderingContext2D, entry: Entry) {
+  microns = scale_bar(entry.width)
+  length = F64(diameter * microns) / F64(entry.width)
+  pen.fill_style = ink
+  pen.fill_rect(610.0 - length / 2.0, 660, length, 5)
+  write(pen, "{microns} µm", 610, 692, "22px")
+}
+
+fn write(pen: CanvasRenderingContext2D, text: Str, x: Int, y: Int, style: Str) {
+  pen.fill_style = ink
+  pen.font = "{style} {serif}"
+  pen.text_align = :center
+  pen.fill_text(text, x, y)
+}
