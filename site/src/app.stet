@@ -9,7 +9,7 @@ import ./views/focus { FocusGauge }
 
 const config = site.Config {
   base: "./",
-  wasm: ["site/src/scene/scene", "site/src/rules/sharpness"],
+  wasm: ["site/src/scene/scene", "site/src/scene/relief", "site/src/rules/sharpness"],
 }
 
 view Page() {

@@ -62,3 +62,27 @@ test "a portrait leads back to the creature that sat for it" {
   expect text_of(tab, ".easel h2") == "Mabel" and tab.count(plate) == 0
   expect tab.bounding_box(eyepiece).y >= 0.0
 }
+
+test "Depth colors a portrait by the focus that it was captured at" {
+  depth = each(33, 107)
+  tab = open_portrait([depth])
+  tab.click("Depth")
+  expect text_of(tab, ".legend span") == "32 µm | 108 µm"
+  expect becomes_true(10s, () => on_plate(tab, 5, 5).a == 255)
+  color = on_plate(tab, 360, 360)
+  expect if depth == 33 { color.r > 3 * color.b } else { color.b > 3 * color.r }
+}
+
+test "3D rocks a portrait, and the eyepiece goes on once it's closed" {
+  set_time_limit(120s)
+  tab = open_portrait([33])
+  tab.click("3D")
+
+  // This point is just outside Mabel when she's seen from straight above.
+  expect becomes_true(10s, () => on_plate(tab, 645, 360).g > 75)
+  expect becomes_true(10s, () => on_plate(tab, 645, 360).g < 40)
+  tab.press("escape")
+  tab.click("Take another")
+  focus_on(tab, [80])
+  expect text_of(tab, ".tally") == "9% sharp, from 1 frame"
+}

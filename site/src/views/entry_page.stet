@@ -7,17 +7,32 @@ import ../canvas { from_png }
 import ../rules/entry { Entry }
 import ../rules/species { field_note }
 import ../state/notebook
+import ../scene/relief { tilted, tinted_by_depth }
+import widgets/tabs
 import ./plate { draw_plate, plate_height, plate_width }
+
+table Look | label: Str {
+  portrait | "Portrait"
+  depth | "Depth"
+  relief | "3D"
+}
 
 // One portrait at full size.
 pub view EntryPage(id: Str, entry: Entry, on.find) {
+  var look = Look.portrait
+
   <dialog.Dialog class="page light" aria-label="Portrait of {entry.name}" on.close={notebook.close()}>
     <div class="spread">
-      <canvas id="plate" width={plate_width} height={plate_height} role="img" aria-label="{entry.name}, with a scale bar" on.mount={await paint(element, entry)}></canvas>
+      <canvas id="plate" width={plate_width} height={plate_height} role="img" aria-label="{entry.name}, with a scale bar" on.mount={await paint(element, entry, @look)}
+        key={@look}></canvas>
       <div class="notes">
         <button class="icon ghost close" aria-label="Close" on.click={notebook.close()}><Icon name={icons.x}/></button>
         <hgroup><h2>{entry.species.title}</h2><p>{entry.species.habit.label}</p></hgroup>
         <p class="field-note">{field_note(entry.species)}</p>
+        <tabs.Tabs id="looks" aria-label="Ways to see it" items={Look.all} selected={@look} on.select={@look = value}>
+          view label(choice) { {choice.label} }
+        </tabs.Tabs>
+        <tabs.Panel id="looks" class="explanation"><Explanation entry={entry} look={@look}/></tabs.Panel>
         <p class="facts">{entry.summary()}<br/>{locale.date_time(entry.taken)}</p>
         <div class="row">
           <button on.click={await download(entry)}><Icon name={icons.download}/>"Download"</button>
@@ -29,9 +44,30 @@ pub view EntryPage(id: Str, entry: Entry, on.find) {
   </dialog.Dialog>
 }
 
-fn paint(canvas: HTMLCanvasElement, entry: Entry) {
+view Explanation(entry: Entry, look: Look) {
+  match look {
+    :portrait => <p>"Each pixel is from the sharpest frame that you captured."</p>
+    :depth => {
+      <p>"The color is the focus that each part came from."</p>
+      <p class="legend"><span>"{entry.top} µm"</span><span>"{entry.bottom} µm"</span></p>
+    }
+    :relief => <p>"Your sweep found how deep each part lies, so the portrait can be rocked."</p>
+  }
+}
+
+fn paint(canvas: HTMLCanvasElement, entry: Entry, look: Look) {
   pen = canvas.get_context("2d") else return
-  draw_plate(pen, entry, await from_png(entry.photo))
+  photo = await from_png(entry.photo)
+  depth_map = await from_png(entry.depth_map)
+  match look {
+    :portrait => draw_plate(pen, entry, photo)
+    :depth => draw_plate(pen, entry, tinted_by_depth(photo, depth_map, entry.top, entry.bottom))
+    :relief => loop {
+      now = await Window.next_frame()
+      shift = entry.lens.pixels(0.45 * (now / 700.0).sin())
+      draw_plate(pen, entry, tilted(photo, depth_map, (entry.top + entry.bottom) / 2, shift))
+    }
+  }
 }
 
 fn download(entry: Entry) {

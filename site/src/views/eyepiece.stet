@@ -6,6 +6,7 @@ import ../rules/point { Point }
 import ../scene/scene { render }
 import ../state/microscope
 import ../rules/sitting { Sight }
+import ../state/notebook
 import ../state/studio
 import ../canvas { show }
 import ./reticle { Reticle }
@@ -58,7 +59,7 @@ fn keep_showing(canvas: HTMLCanvasElement) {
     last_frame = now
 
     (scope, time) = (microscope.scope, microscope.time)
-    if not @is_on_screen or shown == (scope, time) { continue }
+    if not @is_on_screen or notebook.is_open or shown == (scope, time) { continue }
     sight = Sight { picture: render(scope, time), scope, time }
     show(canvas, sight.picture)
     studio.see(sight)
