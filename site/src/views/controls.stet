@@ -1,6 +1,7 @@
 import icons { Icon }
 import ../rules/optics { Lens }
 import ../state/microscope
+import ../state/ruler
 
 pub view Lenses() {
   <div class="lenses" role="group" aria-label="Lenses">
@@ -18,6 +19,9 @@ pub view Lenses() {
 
 pub view Tools() {
   <div class="tools">
+    <button class="ghost small" aria-pressed={ruler.is_out} on.click={ruler.toggle()}>
+      <Icon name={icons.ruler}/>"Ruler"
+    </button>
     <button
       class="ghost small"
       aria-pressed={microscope.is_paused}

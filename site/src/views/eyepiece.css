@@ -12,6 +12,7 @@
 
 canvas { display: block; width: 100%; height: 100%; cursor: grab; touch-action: none }
 canvas:active { cursor: grabbing }
+canvas.measuring { cursor: crosshair }
 
 .shutter {
   position: absolute;

@@ -7,6 +7,7 @@ import ../scene/scene { render }
 import ../state/microscope
 import ../rules/sitting { Sight }
 import ../state/notebook
+import ../state/ruler
 import ../state/studio
 import ../canvas { show }
 import ./reticle { Reticle }
@@ -30,13 +31,14 @@ pub view Eyepiece() {
   <div class="eyepiece">
     <canvas
       id="eyepiece"
+      class.measuring={ruler.is_out}
       role="img"
       aria-label="The drop at {microscope.lens.power}×, focused {microscope.focus} microns deep"
       on.mount={await keep_showing(element)}
       on.pointerdown={press(event)}
       on.pointermove={move(event)}
       on.pointerup={lift(event)}
-      on.pointercancel={@pointers.cancel(event)}
+      on.pointercancel={cancel(event)}
       on.wheel.prevent={turn_wheel(event)}
     ></canvas>
     <Reticle/>
@@ -69,21 +71,29 @@ fn keep_showing(canvas: HTMLCanvasElement) {
 
 fn press(event: PointerEvent) {
   if event.button != 0 { return }
+  if ruler.is_out { return ruler.start(event.id, point_under(event)) }
   @pointers.press(event)
   @pinched = 1.0
 }
 
 fn move(event: PointerEvent) {
+  ruler.stretch(event.id, point_under(event))
   motion = @pointers.move(event) else return
   microscope.slide_by(Point(motion.dx, motion.dy) * (F64(field_pixels) / event.width))
   pinch(motion.scale)
 }
 
 fn lift(event: PointerEvent) {
+  ruler.release(event.id)
   was_tap = @pointers.lift(event)
   if was_tap and creature_at(point_under(event), microscope.time) is some(creature) {
     microscope.follow(creature)
   }
+}
+
+fn cancel(event: PointerEvent) {
+  ruler.release(event.id)
+  @pointers.cancel(event)
 }
 
 fn point_under(event: PointerEvent) -> Point {

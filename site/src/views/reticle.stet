@@ -2,9 +2,10 @@
 import ../rules/optics { field_pixels, field_radius, scale_bar }
 import ../rules/point { Point }
 import ../state/microscope
+import ../state/ruler
 
 pub view Reticle() {
-  <svg viewBox="0 0 {field_pixels} {field_pixels}"><NameTag/><ScaleBar/></svg>
+  <svg viewBox="0 0 {field_pixels} {field_pixels}"><NameTag/><ScaleBar/><Ruler/></svg>
 }
 
 view ScaleBar() {
@@ -36,6 +37,21 @@ view NameTag() {
         transform="rotate({@offset.angle().to_degrees().round()})"
       />
       <text x={label.x} y={label.y} dy="0.35em">{microscope.chosen.name}</text>
+    }
+  </g>
+}
+
+view Ruler() {
+  <g class="ruler">
+    if ruler.ends is some((from, to)) and ruler.microns is some(microns) {
+      (start, end) = (microscope.scope.to_eyepiece(from), microscope.scope.to_eyepiece(to))
+      middle = (start + end) / 2.0
+      <line x1={start.x} y1={start.y} x2={end.x} y2={end.y}/>
+      <circle cx={start.x} cy={start.y} r="4"/>
+      <circle cx={end.x} cy={end.y} r="4"/>
+      <text x={middle.x} y={middle.y} dy="-0.6em">"{microns.to_fixed(0)} µm"</text>
+    } else if ruler.is_out {
+      <text x={field_radius} y="620">"Drag across something to measure it"</text>
     }
   </g>
 }
