@@ -3,6 +3,7 @@ import widgets/toasts
 import ./views/notebook { Notebook }
 import ./views/controls { Lenses, Tools }
 import ./views/easel { Easel }
+import ./views/keys
 import ./views/map { DropMap }
 import ./views/eyepiece { Eyepiece }
 import ./views/focus { FocusGauge }
@@ -13,7 +14,7 @@ const config = site.Config {
 }
 
 view Page() {
-  <main class="dark">
+  <main class="dark" on.keydown={keys.press(event)}>
     <div class="bench" id="bench">
       <div class="left">
         <header>
@@ -31,6 +32,7 @@ view Page() {
       <Easel/>
     </div>
     <Notebook/>
+    <keys.Help/>
     <toasts.ToastList/>
   </main>
 }

@@ -53,4 +53,5 @@ pub fn follow(creature: Creature) {
   @is_following = true
 }
 
+pub fn toggle_following() { @is_following = not @is_following }
 pub fn follow_next() { follow(creature_after(@chosen)) }

@@ -16,7 +16,8 @@ h2 { font-size: 1.7rem; line-height: 1.1 }
 .resting { background: #cfe3bf; color: #24501c }
 
 footer { display: flex; justify-content: space-between; gap: 4px; padding-top: 12px; border-top: 1px solid #d6caa9 }
-footer button { padding-inline: 4px; border: 0; background: none; box-shadow: none }
+footer button { border: 0; background: none; box-shadow: none }
+footer button:hover, footer [aria-pressed="true"] { background: #e2d6b6; color: inherit }
 
 figure { margin: 0 }
 .tally { margin-top: 8px; color: var(--faded-ink); font-size: 0.8rem; text-align: center; font-variant-numeric: tabular-nums }

@@ -15,11 +15,11 @@ pub view Easel() {
     <footer>
       <button
         class="small"
-        disabled={microscope.is_following}
-        on.click={microscope.follow(microscope.chosen)}
+        aria-pressed={microscope.is_following}
+        on.click={microscope.toggle_following()}
       >
         <Icon name={icons.locate_fixed}/>
-        if microscope.is_following { "Following" } else { "Follow" }
+        "Follow"
       </button>
       <button class="small" on.click={microscope.follow_next()}>
         "Next creature"<Icon name={icons.arrow_right}/>

@@ -25,7 +25,7 @@ const pinch_per_lens = 1.6
 
 var pointers = gestures.Pointers.new()
 var pinched = 1.0
-var is_on_screen = true
+pub var is_on_screen = true
 
 pub view Eyepiece() {
   <div class="eyepiece">

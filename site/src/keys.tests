@@ -1,0 +1,49 @@
+import test_tabs { css, wait }
+import ./helpers { captions, frame, is_green_at, open_microscope, text_of }
+
+with test_tabs
+
+test "a portrait can be made by holding an arrow key" {
+  tab = open_microscope()
+  tab.press("q")
+  tab.key_down("down")
+  for _ in 0..4 {
+    wait(frame)
+    tab.key_repeat("down")
+  }
+
+  tab.key_up("down")
+  wait(frame)
+  tab.press("k")
+  tab.press("k")
+  wait(1s)
+
+  // The frames at 64 to 72 microns have seen 19 of 77 depths.
+  expect captions(tab, 1) == ["20 µm Mabel Lantern globe, 190 µm 10× · 5 frames · 24% sharp"]
+}
+
+test "an arrow takes one step, and not two, while the slider has the keyboard" {
+  tab = open_microscope()
+  tab.press_in("Focus", "up")
+  expect text_of(tab, ".reading") == "60 µm" and tab.value("Focus") == "60"
+}
+
+test "keys slide the stage, and stop at the last lens" {
+  tab = open_microscope()
+  for _ in 0..6 { tab.press("d") }
+  wait(frame)
+  expect is_green_at(tab, 180, 300) and not is_green_at(tab, 360, 360)
+  for _ in 0..3 { tab.press("e") }
+  expect text_of(tab, ".lens[aria-pressed=true]") == "40×"
+}
+
+test "keys leave the microscope alone while Help is open" {
+  tab = open_microscope()
+  tab.click("Help")
+  expect tab.has_text(css("dialog"), "Focus deeper")
+  tab.press("n")
+  tab.click("Back to the drop")
+  expect text_of(tab, ".easel h2") == "Mabel"
+  tab.press("n")
+  expect text_of(tab, ".easel h2") == "Iris"
+}

@@ -1,0 +1,4 @@
+.help { width: min(760px, 94vw); max-width: none; background: var(--paper); color: var(--ink) }
+.columns { --column-width: 12rem }
+h2 { font-size: 1.8rem; font-weight: 400 }
+li + li { margin-top: 0.7em }

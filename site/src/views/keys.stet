@@ -1,0 +1,69 @@
+// The keyboard, and the help sheet that lists it.
+import widgets/dialog
+import widgets/shortcuts { Command }
+import ../rules/point { Point }
+import ../state/microscope
+import ../state/ruler
+import ../state/studio
+import ./eyepiece
+
+type Deed = focus(microns: F64) | slide(Point) | change_lens(steps: Int) | next | follow | keep | measure | pause | help
+
+const commands: List<Command<Deed>> = [
+  Command { id: :focus(-2), label: "Focus shallower", keys: "up" },
+  Command { id: :focus(2), label: "Focus deeper", keys: "down" },
+  Command { id: :change_lens(-1), label: "Weaker lens", keys: "q" },
+  Command { id: :change_lens(1), label: "Stronger lens", keys: "e" },
+  Command { id: :slide(Point(0, 30)), label: "Look up", keys: "w" },
+  Command { id: :slide(Point(30, 0)), label: "Look left", keys: "a" },
+  Command { id: :slide(Point(0, -30)), label: "Look down", keys: "s" },
+  Command { id: :slide(Point(-30, 0)), label: "Look right", keys: "d" },
+  Command { id: :next, label: "Next creature", keys: "n" },
+  Command { id: :follow, label: "Follow", keys: "f" },
+  Command { id: :keep, label: "Keep as it is", keys: "k" },
+  Command { id: :measure, label: "Ruler", keys: "r" },
+  Command { id: :pause, label: "Pause", keys: "p" },
+  Command { id: :help, label: "Help", keys: "?" },
+]
+
+var listener = shortcuts.Listener()
+var shows_help = false
+
+// While someone is far down the notebook, the arrows are left to scroll it.
+pub fn press(event: KeyEvent) {
+  if not eyepiece.is_on_screen { return }
+  match @listener.press(event, commands) else return {
+    :focus(microns) => microscope.turn_focus(microns)
+    :slide(pixels) => microscope.slide_by(pixels)
+    :change_lens(steps) => microscope.step_lens(steps)
+    :next => microscope.follow_next()
+    :follow => microscope.toggle_following()
+    :keep => studio.finish()
+    :measure => ruler.toggle()
+    :pause => microscope.toggle_pause()
+    :help => show_help()
+  }
+}
+
+pub fn show_help() { @shows_help = true }
+
+pub view Help() {
+  if @shows_help {
+    <dialog.Dialog class="help light" aria-label="Help" on.close={@shows_help = false}>
+      <div class="columns">
+        <div class="stack wide">
+          <h2>"Making a portrait"</h2>
+          <ol>
+            <li>"Drag the water to slide the stage. Click a creature, and the stage follows it."</li>
+            <li>"Pick a lens. A stronger one shows finer detail, but a thinner slice of it."</li>
+            <li>"When the creature rests, sweep the focus through its band on the slider. Only what the eyepiece shows is captured, so a hurried sweep leaves gaps to go back for."</li>
+            <li>"When the band is all gold, the portrait goes into your notebook. One that's cut short goes in too, if it's at least half done."</li>
+          </ol>
+          <p>"If they won't sit for long enough, Pause holds the whole drop still."</p>
+          <button class="primary" on.click={@shows_help = false}>"Back to the drop"</button>
+        </div>
+        <shortcuts.Sheet class="wide-only" commands={commands}/>
+      </div>
+    </dialog.Dialog>
+  }
+}
