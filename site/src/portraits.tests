@@ -88,3 +88,23 @@ test "sliding up to a creature and focusing chooses it, unless another is being 
   focus_on(tab, [90])
   expect text_of(tab, ".easel h2") == "Iris"
 }
+
+test "a sweep ends when its sitter is swapped, even while the eyepiece is scrolled away" {
+  tab = open_microscope()
+  focus_on(tab, [70])
+  tab.resize(390, 160)
+  tab.focus("Next creature")
+  wait(1s)
+  tab.click("Next creature")
+  wait(frame)
+  expect tab.bounding_box(eyepiece).y + tab.bounding_box(eyepiece).height < 0.0
+  expect text_of(tab, ".easel h2, .tally") == "Iris | No frames yet"
+}
+
+test "nobody is told to wait for a rest that can't come" {
+  tab = open_microscope()
+  tab.click("Next creature")
+  tab.click("Pause")
+  wait(1s)
+  expect text_of(tab, ".advice") == "Iris was paused on the move. Unpause, and wait for a rest."
+}

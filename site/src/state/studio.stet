@@ -14,6 +14,9 @@ pub var sitting: Sitting? = none
 pub var is_finished = false
 pub live is_gathering = @sitting is not none and not @is_finished
 
+// Whether the sitter is still in the same rest, under the same lens.
+pub live is_current = not (@sitting?.is_over(microscope.lens, microscope.time) else true)
+
 var last_focus: Depth? = none
 
 // This is the only way that a frame gets into a portrait.
@@ -21,7 +24,7 @@ pub fn see(sight: Sight) {
   has_turned = @last_focus is some(before) and before != sight.scope.focus
   @last_focus = sight.scope.focus
   if has_turned { choose_whoever_is_centered(sight) }
-  end_if_interrupted(sight)
+  end_if_interrupted()
   if has_turned { begin_if_free(sight) }
   gather(sight)
 }
@@ -46,10 +49,11 @@ fn choose_whoever_is_centered(sight: Sight) {
   microscope.choose(creature_at(sight.scope.stage, sight.time) else return)
 }
 
-fn end_if_interrupted(sight: Sight) {
+// The drop lives on while nothing is being shown, so this is called at every tick of its clock.
+pub fn end_if_interrupted() {
   current = @sitting else return
-  is_abandoned = current.creature != microscope.chosen or current.lens != sight.scope.lens
-  if @is_gathering and (is_abandoned or current.is_over(sight.scope.lens, sight.time)) {
+  is_abandoned = current.creature != microscope.chosen or current.lens != microscope.lens
+  if @is_gathering and (is_abandoned or not @is_current) {
     if current.percent_sharp() >= percent_worth_keeping {
       finish()
     } else if not is_abandoned {
@@ -62,7 +66,7 @@ fn end_if_interrupted(sight: Sight) {
 }
 
 fn begin_if_free(sight: Sight) {
-  if @sitting is some(sitting) and not sitting.is_over(sight.scope.lens, sight.time) { return }
+  if @is_current { return }
   @sitting = Sitting.begin(microscope.chosen, sight) else return
   @is_finished = false
 }

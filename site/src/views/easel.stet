@@ -10,7 +10,7 @@ pub view Easel() {
   <section class="easel light" aria-label="Chosen creature">
     <Identity/>
     <Portrait/>
-    <p class="advice" role="status">{advice.advice}</p>
+    <p class="advice" role="status">{advice.next_step}</p>
     <Actions/>
     <footer>
       <button

@@ -58,6 +58,7 @@ fn keep_showing(canvas: HTMLCanvasElement) {
     now = await Window.next_frame()
     if now - last_frame < shortest_frame { continue }
     microscope.advance((now.floor() - last_frame.floor()).to_int_clamped(0, longest_frame))
+    studio.end_if_interrupted()
     last_frame = now
 
     (scope, time) = (microscope.scope, microscope.time)

@@ -26,10 +26,9 @@ pub view FocusGauge() {
 // The depths that the chosen creature takes up. Those that its portrait has seen are gold.
 view Band() {
   live layer = layer_of(microscope.chosen, microscope.time)
-  live is_current = not (studio.sitting?.is_over(microscope.lens, microscope.time) else true)
 
   <Stripe class="band" layer={@layer}/>
-  if @is_current and studio.sitting is some(sitting) {
+  if studio.is_current and studio.sitting is some(sitting) {
     for seen in sitting.seen_layers() key seen.top { <Stripe class="seen" layer={seen}/> }
   }
 }
