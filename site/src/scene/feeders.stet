@@ -6,7 +6,7 @@ import ./light { amber, glass, gold, ice, lime, pearl, rose, ruby, teal, violet 
 const foot = Place(-96, 0, 0)
 
 pub fn paint_bell(edit brush: Brush, edit body: Body) {
-  body.lean(edit brush, along: -0.12, extent: 50)
+  body.lean(edit brush, along: -0.12, extent: 62)
   shrunk = flinch(body)
   base = Place(8.0 - 70.0 * shrunk, 0, 0)
   brush.bead(foot, 4, glass * 1.5)

@@ -72,6 +72,16 @@ test "a portrait takes its parts from many depths, and is sharper than the middl
     )
 }
 
+// Otherwise a portrait could be called 100% sharp with a part that was never in focus.
+test "nothing of a creature is sharp above or below its layer" {
+  set_time_limit(120s)
+  creature = Creature { ..each(creatures), head_start: 0 }
+  layer = layer_of(creature, 0)
+  for focus in [layer.top - 5, layer.bottom + 5] {
+    expect crisp_pixels(alone(creature, :high, focus).picture) == 0
+  }
+}
+
 fn crisp_pixels(picture: Picture) -> Int { sharpness_of(picture).count(score => score > 5_000) }
 
 test "what shows depends on the time, and not on what was looked at before" {
