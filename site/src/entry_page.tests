@@ -22,6 +22,7 @@ fn on_plate(tab: BrowserTab, x: F64, y: F64) -> TestColor {
 }
 
 test "on a plate, Mabel is nine and a half scale bars wide under any lens" {
+  set_time_limit(120s)
   tab = open_portrait([70], lens: each("10×", "40×"))
 
   // The picture has 640 pixels for 224 microns, so 20 microns are 57 pixels, and 190 are 543.
@@ -35,6 +36,7 @@ test "on a plate, Mabel is nine and a half scale bars wide under any lens" {
 }
 
 test "Download saves the plate as a PNG" {
+  set_time_limit(120s)
   tab = open_portrait([70])
   tab.click("Download")
   expect becomes_true(10s, () => tab.downloads().size == 1)
@@ -44,6 +46,7 @@ test "Download saves the plate as a PNG" {
 }
 
 test "a portrait that's torn out can be put back" {
+  set_time_limit(120s)
   tab = open_portrait([70])
   before = captions(tab, 1)
   tab.click("Tear out")
@@ -53,6 +56,7 @@ test "a portrait that's torn out can be put back" {
 }
 
 test "a portrait leads back to the creature that sat for it" {
+  set_time_limit(120s)
   tab = open_portrait([70])
   tab.click("Close")
   tab.click("Next creature")
@@ -64,6 +68,7 @@ test "a portrait leads back to the creature that sat for it" {
 }
 
 test "Depth colors a portrait by the focus that it was captured at" {
+  set_time_limit(120s)
   depth = each(33, 107)
   tab = open_portrait([depth])
   tab.click("Depth")

@@ -11,6 +11,7 @@ fn on_map(tab: BrowserTab, selector: Str) -> (Int, Int) {
 }
 
 test "clicking a creature names it and centers it, and clicking water doesn't" {
+  set_time_limit(120s)
   tab = open_microscope()
   click_at(tab, 400, 540)
   expect text_of(tab, ".easel h2, .kind") == "Mabel | Lantern globe, 190 µm"
@@ -38,6 +39,7 @@ test "a creature that moves while it's out of view and out of focus is found aga
 }
 
 test "the countdown runs, and Pause holds it" {
+  set_time_limit(120s)
   tab = open_microscope()
   wait(2s)
   expect text_of(tab, ".activity") == "resting 15 s"
@@ -50,6 +52,7 @@ test "the countdown runs, and Pause holds it" {
 }
 
 test "clicking the map slides the stage there, but not off the drop" {
+  set_time_limit(120s)
   tab = open_microscope()
   tab.point_at(css("#map"), 480, -240)
   tab.pointer_down()

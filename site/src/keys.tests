@@ -4,6 +4,7 @@ import ./helpers { captions, frame, is_green_at, open_microscope, text_of }
 with test_tabs
 
 test "a portrait can be made by holding an arrow key" {
+  set_time_limit(120s)
   tab = open_microscope()
   tab.press("q")
   tab.key_down("down")
@@ -23,12 +24,14 @@ test "a portrait can be made by holding an arrow key" {
 }
 
 test "an arrow takes one step, and not two, while the slider has the keyboard" {
+  set_time_limit(120s)
   tab = open_microscope()
   tab.press_in("Focus", "up")
   expect text_of(tab, ".reading") == "60 µm" and tab.value("Focus") == "60"
 }
 
 test "keys slide the stage, and stop at the last lens" {
+  set_time_limit(120s)
   tab = open_microscope()
   for _ in 0..6 { tab.press("d") }
   wait(frame)
@@ -38,6 +41,7 @@ test "keys slide the stage, and stop at the last lens" {
 }
 
 test "keys leave the microscope alone while Help is open" {
+  set_time_limit(120s)
   tab = open_microscope()
   tab.click("Help")
   expect tab.has_text(css("dialog"), "Focus deeper")

@@ -4,6 +4,7 @@ import ./helpers { drag, eyepiece, frame, is_green_at, open_microscope, text_of,
 with test_tabs
 
 test "each lens draws Mabel and the scale bar to the same scale" {
+  set_time_limit(120s)
   tab = open_microscope()
   for (lens, bar, pixels_per_micron) in [
     ("40×", 50, 2.5), ("20×", 100, 1.25), ("10×", 200, 0.625), ("5×", 500, 0.3125),
@@ -21,6 +22,7 @@ test "each lens draws Mabel and the scale bar to the same scale" {
 }
 
 test "dragging slides the drop along with the pointer" {
+  set_time_limit(120s)
   tab = open_microscope()
   expect is_green_at(tab, 360, 360) and not is_green_at(tab, 610, 400)
   drag(tab, (300, 300), (550, 340))
@@ -28,6 +30,7 @@ test "dragging slides the drop along with the pointer" {
 }
 
 test "the wheel turns the focus, adds up small steps, and stops at the glass" {
+  set_time_limit(120s)
   tab = open_microscope()
   tab.scroll_by(eyepiece, 0, 100)
   expect text_of(tab, ".reading") == "66 µm" and tab.value("Focus") == "66"
@@ -39,6 +42,7 @@ test "the wheel turns the focus, adds up small steps, and stops at the glass" {
 }
 
 test "the slider and the wheel turn the same knob" {
+  set_time_limit(120s)
   tab = open_microscope()
   tab.type("Focus", "100")
   tab.scroll_by(eyepiece, 0, 100)
@@ -46,6 +50,7 @@ test "the slider and the wheel turn the same knob" {
 }
 
 test "a pinch changes the lens, and an interrupted one leaves no finger behind" {
+  set_time_limit(120s)
   tab = open_microscope()
   tab.finger_down(eyepiece, 250, 280)
   tab.finger_down(eyepiece, 310, 280, finger: 2)

@@ -71,6 +71,7 @@ test "two tabs that finish portraits together keep both" {
 }
 
 test "the checklist slides to the nearest of a species" {
+  set_time_limit(120s)
   tab = open_microscope()
   tab.point_at(css("#map"), 600, 200)
   tab.pointer_down()

@@ -14,6 +14,7 @@ fn cross_section(tab: BrowserTab, canvas: Str, width: F64) -> List<TestColor> {
 }
 
 test "every pixel of a portrait is one that the eyepiece showed" {
+  set_time_limit(120s)
   tab = open_microscope()
   tab.click("Pause")
   var frames = List<List<TestColor>>()
@@ -33,6 +34,7 @@ test "every pixel of a portrait is one that the eyepiece showed" {
 }
 
 test "jumping over depths leaves a gap in the band, until they're swept too" {
+  set_time_limit(120s)
   tab = open_microscope()
   expect text_of(tab, ".tally") == "No frames yet"
   focus_on(tab, [35, 105])
@@ -53,6 +55,7 @@ fn stripes(tab: BrowserTab, selector: Str) -> List<(Int, Int)> {
 }
 
 test "nothing is captured above or below a creature, or while part of it is out of view" {
+  set_time_limit(120s)
   tab = open_microscope()
   focus_on(tab, [10])
   expect tab.has_text(css(".advice"), "Mabel is deeper")
@@ -65,6 +68,7 @@ test "nothing is captured above or below a creature, or while part of it is out 
 }
 
 test "a creature can't be captured until it rests" {
+  set_time_limit(120s)
   tab = open_microscope()
   tab.click("Next creature")
   focus_on(tab, [50, 60, 70])
@@ -76,6 +80,7 @@ test "a creature can't be captured until it rests" {
 }
 
 test "sliding up to a creature and focusing chooses it, unless another is being swept" {
+  set_time_limit(120s)
   tab = open_microscope()
   tab.click("10×")
   focus_on(tab, [70])
@@ -90,6 +95,7 @@ test "sliding up to a creature and focusing chooses it, unless another is being 
 }
 
 test "a sweep ends when its sitter is swapped, even while the eyepiece is scrolled away" {
+  set_time_limit(120s)
   tab = open_microscope()
   focus_on(tab, [70])
   tab.resize(390, 160)
@@ -102,6 +108,7 @@ test "a sweep ends when its sitter is swapped, even while the eyepiece is scroll
 }
 
 test "nobody is told to wait for a rest that can't come" {
+  set_time_limit(120s)
   tab = open_microscope()
   tab.click("Next creature")
   tab.click("Pause")

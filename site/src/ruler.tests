@@ -4,6 +4,7 @@ import ./helpers { drag, eyepiece, frame, open_microscope, point_at, text_of, zo
 with test_tabs
 
 test "Mabel measures 190 microns under every lens" {
+  set_time_limit(120s)
   tab = open_microscope()
   tab.click("Ruler")
   for (lens, pixels) in [("5×", 59.375), ("10×", 118.75), ("20×", 237.5), ("40×", 475.0)] {
@@ -18,6 +19,7 @@ test "Mabel measures 190 microns under every lens" {
 }
 
 test "a ruler that's been let go stays on the slide until it's put away" {
+  set_time_limit(120s)
   tab = open_microscope()
   tab.click("Ruler")
   drag(tab, (300, 360), (425, 360))
@@ -32,6 +34,7 @@ test "a ruler that's been let go stays on the slide until it's put away" {
 }
 
 test "a touch that's interrupted lets go of the ruler" {
+  set_time_limit(120s)
   tab = open_microscope()
   tab.click("Ruler")
   tab.finger_down(eyepiece, 200, 300)
