@@ -25,6 +25,7 @@ h1, h2, h3 { font-family: var(--font-heading); font-weight: 400 }
 }
 
 .left { display: contents }
+.hint { display: none; color: #8a9b9f; font-size: 0.8rem; text-align: center }
 .left header { grid-area: title }
 .left h1 { font-size: 1.6rem; line-height: 1.05; color: var(--paper) }
 .left h1 em { color: var(--brass) }
@@ -38,7 +39,7 @@ h1, h2, h3 { font-family: var(--font-heading); font-weight: 400 }
 
 @media (min-width: 1100px) {
   .bench {
-    grid-template: "left eyepiece focus easel" / 236px minmax(0, clamp(440px, 100dvh - 110px, 860px)) 52px 290px;
+    grid-template: "left eyepiece focus easel" / 230px minmax(0, clamp(440px, 100dvh - 110px, 860px)) 52px 290px;
     min-height: calc(100dvh - 76px);
     padding-inline: 24px;
     column-gap: max(10px, 5vw - 54px);
@@ -46,5 +47,5 @@ h1, h2, h3 { font-family: var(--font-heading); font-weight: 400 }
 
   .left { grid-area: left; display: flex; flex-direction: column; gap: 20px }
   .left h1 { font-size: 2.6rem }
-  .left h1 em { display: block }
+  .left h1 em, .hint { display: block }
 }

@@ -26,6 +26,7 @@ view Page() {
         <Lenses/>
         <DropMap/>
         <Tools/>
+        <p class="hint">"Drag the water to look around."<br/>"Click a creature to follow it."</p>
       </div>
       <Eyepiece/>
       <FocusGauge/>

@@ -49,6 +49,17 @@ test "the slider and the wheel turn the same knob" {
   expect text_of(tab, ".reading") == "104 µm" and tab.value("Focus") == "104"
 }
 
+test "the focus follows the slider while it's held, and lower is deeper" {
+  set_time_limit(120s)
+  tab = open_microscope()
+  (slider, water) = (tab.bounding_box(css("#focus")), tab.bounding_box(css(".gauge .water")))
+  for step, depth in [62, 35, 105] {
+    tab.point_at(css("#focus"), 26, water.y - slider.y + water.height * F64(depth) / 140.0)
+    if step == 0 { tab.pointer_down() }
+    expect text_of(tab, ".reading") == "{depth} µm"
+  }
+}
+
 test "a pinch changes the lens, and an interrupted one leaves no finger behind" {
   set_time_limit(120s)
   tab = open_microscope()

@@ -104,7 +104,7 @@ pub fn creature_after(creature: Creature) -> Creature {
 
 pub fn nearest_of(species: Species, point: Point, time: Size) -> Creature {
   creatures
-    .filter(creature => creature.species == species)
-    .min_by(creature => creature.pose(time).center.distance_to(point))
+      .filter(creature => creature.species == species)
+      .min_by(creature => creature.pose(time).center.distance_to(point))
     else panic("the drop has every species")
 }

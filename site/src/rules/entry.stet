@@ -23,7 +23,12 @@ pub data Entry {
 
 pub Entry is Json
 
-pub fn Entry.new(sitting: Sitting, taken: Moment, take photo: List<u8>, take depth_map: List<u8>) -> Entry {
+pub fn Entry.new(
+  sitting: Sitting,
+  taken: Moment,
+  take photo: List<u8>,
+  take depth_map: List<u8>,
+) -> Entry {
   Entry {
     name: sitting.creature.name,
     species: sitting.creature.species,

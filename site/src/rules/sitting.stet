@@ -88,7 +88,8 @@ pub fn Sitting.portrait(self) -> Picture {
 
 // Each pixel's shade of gray is the focus at which that pixel of the portrait was captured.
 pub fn Sitting.depth_map(self) -> Picture {
-  grays = List.filled_by(@stack.pixels.size, at => 0xff00_0000 + u32(@stack.depth_at(at)) * 0x01_01_01)
+  grays =
+    List.filled_by(@stack.pixels.size, at => 0xff00_0000 + u32(@stack.depth_at(at)) * 0x01_01_01)
   Picture.from_pixels(grays, frame_width(@creature, @lens))
 }
 

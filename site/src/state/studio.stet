@@ -1,10 +1,10 @@
 // Watches what the eyepiece shows, and gathers it into a portrait while the focus is turned.
+import widgets/toasts
 import ../rules/drop { creature_at }
 import ../rules/optics { Depth }
 import ../rules/sitting { Sight, Sitting, obstacle }
 import ./microscope
 import ./notebook
-import widgets/toasts
 
 // A sweep that's cut short is kept if it's at least this sharp. Less is usually idle focusing.
 const percent_worth_keeping = 50

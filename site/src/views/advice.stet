@@ -8,12 +8,14 @@ pub live next_step = {
   match obstacle(microscope.chosen, microscope.scope, microscope.time) {
     some(:out_of_view) if microscope.is_following => "Sliding over to {name}…"
     some(:out_of_view) => "{name} isn't wholly in view. Slide the stage, or press Follow."
-    some(:moving) if microscope.is_paused => "{name} was paused on the move. Unpause, and wait for a rest."
+    some(:moving) if microscope.is_paused =>
+      "{name} was paused on the move. Unpause, and wait for a rest."
     some(:moving) => "{name} won't hold still. Wait for the next rest, and then sweep."
-    _ if studio.is_current and studio.is_finished => "It's in your notebook. Try another lens or creature."
+    _ if studio.is_current and studio.is_finished =>
+      "It's in your notebook. Try another lens or creature."
     some(:focus_too_shallow) => "{name} is deeper than this. Focus toward the lit band."
     some(:focus_too_deep) => "{name} is shallower than this. Focus toward the lit band."
     none if studio.is_current => "Keep sweeping, both ways, until the whole band is gold."
-    none => "Sweep the focus through {name}: drag its slider, or scroll over the eyepiece."
+    none => "Sweep the focus through {name}, with the slider or the mouse wheel."
   }
 }

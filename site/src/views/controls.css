@@ -21,7 +21,7 @@
   color: #1c1505;
   font-weight: 700;
   text-align: center;
-  filter: saturate(0.35) brightness(0.68);
+  filter: saturate(0.35) brightness(0.76);
   transition: height 0.2s, filter 0.2s;
 }
 
@@ -33,4 +33,5 @@
 .lens-high { --length: 72px; --band: #3f93e0 }
 
 .tools { grid-area: tools; display: flex; flex-wrap: wrap; justify-content: center; gap: 2px }
+.tools button { padding-inline: 8px }
 .tools [aria-pressed="true"] { background: var(--brass); color: #1c1505 }

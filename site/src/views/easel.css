@@ -10,7 +10,7 @@
 }
 
 header { display: grid; grid-template-columns: 1fr auto; align-items: center }
-h2 { font-size: 1.7rem; line-height: 1.1 }
+h2 { margin: 0; font-size: 1.7rem; line-height: 1.1 }
 .kind { grid-column: 1 / -1; color: var(--faded-ink); font: italic 1.05rem var(--font-heading) }
 .activity { padding: 2px 9px; border-radius: 1em; background: #f0d3b0; color: #74390a; font-size: 0.78rem; font-variant-numeric: tabular-nums }
 .resting { background: #cfe3bf; color: #24501c }

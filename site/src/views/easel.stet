@@ -82,6 +82,8 @@ view Actions() {
     <button class="small" disabled={studio.sitting is none} on.click={studio.start_over()}>
       if studio.is_finished { "Take another" } else { "Start over" }
     </button>
-    <button class="small" disabled={not studio.is_gathering} on.click={studio.finish()}>"Keep as it is"</button>
+    <button class="small" disabled={not studio.is_gathering} on.click={studio.finish()}>
+      "Keep as it is"
+    </button>
   </div>
 }

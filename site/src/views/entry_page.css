@@ -6,7 +6,7 @@ canvas { width: min(100%, 78dvh); margin-inline: auto }
 h2 { font-size: 2rem; font-weight: 400 }
 hgroup p, .facts { color: var(--faded-ink); font-size: 0.85rem }
 .field-note { font: 1.15rem/1.4 var(--font-heading) }
-.explanation { min-height: 3rem; margin: 0; padding: 0; font-size: 0.85rem }
+.explanation { min-height: 3.4rem; margin: 0; padding: 0; font-size: 0.85rem }
 .legend { display: flex; justify-content: space-between; margin-top: 4px; padding: 1px 8px; border-radius: 4px; background: linear-gradient(to right, #ff7219, #3fff8c, #3f72ff); color: #000 }
 .row { --gap: 6px }
 .row button { border: 1px solid #bfb28d; background: #fbf6e9 }

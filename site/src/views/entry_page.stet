@@ -2,37 +2,61 @@ import browser
 import icons { Icon }
 import locale
 import widgets/dialog
+import widgets/tabs
 import widgets/toasts
 import ../canvas { from_png }
 import ../rules/entry { Entry }
 import ../rules/species { field_note }
 import ../state/notebook
 import ../scene/relief { tilted, tinted_by_depth }
-import widgets/tabs
 import ./plate { draw_plate, plate_height, plate_width }
+
+// A portrait knows only one depth for each pixel, so it tears if it's rocked much further.
+const steepest_tilt = 0.26
 
 table Look | label: Str {
   portrait | "Portrait"
-  depth | "Depth"
-  relief | "3D"
+  depth    | "Depth"
+  relief   | "3D"
 }
 
 // One portrait at full size.
 pub view EntryPage(id: Str, entry: Entry, on.find) {
   var look = Look.portrait
 
-  <dialog.Dialog class="page light" aria-label="Portrait of {entry.name}" on.close={notebook.close()}>
+  <dialog.Dialog
+    class="page light"
+    aria-label="Portrait of {entry.name}"
+    on.close={notebook.close()}
+  >
     <div class="spread">
-      <canvas id="plate" width={plate_width} height={plate_height} role="img" aria-label="{entry.name}, with a scale bar" on.mount={await paint(element, entry, @look)}
-        key={@look}></canvas>
+      <canvas
+        id="plate"
+        width={plate_width}
+        height={plate_height}
+        role="img"
+        aria-label="{entry.name}, with a scale bar"
+        on.mount={await paint(element, entry, @look)}
+        key={@look}
+      ></canvas>
       <div class="notes">
-        <button class="icon ghost close" aria-label="Close" on.click={notebook.close()}><Icon name={icons.x}/></button>
+        <button class="icon ghost close" aria-label="Close" on.click={notebook.close()}>
+          <Icon name={icons.x}/>
+        </button>
         <hgroup><h2>{entry.species.title}</h2><p>{entry.species.habit.label}</p></hgroup>
         <p class="field-note">{field_note(entry.species)}</p>
-        <tabs.Tabs id="looks" aria-label="Ways to see it" items={Look.all} selected={@look} on.select={@look = value}>
+        <tabs.Tabs
+          id="looks"
+          aria-label="Ways to see it"
+          items={Look.all}
+          selected={@look}
+          on.select={@look = value}
+        >
           view label(choice) { {choice.label} }
         </tabs.Tabs>
-        <tabs.Panel id="looks" class="explanation"><Explanation entry={entry} look={@look}/></tabs.Panel>
+        <tabs.Panel id="looks" class="explanation">
+          <Explanation entry={entry} look={@look}/>
+        </tabs.Panel>
         <p class="facts">{entry.summary()}<br/>{locale.date_time(entry.taken)}</p>
         <div class="row">
           <button on.click={await download(entry)}><Icon name={icons.download}/>"Download"</button>
@@ -64,7 +88,7 @@ fn paint(canvas: HTMLCanvasElement, entry: Entry, look: Look) {
     :depth => draw_plate(pen, entry, tinted_by_depth(photo, depth_map, entry.top, entry.bottom))
     :relief => loop {
       now = await Window.next_frame()
-      shift = entry.lens.pixels(0.45 * (now / 700.0).sin())
+      shift = entry.lens.pixels(steepest_tilt * (now / 700.0).sin())
       draw_plate(pen, entry, tilted(photo, depth_map, (entry.top + entry.bottom) / 2, shift))
     }
   }

@@ -41,9 +41,9 @@ pub view Eyepiece() {
       on.pointercancel={cancel(event)}
       on.wheel.prevent={turn_wheel(event)}
     ></canvas>
-    <Reticle/>
     // A new key replays the shadow of the lens swinging into place.
     <div class="shutter" key={microscope.lens}></div>
+    <Reticle/>
   </div>
 }
 

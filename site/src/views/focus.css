@@ -29,18 +29,18 @@ input::-webkit-slider-thumb {
   inline-size: var(--thumb);
   block-size: 52px;
   margin: 0;
-  border: 3px solid var(--brass);
+  border: 3px solid var(--paper);
   border-block-width: 9px;
   border-radius: 5px;
   background: #fff2;
-  box-shadow: 0 2px 8px #000;
+  box-shadow: 0 0 0 1px #000, inset 0 0 0 1px #000, 0 2px 8px #000;
 }
 
 input::-moz-range-thumb {
   box-sizing: border-box;
   inline-size: var(--thumb);
   block-size: 52px;
-  border: 3px solid var(--brass);
+  border: 3px solid var(--paper);
   border-radius: 5px;
   background: #fff2;
 }

@@ -7,7 +7,16 @@ import ../state/ruler
 import ../state/studio
 import ./eyepiece
 
-type Deed = focus(microns: F64) | slide(Point) | change_lens(steps: Int) | next | follow | keep | measure | pause | help
+type Deed =
+  | focus(microns: F64)
+  | slide(Point)
+  | change_lens(steps: Int)
+  | next
+  | follow
+  | keep
+  | measure
+  | pause
+  | help
 
 const commands: List<Command<Deed>> = [
   Command { id: :focus(-2), label: "Focus shallower", keys: "up" },
@@ -54,10 +63,16 @@ pub view Help() {
         <div class="stack wide">
           <h2>"Making a portrait"</h2>
           <ol>
-            <li>"Drag the water to slide the stage. Click a creature, and the stage follows it."</li>
+            <li>
+              "Drag the water to slide the stage. Click a creature, and the stage follows it."
+            </li>
             <li>"Pick a lens. A stronger one shows finer detail, but a thinner slice of it."</li>
-            <li>"When the creature rests, sweep the focus through its band on the slider. Only what the eyepiece shows is captured, so a hurried sweep leaves gaps to go back for."</li>
-            <li>"When the band is all gold, the portrait goes into your notebook. One that's cut short goes in too, if it's at least half done."</li>
+            <li>
+              "When the creature rests, sweep the focus through its band on the slider. Only what the eyepiece shows is captured, so a hurried sweep leaves gaps to go back for."
+            </li>
+            <li>
+              "When the band is all gold, the portrait goes into your notebook. One that's cut short goes in too, if it's at least half done."
+            </li>
           </ol>
           <p>"If they won't sit for long enough, Pause holds the whole drop still."</p>
           <button class="primary" on.click={@shows_help = false}>"Back to the drop"</button>

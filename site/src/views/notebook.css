@@ -1,4 +1,5 @@
 .notebook {
+  position: relative;
   display: grid;
   align-content: start;
   gap: 22px;
@@ -14,7 +15,7 @@
 }
 
 header { display: flex; flex-wrap: wrap; align-items: baseline; justify-content: space-between }
-h2 { font-size: 1.8rem }
+h2 { margin: 0; font-size: 1.8rem }
 h2 a { color: inherit; font: inherit; text-decoration: none }
 .totals, .blank { color: var(--faded-ink); font: italic 1.1rem var(--font-heading) }
 .blank { max-width: 26rem; margin: 3rem auto; text-align: center }

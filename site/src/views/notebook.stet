@@ -20,7 +20,9 @@ pub view Notebook() {
     </header>
     <Checklist/>
     if notebook.entries.size == 0 and not notebook.is_loading {
-      <p class="blank">"The pages are blank. Sweep the focus all the way through a resting creature, and its portrait comes here."</p>
+      <p class="blank">
+        "The pages are blank. Sweep the focus all the way through a resting creature, and its portrait comes here."
+      </p>
     }
     <ul class="entries">
       for id in notebook.newest_first {
@@ -29,7 +31,11 @@ pub view Notebook() {
       }
     </ul>
     if notebook.opened is some(id) and notebook.entries.get(id) is some(entry) {
-      <EntryPage id={id} entry={entry} on.find={find(creatures.first_where(one => one.name == entry.name) else return)}/>
+      <EntryPage
+        id={id}
+        entry={entry}
+        on.find={find(creatures.first_where(one => one.name == entry.name) else return)}
+      />
     }
   </section>
 }
@@ -38,7 +44,12 @@ view Checklist() {
   <div class="checklist" role="group" aria-label="Species to find">
     for species in Species.all {
       is_found = notebook.species_found.has(species)
-      <button class="plain" class.found={is_found} title="Slide to the nearest one" on.click={find(nearest_of(species, microscope.stage, microscope.time))}>
+      <button
+        class="plain"
+        class.found={is_found}
+        title="Slide to the nearest one"
+        on.click={find(nearest_of(species, microscope.stage, microscope.time))}
+      >
         <Icon name={if is_found { icons.check } else { icons.search }}/>
         {species.title}
         if is_found { <span class="sr-only">", found"</span> }
@@ -61,7 +72,11 @@ action find(creature: Creature) {
 view Card(entry: Entry, on.open) {
   live bar = scale_bar(entry.width)
 
-  <button class="plain entry" aria-label="Open {entry.name}, {entry.summary()}" on.click={on.open()}>
+  <button
+    class="plain entry"
+    aria-label="Open {entry.name}, {entry.summary()}"
+    on.click={on.open()}
+  >
     <img src={Url.picture("data:image/png;base64,{codec.base64(entry.photo)}")} alt=""/>
     <span class="bar" style.width="{100.0 * F64(@bar) / F64(entry.width)}%"></span>
     <small>"{@bar} µm"</small>
