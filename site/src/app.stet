@@ -1,5 +1,6 @@
 import site
 import widgets/toasts
+import widgets/tooltips
 import ./views/notebook { Notebook }
 import ./views/controls { Lenses, Tools }
 import ./views/easel { Easel }
@@ -35,5 +36,6 @@ view Page() {
     <Notebook/>
     <keys.Help/>
     <toasts.ToastList/>
+    <tooltips.Tooltips/>
   </main>
 }

@@ -47,7 +47,7 @@ view Checklist() {
       <button
         class="plain"
         class.found={is_found}
-        title="Slide to the nearest one"
+        data-tip="Slide to the nearest one"
         on.click={find(nearest_of(species, microscope.stage, microscope.time))}
       >
         <Icon name={if is_found { icons.check } else { icons.search }}/>
