@@ -33,7 +33,7 @@ neighbor that swims past can get into a portrait. A reload starts the same drop 
 - Proved: every pixel is copied from the same place in a captured frame, and no captured frame
   scores higher for sharpness there.
 - Proved: a sweep records only the focus of each picture that it's given, and never a depth in
-  between. It never mixes two creatures, poses or lenses.
+  between. All its frames have the same sitter, in the same pose, under the same lens.
 - Proved: it says 100% just when every micron of the creature's band has been in focus, which one
   frame can never manage.
 - Only tested: the sharpness score itself, cutting a frame out of the picture, that the page passes

@@ -42,7 +42,11 @@ pub type Sitting {
 pub fn Sitting.begin(creature: Creature, sight: Sight) -> Sitting? {
   claim (result is none) == (obstacle(creature, sight.scope, sight.time) is not none)
   claim if result is some(sitting) {
-    identical(sitting.creature, creature) and sitting.stack.depths == [sight.scope.focus]
+    identical(sitting.creature, creature)
+      and sitting.stack.depths == [sight.scope.focus]
+      and sitting.lens == sight.scope.lens
+      and sitting.began == sight.time
+      and sitting.layer == layer_of(creature, sight.time)
   }
 
   if obstacle(creature, sight.scope, sight.time) is not none { return none }
