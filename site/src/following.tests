@@ -1,5 +1,5 @@
 import test_tabs { BrowserTab, css, wait }
-import ./helpers { click_at, drag, is_green_at, open_microscope, text_of }
+import ./helpers { click_at, drag, eyepiece, is_green_at, open_microscope, text_of, zoom }
 
 with test_tabs
 
@@ -63,4 +63,13 @@ test "clicking the map slides the stage there, but not off the drop" {
   tab.pointer_down()
   tab.pointer_up()
   expect on_map(tab, ".field").0 == 1080
+}
+
+test "the name tag's ring stays round its creature as the stage slides" {
+  set_time_limit(120s)
+  tab = open_microscope()
+  drag(tab, (300, 300), (400, 250))
+  (field, ring) = (tab.bounding_box(eyepiece), tab.bounding_box(css(".name circle")))
+  expect ((ring.x + ring.width / 2.0 - field.x) / zoom(tab)).is_near(460, 1)
+  expect ((ring.y + ring.height / 2.0 - field.y) / zoom(tab)).is_near(310, 1)
 }

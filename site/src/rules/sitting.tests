@@ -59,3 +59,19 @@ test "a portrait is complete only when the last micron has been seen" {
   sitting.capture(sight(99, lens: :scanning))
   expect sitting.percent_sharp() == 100
 }
+
+// A dark picture with one bright speck.
+fn speck_at(x: Int, y: Int, focus: Depth) -> Sight {
+  pixels = List.filled_by(720 * 720, at => if at == y * 720 + x { u32(255) } else { 0 })
+  Sight { ..sight(focus), picture: Picture.from_pixels(pixels, 720) }
+}
+
+test "the depth map says at which focus each part of the portrait was sharp" {
+  var sitting = Sitting.begin(mabel, speck_at(300, 350, 40)) else panic("Mabel is ready")
+  sitting.capture(speck_at(400, 330, 90))
+
+  // The portrait is 280 pixels wide, and starts 220 from the picture's top and left.
+  specks = [130 * 280 + 80, 110 * 280 + 180]
+  expect specks.map(at => sitting.portrait().bytes[4 * at]) == [255, 255]
+  expect specks.map(at => sitting.depth_map().bytes[4 * at]) == [40, 90]
+}
