@@ -29,18 +29,28 @@ fn detail_of(picture: Picture) -> List<i32> {
   detail
 }
 
-// The mean of the 5 by 5 square round each score.
-fn smoothed(scores: [i32], width: u16) -> List<i32> { mean_of_five(mean_of_five(scores, 1), width) }
+// The mean of the 5 by 5 square round each score. Each row is averaged by itself, or detail at one
+// edge of a frame would count at the other.
+fn smoothed(scores: [i32], width: u16) -> List<i32> {
+  var across: List<i32> = scores
+  for row in 0..Int(width) {
+    (start, end) = (row * width, (row + 1) * width)
+    average_fives(edit across[start..end], scores[start..end], 1)
+  }
 
-// Averages each score with the two on either side of it, which are `step` apart in the list. A
-// row's ends get a little from the next row, but a round portrait hardly shows them.
-fn mean_of_five(scores: [i32], step: u16) -> List<i32> {
-  var means: List<i32> = scores
+  var means = copy across
+  average_fives(edit means, across, width)
+  means
+}
+
+// Averages each score with the two on either side of it, which are `step` apart in the list. The
+// means that are too near an end for that are left as they are.
+fn average_fives(edit means: [i32], scores: [i32], step: u16) {
+  require means.size == scores.size
+
   (near, far) = (Int(step), 2 * Int(step))
   for at in far..scores.size - far {
     means[at] =
       (scores[at - far] + scores[at - near] + scores[at] + scores[at + near] + scores[at + far]) / 5
   }
-
-  means
 }
