@@ -10,6 +10,15 @@ fn one_of(species: Species) -> Creature {
   Creature { ..creature, head_start: 0 }
 }
 
+// The same creature, at the start of a later rest when the time is 0.
+fn in_rest(creature: Creature, rest: Size) -> Creature {
+  habit = creature.species.habit
+  Creature { ..creature, head_start: rest * (habit.rest + habit.bout) }
+}
+
+// A creature turns, rolls and sinks between rests. The last of these is about a day on.
+const rests: [Size; 4] = [0, 1, 3, 4_002]
+
 // The creature at rest, with nothing else on the slide.
 fn alone(creature: Creature, lens: Lens, focus: Depth) -> Sight {
   scope = Scope { stage: creature.pose(0).center, lens, focus }
@@ -28,14 +37,18 @@ fn swept(creature: Creature, lens: Lens) -> Sitting {
   sitting
 }
 
+// Out of 765. An outline is `bright`, while `faint` takes in the glow round it too.
+const faint = 110
+const bright = 220
+
 // The well-lit pixels of a portrait: where each is in microns from the middle, and its depth. The
 // scale is written out here, so that it doesn't come from the code under test.
-fn lit_parts(sitting: Sitting) -> List<(Point, Int)> {
+fn lit_parts(sitting: Sitting, at_least: Int = faint) -> List<(Point, Int)> {
   microns_per_pixel = [3.2, 1.6, 0.8, 0.4][Int(sitting.lens)]
   width = F64(sitting.stack.pixels.size).sqrt().to_int_clamped(1, 720)
   var parts = List<(Point, Int)>()
   for at, pixel in sitting.stack.pixels {
-    if brightness(pixel) < 110 { continue }
+    if brightness(pixel) < at_least { continue }
     offset = Point(F64(at % width), F64(at / width)) + 0.5 - F64(width) / 2.0
     parts.push((offset * microns_per_pixel, sitting.stack.depth_at(at)))
   }
@@ -43,15 +56,41 @@ fn lit_parts(sitting: Sitting) -> List<(Point, Int)> {
   parts
 }
 
+// How many microns longer than the creature its lit parts are, from tail to front.
+fn excess_length(sitting: Sitting, at_least: Int) -> F64 {
+  forward = Point.toward(sitting.creature.pose(0).heading)
+  along =
+    lit_parts(sitting, at_least: at_least).map(((at, _)) => at.x * forward.x + at.y * forward.y)
+  (along.max() else 0.0) - (along.min() else 0.0) - F64(sitting.creature.length)
+}
+
+// Each end may be out by a pixel, and by the half micron that its outline is thick.
+fn leeway(lens: Lens) -> F64 { 1.0 + [6.4, 3.2, 1.6, 0.8][Int(lens)] }
+
 test "a portrait's pixels span the creature's length under every lens" {
   set_time_limit(120s)
   (creature, lens) = (one_of(each(Species.all)), each(Lens.all))
-  forward = Point.toward(creature.pose(0).heading)
-  along = lit_parts(swept(creature, lens)).map(((at, _)) => at.x * forward.x + at.y * forward.y)
-  length = (along.max() else 0.0) - (along.min() else 0.0)
+  expect excess_length(swept(creature, lens), faint).abs() <= leeway(lens)
+}
 
-  // Each end may be out by a pixel, and by the half micron that its outline is thick.
-  expect (length - F64(creature.length)).abs() <= 1.0 + lens.microns(2)
+test "everybody measures their own length under every lens, in early rests and late ones" {
+  set_time_limit(5m)
+  (index, lens) = (each(0..27), each(Lens.all))
+  creature = in_rest(creatures[index], rests[(index + Int(lens)) % rests.size])
+  sitting = swept(creature, lens)
+  expect sitting.percent_sharp() == 100
+  expect excess_length(sitting, bright).abs() <= leeway(lens)
+
+  // A crown's five tips are at different depths, so a frame that's sharp for one has another's
+  // glow.
+  expect excess_length(sitting, faint) <= leeway(lens) + 3.0
+  expect lit_parts(sitting).all(((at, _)) => at.length() < F64(creature.reach()))
+}
+
+test "Iris, who nearly fills her frame, has no blurred streak at its edge" {
+  set_time_limit(120s)
+  (iris, lens) = (in_rest(creatures[3], each(0, 3, 28)), each(Lens.scanning, Lens.low))
+  expect excess_length(swept(iris, lens), faint).abs() <= leeway(lens)
 }
 
 test "a portrait takes its parts from many depths, and is sharper than the middle frame" {
@@ -75,7 +114,7 @@ test "a portrait takes its parts from many depths, and is sharper than the middl
 // Otherwise a portrait could be called 100% sharp with a part that was never in focus.
 test "nothing of a creature is sharp above or below its layer" {
   set_time_limit(120s)
-  creature = Creature { ..each(creatures), head_start: 0 }
+  creature = in_rest(each(creatures), each(rests))
   layer = layer_of(creature, 0)
   for focus in [layer.top - 5, layer.bottom + 5] {
     expect crisp_pixels(alone(creature, :high, focus).picture) == 0
