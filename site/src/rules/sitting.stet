@@ -2,6 +2,7 @@
 import ./creature { Creature }
 import ./optics { Depth, Lens, Scope }
 import ./picture { Picture }
+import ./sharpness { sharpness_of }
 import ./stack { Frame, Stack }
 
 // A picture that the eyepiece showed, with when and how it was seen.
@@ -30,19 +31,43 @@ pub fn obstacle(creature: Creature, scope: Scope, time: Size) -> Obstacle? {
   none
 }
 
+// `sights` has the sight that each frame was cut from, and exists only for the proof.
 pub type Sitting {
   pub readonly creature: Creature,
   pub readonly lens: Lens,
   pub readonly layer: Layer,
   pub readonly stack: Stack,
-  began: Size,
+  pub readonly began: Size,
+  pub readonly sights: ProofOnly<List<Sight>>,
 }
   claim @layer.bottom - @layer.top == @creature.species.thickness
+  claim @layer == layer_of(@creature, @began)
+  // The stack has one frame for each sight, and no others.
+  claim @stack.captured.size == @sights.size and @sights.size > 0
+  claim every index, sight in @sights { is_frame_of(@stack.captured[index], @creature, sight) }
+  // They were all seen in one rest, under one lens.
+  claim @creature.progress(@began).is_resting()
+  claim every sight in @sights {
+    sight.scope.lens == @lens and @creature.progress(sight.time) == @creature.progress(@began)
+  }
+
+// A frame's focus is the sight's, its pixels are the ones round the creature, and its scores are
+// those of the same pixels.
+spec fn is_frame_of(frame: Frame, creature: Creature, sight: Sight) -> Bool {
+  square = square_round(creature, sight)
+  (left, top) = corner_of(creature, sight)
+  frame.focus == sight.scope.focus
+    and square.width == frame_width(creature, sight.scope.lens)
+    and sight.picture.has_square(left, top, square)
+    and square.holds(frame.pixels)
+    and frame.sharpness == sharpness_of(square)
+}
 
 pub fn Sitting.begin(creature: Creature, sight: Sight) -> Sitting? {
   claim (result is none) == (obstacle(creature, sight.scope, sight.time) is not none)
   claim if result is some(sitting) {
     identical(sitting.creature, creature)
+      and identical(sitting.sights, [sight])
       and sitting.stack.depths == [sight.scope.focus]
       and sitting.lens == sight.scope.lens
       and sitting.began == sight.time
@@ -56,6 +81,7 @@ pub fn Sitting.begin(creature: Creature, sight: Sight) -> Sitting? {
     layer: layer_of(creature, sight.time),
     stack: Stack(frame_of(creature, sight)),
     began: sight.time,
+    sights: proof_only([sight]),
   }
 }
 
@@ -74,37 +100,99 @@ pub fn Sitting.capture(edit self, sight: Sight) {
   // Only the focus that was shown is recorded, and never one that the knob jumped over.
   claim if old @wants(sight.scope, sight.time) {
     @stack.depths == old @stack.depths + [sight.scope.focus]
+      and identical(@sights, old @sights + [sight])
   } else {
     identical(self, old self)
   }
 
   // A portrait never mixes two sitters, two poses or two scales.
-  claim identical(self, Sitting { ..old self, stack: @stack })
+  claim identical(self, Sitting { ..old self, stack: @stack, sights: @sights })
   claim identical(@stack, old @stack)
     or (sight.scope.lens == @lens and identical(@creature.pose(sight.time), @creature.pose(@began)))
 
-  if @wants(sight.scope, sight.time) { @stack.add(frame_of(@creature, sight)) }
+  if not @wants(sight.scope, sight.time) { return }
+  @stack.add(frame_of(@creature, sight))
+  @sights = proof_only(@sights + [sight])
 }
 
 pub fn Sitting.portrait(self) -> Picture {
+  claim result.holds(@stack.pixels) and result.width == frame_width(@creature, @lens)
+
   Picture.from_pixels(@stack.pixels, frame_width(@creature, @lens))
 }
 
 // Each pixel's shade of gray is the focus at which that pixel of the portrait was captured.
 pub fn Sitting.depth_map(self) -> Picture {
+  claim result.width == frame_width(@creature, @lens)
+  claim result.bytes.size == 4 * @stack.pixels.size
+  claim every at, source in @stack.sources { result.bytes[4 * at] == @sights[source].scope.focus }
+
   grays =
     List.filled_by(@stack.pixels.size, at => 0xff00_0000 + u32(@stack.depth_at(at)) * 0x01_01_01)
   Picture.from_pixels(grays, frame_width(@creature, @lens))
 }
 
-// Cuts the square round a creature out of the picture that the viewer saw.
+// The first rule, from the eyepiece to the portrait. Each pixel is the one at the same place on the
+// creature in one of the sights, and none of the sights scores higher there.
+pub proof fn each_pixel_is_from_its_sharpest_sight(sitting: Sitting, x: Size, y: Size) {
+  require x < sitting.portrait().width and y < sitting.portrait().width
+
+  spec at = y * sitting.portrait().width + x
+  claim any best in sitting.sights {
+    corner = corner_of(sitting.creature, best)
+    sitting.portrait().pixel(x, y) == best.picture.pixel(corner.0 + x, corner.1 + y)
+      and every other in sitting.sights { is_as_sharp(best, other, sitting.creature, at) }
+  }
+
+  // The stack's `sources` says which sight that is.
+  spec width = sitting.portrait().width
+  prove is_frame_of(sitting.stack.captured[0], sitting.creature, sitting.sights[0])
+  prove square_round(sitting.creature, sitting.sights[0]).width == width
+  prove sitting.stack.pixels.size == Int(width) * width
+  prove at < sitting.stack.pixels.size
+  spec source = sitting.stack.sources[at]
+  spec best = sitting.sights[source]
+  spec corner = corner_of(sitting.creature, best)
+  spec square = square_round(sitting.creature, best)
+  prove is_frame_of(sitting.stack.captured[source], sitting.creature, best)
+  prove square.width == width and best.picture.has_square(corner.0, corner.1, square)
+  prove sitting.portrait().pixel(x, y) == sitting.stack.pixels[at]
+  prove square.pixel(x, y) == sitting.stack.pixels[at]
+  prove square.pixel(x, y) == best.picture.pixel(corner.0 + x, corner.1 + y)
+  prove every index, other in sitting.sights {
+    sitting.stack.captured[index].sharpness[at] <= sitting.stack.captured[source].sharpness[at]
+      and is_as_sharp(best, other, sitting.creature, at)
+  }
+}
+
+spec fn is_as_sharp(sight: Sight, other: Sight, creature: Creature, at: Int) -> Bool {
+  scores = sharpness_of(square_round(creature, sight))
+  other_scores = sharpness_of(square_round(creature, other))
+  0 <= at < min(scores.size, other_scores.size) and scores[at] >= other_scores[at]
+}
+
 fn frame_of(creature: Creature, sight: Sight) -> Frame {
-  width = frame_width(creature, sight.scope.lens)
-  corner = sight.scope.to_eyepiece(creature.pose(sight.time).center) - F64(width) / 2.0
-  Frame(sight.picture.crop(whole(corner.x), whole(corner.y), width), sight.scope.focus)
+  claim is_frame_of(result, creature, sight)
+
+  Frame(square_round(creature, sight), sight.scope.focus)
+}
+
+// Cuts the square round a creature out of the picture that the viewer saw.
+fn square_round(creature: Creature, sight: Sight) -> Picture {
+  (left, top) = corner_of(creature, sight)
+  sight.picture.crop(left, top, frame_width(creature, sight.scope.lens))
+}
+
+fn corner_of(creature: Creature, sight: Sight) -> (Int, Int) {
+  half = F64(frame_width(creature, sight.scope.lens)) / 2.0
+  corner = sight.scope.to_eyepiece(creature.pose(sight.time).center) - half
+  (whole(corner.x), whole(corner.y))
 }
 
 fn frame_width(creature: Creature, lens: Lens) -> u16 {
+  // A frame covers the same microns under every lens, with none lost by rounding.
+  claim 16 * result == 2 * creature.reach() * lens.power
+
   u16(whole(lens.pixels(F64(2 * creature.reach()))))
 }
 

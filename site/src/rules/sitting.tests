@@ -1,3 +1,5 @@
+import math
+import random
 import ./drop { creatures }
 import ./point { Point }
 
@@ -31,6 +33,64 @@ test "a frame is cut from where the creature is drawn" {
   frame = frame_of(mabel, sight(70, nudge: 40))
   expect frame.pixels.size == 280 * 280
   expect frame.pixels[0] == 220 * 720 + 170
+}
+
+// The proof takes a frame's corner as it's given, so this checks that it's one place on the slide.
+test "wherever the stage is, a frame fits in the picture and starts at the same spot on the slide" {
+  (creature, lens) = (each(creatures), each(Lens.all))
+  (center, width) = (creature.pose(0).center, frame_width(creature, lens))
+  var starts = List<Point>()
+  for step in 0..400 {
+    // This goes out to the edge of the field, and a little past it, in eight directions.
+    pixels = (361.0 - F64(width) / 2.0) * (1.0 - (F64(step) / 400.0).powi(3))
+    stage = center + Point.toward(F64(step) * math.pi / 4.0) * lens.microns(pixels)
+    scope = Scope { stage, lens, focus: 70 }
+    if obstacle(creature, scope, 0) == :out_of_view { continue }
+    (left, top) = corner_of(creature, Sight { picture: Picture.from_pixels([], 0), scope, time: 0 })
+    expect 0 <= left <= 720 - width and 0 <= top <= 720 - width
+    starts.push(scope.to_slide(Point(F64(left), F64(top))))
+  }
+
+  expect starts.size > 250 and starts.all(start => start == starts[0])
+  expect (starts[0] + F64(creature.reach())).distance_to(center) < lens.microns(0.71)
+}
+
+test "a portrait is what a search through all the pictures would give" (seed: u32) {
+  set_time_limit(120s)
+  var rng = random.new(seed)
+
+  // At 5× her frame is 70 pixels wide and starts at 325. Sliding by 16 microns moves it by 5.
+  var sights = List<Sight>(), squares = List<List<u32>>()
+  for step in 0..4 {
+    noise = List.filled_by(720 * 720, _ => u32(rng.below(1 << 32)))
+    seen = sight(40 + 10 * step, lens: :scanning, nudge: 16.0 * F64(step))
+    sights.push(Sight { ..seen, picture: Picture.from_pixels(noise, 720) })
+    squares.push(
+      List.filled_by(4900, at => noise[(325 + at / 70) * 720 + 325 - 5 * step + at % 70])
+    )
+  }
+
+  var sitting = Sitting.begin(mabel, sights[0]) else panic("Mabel is ready")
+  for seen in sights[1..] { sitting.capture(seen) }
+
+  scores = squares.map(square => sharpness_of(Picture.from_pixels(square, 70)))
+  (portrait, depth_map) = (sitting.portrait().pixels(), sitting.depth_map())
+  expect portrait.size == 4900
+  for at, pixel in portrait {
+    best = [0, 1, 2, 3].min_by(step => -scores[step][at]) else panic("there are four")
+    expect pixel == squares[best][at] and depth_map.bytes[4 * at] == 40 + 10 * best
+  }
+}
+
+test "a sweep can stop at every focus there is, in both directions" {
+  set_time_limit(120s)
+  var sitting = begun_at(70, lens: :scanning), seen = sight(0, lens: :scanning)
+  for step in 0..=280 {
+    seen.scope.focus = (140 - step).abs()
+    sitting.capture(seen)
+  }
+
+  expect sitting.stack.depths.sorted().map(depth => Int(depth)) == List.filled_by(95, at => 23 + at)
 }
 
 test "depths that the knob jumped over aren't counted" {

@@ -18,7 +18,7 @@ pub type Stack {
   pub readonly sources: List<u8>,
   pub readonly depths: List<Depth>,
   sharpness: List<i32>,
-  captured: ProofOnly<List<Frame>>,
+  pub readonly captured: ProofOnly<List<Frame>>,
 }
   claim @sources.size == @pixels.size and @sharpness.size == @pixels.size
   claim @depths.size == @captured.size
