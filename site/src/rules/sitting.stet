@@ -202,6 +202,19 @@ fn Sitting.has_seen(self, depth: Int) -> Bool {
   @stack.depths.any(focus => (focus - depth).abs() <= @lens.sharp_within)
 }
 
+// How many of the whole microns in the creature's layer have been in focus.
+pub spec fn Sitting.microns_seen(self) -> Int {
+  range_list(@layer.top, @layer.bottom + 1).count(depth => @was_in_focus(depth))
+}
+
+pub spec fn Sitting.is_complete(self) -> Bool { @microns_seen() == @creature.species.thickness + 1 }
+
+spec fn Sitting.was_in_focus(self, depth: Int) -> Bool {
+  any focus in @stack.depths {
+    focus - @lens.sharp_within <= depth <= focus + @lens.sharp_within
+  }
+}
+
 // The stretches of the creature's depth that have been sharp in some frame.
 pub fn Sitting.seen_layers(self) -> List<Layer> {
   var layers = List<Layer>()
@@ -220,6 +233,8 @@ pub fn Sitting.seen_layers(self) -> List<Layer> {
 // How much of the creature's depth has been sharp in some frame, rounded down.
 pub fn Sitting.percent_sharp(self) -> Int {
   claim 0 <= result <= 100
+  claim result == 100 * @microns_seen() / (@creature.species.thickness + 1)
+  claim (result == 100) == @is_complete()
   claim (result == 100) == every depth in @layer.top..@layer.bottom + 1 {
     any focus in @stack.depths {
       focus - @lens.sharp_within <= depth <= focus + @lens.sharp_within
@@ -232,6 +247,7 @@ pub fn Sitting.percent_sharp(self) -> Int {
   var seen = 0
   for depth in @layer.top..@layer.bottom + 1 {
     invariant 0 <= seen <= depth - @layer.top
+    invariant seen == range_list(@layer.top, depth).count(above => @was_in_focus(above))
     invariant (seen == depth - @layer.top) == every above in @layer.top..depth { @has_seen(above) }
 
     if @has_seen(depth) { seen += 1 }
