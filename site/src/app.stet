@@ -1,6 +1,8 @@
 import site
 import widgets/toasts
 import widgets/tooltips
+import ./rules/sitting { Sitting }
+import ./rules/sweep { Sweep }
 import ./views/notebook { Notebook }
 import ./views/controls { Lenses, Tools }
 import ./views/easel { Easel }
@@ -13,6 +15,11 @@ const config = site.Config {
   base: "./",
   wasm: ["site/src/scene/scene", "site/src/scene/relief", "site/src/rules/sharpness"],
 }
+
+// Frames reach a portrait only by way of the eyepiece, whose claims say that it showed them.
+claim never uses Sweep.see except [eyepiece.keep_showing]
+claim never uses Sitting.begin except [Sweep.see]
+claim never uses Sitting.capture except [Sweep.see]
 
 view Page() {
   <main class="dark" on.keydown={keys.press(event)}>

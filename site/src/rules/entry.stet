@@ -29,6 +29,16 @@ pub fn Entry.new(
   take photo: List<u8>,
   take depth_map: List<u8>,
 ) -> Entry {
+  claim result.name == sitting.creature.name and result.species == sitting.creature.species
+  claim result.photo == old photo and result.depth_map == old depth_map
+  claim result.frames == sitting.sights.size and result.percent_sharp == sitting.percent_sharp()
+  claim result.top == sitting.layer.top and result.bottom == sitting.layer.bottom
+
+  // The length is the same under every lens, and scale bars go by the portrait's true width. A lens
+  // has `power` pixels for every 16 microns.
+  claim result.length == sitting.creature.length and result.lens == sitting.lens
+  claim result.width * sitting.lens.power == 16 * sitting.portrait().width
+
   Entry {
     name: sitting.creature.name,
     species: sitting.creature.species,

@@ -36,6 +36,10 @@ pub fn finish() { settle(@sweep.keep()) }
 pub fn start_over() { @sweep = Sweep() }
 
 fn settle(ending: Ending?) {
+  // The notebook gets a sitting just when it's filed, and gets it once.
+  claim before notebook.add(added) { identical(ending, some(Ending.filed(added))) }
+  claim notebook.add.calls.size == if ending is some(:filed(_)) { 1 } else { 0 }
+
   match ending else return {
     :filed(finished) => notebook.add(finished)
     :spoiled => toasts.show("{microscope.chosen.name} moved before the portrait was half done.")

@@ -6,6 +6,7 @@ import ../rules/point { Point }
 import ../scene/scene { render }
 import ../state/microscope
 import ../rules/sitting { Sight }
+import ../rules/sweep { Sweep }
 import ../state/notebook
 import ../state/ruler
 import ../state/studio
@@ -48,6 +49,15 @@ pub view Eyepiece() {
 }
 
 fn keep_showing(canvas: HTMLCanvasElement) {
+  // A sweep is given the picture that's on the canvas, with the settings that it was rendered for.
+  claim before Sweep.see(_, _, sight, _) {
+    last show(_, picture) returned _ and identical(picture, sight.picture)
+  }
+
+  claim before Sweep.see(_, _, sight, _) {
+    last render(scope, time) returned picture and identical(sight, Sight { picture, scope, time })
+  }
+
   IntersectionObserver(changes => {
     for change in changes { @is_on_screen = change.is_intersecting }
   }).observe(canvas)
