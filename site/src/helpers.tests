@@ -1,4 +1,7 @@
+import codec
 import test_tabs { BrowserTab, becomes_true, css, open_blank_tab, wait }
+import ./png_reader { read_png }
+import ./rules/picture { Picture }
 
 pub const eyepiece = css("#eyepiece")
 pub const frame = 250ms
@@ -52,4 +55,13 @@ pub const full_sweep = [35, 42, 49, 56, 63, 70, 77, 84, 91, 98, 105]
 pub fn captions(tab: BrowserTab, count: Int) -> List<Text> {
   expect becomes_true(10s, () => tab.count(css(".entry")) == count)
   tab.texts(css(".entry"))
+}
+
+// The same for their pictures.
+pub fn saved_photos(tab: BrowserTab, count: Int) -> List<Picture> {
+  List.filled_by(captions(tab, count).size, index => {
+    address = tab.attribute(css(".entries li:nth-child({index + 1}) img"), "src") else ""
+    encoded = address.strip_prefix("data:image/png;base64,") else panic("it has a PNG")
+    read_png(codec.from_base64(encoded) else panic("that's in base64"))
+  })
 }
