@@ -57,11 +57,10 @@ pub fn captions(tab: BrowserTab, count: Int) -> List<Text> {
   tab.texts(css(".entry"))
 }
 
-// The same for their pictures.
-pub fn saved_photos(tab: BrowserTab, count: Int) -> List<Picture> {
-  List.filled_by(captions(tab, count).size, index => {
-    address = tab.attribute(css(".entries li:nth-child({index + 1}) img"), "src") else ""
-    encoded = address.strip_prefix("data:image/png;base64,") else panic("it has a PNG")
-    read_png(codec.from_base64(encoded) else panic("that's in base64"))
-  })
+// Waits in the same way, and returns the picture of the newest.
+pub fn newest_photo(tab: BrowserTab, count: Int) -> Picture {
+  _ = captions(tab, count)
+  address = tab.attribute(css(".entries li:first-child img"), "src") else ""
+  encoded = address.strip_prefix("data:image/png;base64,") else panic("it has a PNG")
+  read_png(codec.from_base64(encoded) else panic("that's in base64"))
 }

@@ -1,6 +1,6 @@
 // These follow every pixel from the eyepiece to the portrait, and on into the notebook.
 import test_tabs { BrowserTab, css, wait }
-import ./helpers { captions, eyepiece, focus_on, open_microscope, saved_photos }
+import ./helpers { captions, eyepiece, focus_on, newest_photo, open_microscope }
 import ./rules/drop { creatures }
 import ./rules/optics { Lens, Scope }
 import ./rules/picture { Picture }
@@ -61,10 +61,10 @@ test "Iris's portrait and her saved picture are the eyepiece's sharpest pixels, 
   expected = stacked(frames)
   expect wrong_pixels(middle_of(tab, css("#portrait"), 50, 50), expected) == 0
   tab.click("Keep as it is")
-  expect wrong_pixels(saved_photos(tab, 1)[0], expected) == 0
+  expect wrong_pixels(newest_photo(tab, 1), expected) == 0
   wait(1s)
   tab.reload()
-  expect wrong_pixels(saved_photos(tab, 1)[0], expected) == 0
+  expect wrong_pixels(newest_photo(tab, 1), expected) == 0
 }
 
 // These pictures are too large to read from the canvas, so the test renders them for itself.
@@ -94,8 +94,8 @@ test "under every lens, a sweep with the drop alive and the stage sliding is sav
 
   tab.click("Keep as it is")
   expected = stacked(frames)
-  expect wrong_pixels(saved_photos(tab, 1)[0], expected) == 0
+  expect wrong_pixels(newest_photo(tab, 1), expected) == 0
   wait(1s)
   tab.reload()
-  expect wrong_pixels(saved_photos(tab, 1)[0], expected) == 0
+  expect wrong_pixels(newest_photo(tab, 1), expected) == 0
 }

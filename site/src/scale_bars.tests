@@ -1,0 +1,115 @@
+// Measures the scale bars of pictures of every width that the notebook has.
+import test_tabs { BrowserTab, becomes_true, css, wait }
+import ./helpers { captions, focus_on, newest_photo, open_microscope, text_of }
+import ./png_reader { read_png }
+import ./rules/optics { Lens }
+import ./rules/picture { Picture }
+import ./rules/point { Point }
+
+with test_tabs
+
+// In microns. They're in the order of the tour, and are all resting after four and a half seconds.
+table Sitter | called: Str | width: Int | bar: Int | lens: Lens {
+  mabel      | "Mabel"     | 224        | 20       | :scanning
+  iris       | "Iris"      | 160        | 20       | :high
+  rex        | "Rex"       | 256        | 50       | :low
+  ulysses    | "Ulysses"   | 256        | 50       | :medium
+  hugo       | "Hugo"      | 192        | 20       | :medium
+  caspar     | "Caspar"    | 256        | 50       | :high
+}
+
+fn open_paused() -> BrowserTab {
+  tab = open_microscope()
+  wait(4s)
+  tab.click("Pause")
+  tab
+}
+
+fn file_portrait(tab: BrowserTab, sitter: Sitter) {
+  while text_of(tab, ".easel h2") != sitter.called { tab.click("Next creature") }
+  tab.click("{sitter.lens.power}×")
+  wait(2s)
+  focus_on(tab, [70, 90])
+  tab.click("Keep as it is")
+}
+
+// Downloads the newest portrait's plate, which is 720 pixels wide.
+fn download_plate(tab: BrowserTab) -> List<u32> {
+  tab.click(css(".entries li:first-child .entry"))
+  expect becomes_true(10s, () => tab.color_at(css("#plate"), 5, 5).a == 255)
+  count = tab.downloads().size
+  tab.click("Download")
+  expect becomes_true(10s, () => tab.downloads().size > count)
+  tab.click("Close")
+  read_png(tab.downloads()[count].body).pixels()
+}
+
+// In pixels. The paper's red is 242 and the ink's is 44, so a pixel at an end counts in part.
+fn bar_on(plate: [u32]) -> F64 {
+  plate[662 * 720 + 500..663 * 720].sum(pixel => (242.0 - F64(pixel & 0xff)) / 198.0)
+}
+
+// Whether the photo is spread over just the plate's 640 pixels. If it is, each of those lies
+// between four of the photo's, and so does its green.
+fn is_enlargement(plate: [u32], photo: Picture) -> Bool {
+  width = Int(photo.width)
+  for at in 0..720 * 720 by 7 {
+    offset = Point(F64(at % 720), F64(at / 720)) - 359.5
+    if offset.length() > 310.0 { continue }
+    place = (offset / 640.0 + 0.5) * F64(width) - 0.5
+    corner = place.y.to_int_clamped() * width + place.x.to_int_clamped()
+    greens =
+      [0, 1, width, width + 1].map(step => Int(photo.bytes[4 * (corner + step) + 1])).sorted()
+    if not (greens[0] - 1 <= Int((plate[at] >> 8) & 0xff) <= greens[3] + 1) { return false }
+  }
+
+  true
+}
+
+test "a card's scale bar is as long as it says, by its own picture's pixels" {
+  set_time_limit(5m)
+  (tab, sitter) = (open_paused(), each(Sitter.all))
+  file_portrait(tab, sitter)
+  expect captions(tab, 1)[0].starts_with("{sitter.bar} µm {sitter.called} ")
+  expect 16 * Int(newest_photo(tab, 1).width) == sitter.width * sitter.lens.power
+  for window in [1280, 340] {
+    tab.resize(window, 800)
+    share = tab.bounding_box(css(".entry .bar")).width / tab.bounding_box(css(".entry img")).width
+    expect (share * F64(sitter.width)).is_near(F64(sitter.bar), 0.1)
+  }
+}
+
+test "a downloaded plate has its picture and its scale bar at the same scale" {
+  set_time_limit(5m)
+  tab = open_paused()
+  var labels = List<(Int, List<u32>)>()
+  for index, sitter in Sitter.all {
+    file_portrait(tab, sitter)
+    photo = newest_photo(tab, index + 1)
+    plate = download_plate(tab)
+    expect bar_on(plate).is_near(640.0 * F64(sitter.bar) / F64(sitter.width), 0.1)
+    expect is_enlargement(plate, photo)
+
+    // A test can't read the label, but it has to be the same just when the bar is.
+    label = List.filled_by(120 * 30, at => plate[(670 + at / 120) * 720 + 550 + at % 120])
+    for (bar, earlier) in labels { expect (label == earlier) == (bar == sitter.bar) }
+    labels.push((sitter.bar, label))
+  }
+}
+
+test "Caspar's picture at 40× just fills a plate, which has its pixels unchanged after a reload" {
+  set_time_limit(5m)
+  tab = open_paused()
+  file_portrait(tab, :caspar)
+  photo = newest_photo(tab, 1).pixels()
+  wait(1s)
+  tab.reload()
+  _ = captions(tab, 1)
+  plate = download_plate(tab)
+  for at, pixel in photo {
+    (x, y) = (at % 640, at / 640)
+    if (Point(F64(x), F64(y)) - 319.5).length() < 318.0 {
+      expect plate[(40 + y) * 720 + 40 + x] == pixel
+    }
+  }
+}
