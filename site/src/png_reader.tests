@@ -108,7 +108,10 @@ fn inflated(compressed: [u8]) -> List<u8> {
     is_last = bits.number(1) == 1
     match bits.number(2) {
       0 => bits.copy_block(edit bytes)
-      1 => bits.decode_block(edit bytes, (code_of(List.filled_by(288, symbol => fixed_length(symbol))), code_of([5; 30])))
+      1 => bits.decode_block(
+        edit bytes,
+        (code_of(List.filled_by(288, symbol => fixed_length(symbol))), code_of([5; 30])),
+      )
       else => {
         codes = bits.codes()
         bits.decode_block(edit bytes, codes)

@@ -87,8 +87,30 @@ fn out_of_step(take all: List<Creature>) -> List<Creature> {
   all
 }
 
+// The build works this out, since a proof can't follow the sines that place the feeders.
+const has_unique_names: Bool =
+  creatures.all(one => creatures.count(other => other.name == one.name) == 1)
+
+pub fn creature_named(name: Str) -> Creature? {
+  // A name leads to its own creature, and never to another.
+  claim every creature in creatures {
+    if creature.name == name { identical(result, some(creature)) }
+  }
+
+  claim if result is some(found) { found.name == name }
+
+  prove has_unique_names
+  creatures.first_where(creature => creature.name == name)
+}
+
+pub spec fn lives_in_drop(creature: Creature) -> Bool {
+  any resident in creatures { identical(resident, creature) }
+}
+
 // The creature whose circle holds a point. If several do, it's the one whose middle is nearest.
 pub fn creature_at(point: Point, time: Size) -> Creature? {
+  claim if result is some(found) { lives_in_drop(found) }
+
   creatures
     .filter(creature => creature.pose(time).center.distance_to(point) <= F64(creature.reach()))
     .min_by(creature => creature.pose(time).center.distance_to(point))

@@ -5,6 +5,29 @@ test "every creature has a name of its own, and there are three of each species"
   for species in Species.all { expect creatures.count(one => one.species == species) == 3 }
 }
 
+// A saved portrait has its sitter's name, species and length, and outlives this version of the
+// page.
+test "every name means the creature that it always has" {
+  cast = Species.all.map(species => {
+    kin = creatures.filter(one => one.species == species)
+    "{species.name}: {kin.map(one => "{one.name} {one.length}").join(", ")}"
+  })
+
+  expect cast == [
+    "slipper: Otto 205, Dinah 170, Felix 225",
+    "corkscrew: Ruby 185, Jasper 210, Wren 160",
+    "galley: Ulysses 225, Marina 190, Bram 205",
+    "bell: Lily 200, Tobias 180, Posy 220",
+    "crown: Rex 215, Augusta 225, Perrin 185",
+    "candelabra: Lucia 195, Ambrose 225, Goldie 180",
+    "lantern: Mabel 190, Hugo 150, Odile 215",
+    "window: Iris 140, Clement 195, Vera 170",
+    "star: Neve 175, Caspar 220, Sigrid 150",
+  ]
+}
+
+expect creature_named("Wren") == creatures[23] and creature_named("Nobody") is none
+
 test "nobody leaves the water" (time: u32) {
   for creature in creatures {
     pose = creature.pose(time)

@@ -1,4 +1,5 @@
 import json { Json }
+import ./drop { creature_named, lives_in_drop }
 import ./optics { Lens }
 import ./sitting { Sitting }
 import ./species { Species }
@@ -33,6 +34,11 @@ pub fn Entry.new(
   claim result.photo == old photo and result.depth_map == old depth_map
   claim result.frames == sitting.sights.size and result.percent_sharp == sitting.percent_sharp()
   claim result.top == sitting.layer.top and result.bottom == sitting.layer.bottom
+
+  // An entry leads back to the creature that sat for it.
+  claim if lives_in_drop(sitting.creature) {
+    identical(creature_named(result.name), some(sitting.creature))
+  }
 
   // The length is the same under every lens, and scale bars go by the portrait's true width. A lens
   // has `power` pixels for every 16 microns.

@@ -1,6 +1,7 @@
 // Decides when a sitting begins, and whether it's filed in the notebook, dropped or left running.
 import ./creature { Creature }
-import ./optics { Lens }
+import ./drop { creature_at, lives_in_drop }
+import ./optics { Lens, Scope }
 import ./sitting { Sight, Sitting, obstacle }
 
 // A sweep that's cut short is kept if it's at least this sharp. Less is usually idle focusing.
@@ -31,6 +32,27 @@ spec fn is_undisturbed(sitting: Sitting, chosen: Creature, lens: Lens, time: Siz
   sitting.creature == chosen
     and sitting.lens == lens
     and sitting.creature.progress(time) == sitting.creature.progress(sitting.began)
+}
+
+// Who sits when the focus is turned. Sliding up to a creature and focusing is enough to choose it.
+pub fn Sweep.sitter(
+  self,
+  chosen: Creature,
+  is_following: Bool,
+  scope: Scope,
+  time: Size,
+) -> Creature {
+  // Whoever crosses a creature can't take its place while it's followed, or swept and in view.
+  claim if is_following { identical(result, chosen) }
+  claim if @is_gathering() and scope.shows_all(chosen.pose(time).center, F64(chosen.reach())) {
+    identical(result, chosen)
+  }
+
+  claim identical(result, chosen) or lives_in_drop(result)
+
+  is_in_view = obstacle(chosen, scope, time) != :out_of_view
+  if is_following or (@is_gathering() and is_in_view) { return chosen }
+  creature_at(scope.stage, time) else chosen
 }
 
 // Files the portrait as it stands.

@@ -7,6 +7,7 @@ import ./sitting { layer_of }
 
 const mabel = creatures[0]
 const lily = creatures[9]
+const far_away = Point(5000, 0)
 
 fn dark_picture() -> Picture {
   Picture { width: 720, bytes: List.filled(4 * 720 * 720, u8(0)) }
@@ -45,6 +46,16 @@ test "however a sweep is cut short, 39 of 77 microns are filed and 38 are droppe
   expect describe(enough.end_if_interrupted(chosen, lens, time)) == "filed Mabel from 3"
   expect short.sitting is none and (enough.sitting is none) == (dropped == "abandoned")
   expect enough.end_if_interrupted(chosen, lens, time) is none and enough.keep() is none
+}
+
+test "focusing chooses whoever is centered, unless another is followed, or swept and in view" {
+  (idle, busy) = (Sweep(), sweep_of_mabel([70]))
+  on_lily = Scope { stage: lily.pose(0).center, lens: :scanning, focus: 70 }
+  expect idle.sitter(mabel, false, on_lily, 0) == lily
+  expect idle.sitter(mabel, true, on_lily, 0) == mabel
+  expect busy.sitter(mabel, false, on_lily, 0) == mabel
+  expect busy.sitter(mabel, false, Scope { ..on_lily, lens: :high }, 0) == lily
+  expect idle.sitter(mabel, false, Scope { ..on_lily, stage: far_away }, 0) == mabel
 }
 
 // The README's account of a sweep, with no pictures. `seen` has the depths that have been sharp.
@@ -109,8 +120,6 @@ fn plain_see(edit plain: PlainSweep?, chosen: Creature, sight: Sight, has_turned
     news
   }
 }
-
-const far_away = Point(5000, 0)
 
 test "a sweep is filed, dropped or left running just as a plain account says" {
   set_time_limit(120s)

@@ -13,6 +13,12 @@ import ./water { paint_water, water_glow }
 
 // What the eyepiece shows at a time.
 export fn render(scope: Scope, time: Size) -> Picture {
+  // Every picture has the same cast at the same time, wherever the microscope points.
+  claim paint_creature.calls.size == creatures.size
+  claim before paint_creature(_, creature, at) {
+    identical(creatures.get(paint_creature.calls.size), some(creature)) and at == time
+  }
+
   var film = Film()
   film.add_wash(pixel => water_glow(scope.to_slide(pixel)))
   var brush = Brush(film, scope)
@@ -22,6 +28,17 @@ export fn render(scope: Scope, time: Size) -> Picture {
 }
 
 fn paint_creature(edit brush: Brush, creature: Creature, time: Size) {
+  // Its body, its pose and its size in microns owe nothing to the stage, the lens or the focus.
+  claim before Body.new(owner, at) {
+    identical(owner, creature) and identical(at, creature.pose(time))
+  }
+
+  claim before Brush.move_to(_, center, heading, microns_per_unit) {
+    identical(center, creature.pose(time).center)
+      and identical(heading, creature.pose(time).heading)
+      and microns_per_unit == F64(creature.length) / 200.0
+  }
+
   pose = creature.pose(time)
   if not brush.scope.shows_any(pose.center, glow_radius(creature, pose, brush.scope)) { return }
   brush.move_to(pose.center, pose.heading, F64(creature.length) / 200.0)

@@ -129,3 +129,29 @@ test "what shows depends on the time, and not on what was looked at before" {
   expect render(Scope { stage: Point(700, 0), lens: :high, focus: 0 }, 19_000) != first
   expect render(here, 19_000) == first and render(here, 19_100) != first
 }
+
+test "everybody has markings of their own, and keeps them" (time: u32) {
+  var patterns = Set<Int>()
+  for creature in creatures {
+    var first = Body(creature, creature.pose(0)), later = Body(creature, creature.pose(time))
+    pattern = first.markings.below(1 << 40)
+    expect later.markings.below(1 << 40) == pattern
+    patterns.add(pattern)
+  }
+
+  expect patterns.size == 27
+}
+
+// Light only adds up, so a picture that has a creature is nowhere darker than that creature alone.
+test "everybody is in the picture, even half out of view, out of focus or crossed by another" {
+  set_time_limit(120s)
+  (creature, time) = (each(creatures), 35_250)  // Otto is right over Caspar.
+  for (offset, focus) in [(Point(0, 0), 70), (Point(204, -204), 0)] {
+    scope = Scope { stage: creature.pose(time).center + offset, lens: :medium, focus }
+    var brush = Brush(Film(), scope)
+    paint_creature(edit brush, creature, time)
+    (own, whole) = (brush.finish(), render(scope, time))
+    expect own.pixels().count(pixel => brightness(pixel) > 30) > 2_000
+    expect every at, amount in own.bytes { amount <= whole.bytes[at] }
+  }
+}

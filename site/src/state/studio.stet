@@ -1,8 +1,7 @@
 // Watches what the eyepiece shows, and gathers it into a portrait while the focus is turned.
 import widgets/toasts
-import ../rules/drop { creature_at }
 import ../rules/optics { Depth }
-import ../rules/sitting { Sight, obstacle }
+import ../rules/sitting { Sight }
 import ../rules/sweep { Ending, Sweep }
 import ./microscope
 import ./notebook
@@ -21,7 +20,12 @@ pub live is_current = not (@sitting?.is_over(microscope.lens, microscope.time) e
 pub fn see(sight: Sight) {
   has_turned = @last_focus is some(before) and before != sight.scope.focus
   @last_focus = sight.scope.focus
-  if has_turned { choose_whoever_is_centered(sight) }
+  if has_turned {
+    microscope.choose(
+      @sweep.sitter(microscope.chosen, microscope.is_following, sight.scope, sight.time)
+    )
+  }
+
   settle(@sweep.see(microscope.chosen, sight, has_turned))
 }
 
@@ -45,12 +49,4 @@ fn settle(ending: Ending?) {
     :spoiled => toasts.show("{microscope.chosen.name} moved before the portrait was half done.")
     :abandoned => {}
   }
-}
-
-// Sliding up to a creature and focusing is enough to choose it, but a nudge of the stage mustn't
-// cut short a sweep of its neighbor.
-fn choose_whoever_is_centered(sight: Sight) {
-  is_in_view = obstacle(microscope.chosen, sight.scope, sight.time) != :out_of_view
-  if microscope.is_following or (@is_gathering and is_in_view) { return }
-  microscope.choose(creature_at(sight.scope.stage, sight.time) else return)
 }

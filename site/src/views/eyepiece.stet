@@ -58,6 +58,12 @@ fn keep_showing(canvas: HTMLCanvasElement) {
     last render(scope, time) returned picture and identical(sight, Sight { picture, scope, time })
   }
 
+  // As time passes, only `Sweep.sitter` can have another creature chosen.
+  claim microscope.follow never called
+  claim before microscope.choose(creature) {
+    last Sweep.sitter returned sitter and identical(sitter, creature)
+  }
+
   IntersectionObserver(changes => {
     for change in changes { @is_on_screen = change.is_intersecting }
   }).observe(canvas)

@@ -1,6 +1,6 @@
 import codec
 import icons { Icon }
-import ../rules/drop { creatures, nearest_of }
+import ../rules/drop { creature_named, nearest_of }
 import ../rules/creature { Creature }
 import ./entry_page { EntryPage }
 import ../rules/entry { Entry }
@@ -31,11 +31,7 @@ pub view Notebook() {
       }
     </ul>
     if notebook.opened is some(id) and notebook.entries.get(id) is some(entry) {
-      <EntryPage
-        id={id}
-        entry={entry}
-        on.find={find(creatures.first_where(one => one.name == entry.name) else return)}
-      />
+      <EntryPage id={id} entry={entry} on.find={find(creature_named(entry.name) else return)}/>
     }
   </section>
 }
