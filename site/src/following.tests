@@ -1,14 +1,7 @@
-import test_tabs { BrowserTab, css, wait }
-import ./helpers { click_at, drag, eyepiece, is_green_at, open_microscope, text_of, zoom }
+import test_tabs { css, wait }
+import ./helpers { click_at, drag, eyepiece, is_green_at, on_map, open_microscope, text_of, zoom }
 
 with test_tabs
-
-fn on_map(tab: BrowserTab, selector: Str) -> (Int, Int) {
-  [x, y] = ["cx", "cy"].map(
-    name => tab.attribute(css(selector), name)?.to_int() else panic("it's a circle")
-  ) else panic("there are two")
-  (x, y)
-}
 
 test "clicking a creature names it and centers it, and clicking water doesn't" {
   set_time_limit(120s)

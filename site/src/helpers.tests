@@ -34,6 +34,23 @@ pub fn click_at(tab: BrowserTab, x: F64, y: F64) { drag(tab, (x, y), (x, y)) }
 
 pub fn text_of(tab: BrowserTab, selector: Str) -> Text { tab.texts(css(selector)).join(" | ") }
 
+pub fn on_map(tab: BrowserTab, selector: Str) -> (Int, Int) {
+  [x, y] = ["cx", "cy"].map(
+    name => tab.attribute(css(selector), name)?.to_int() else panic("it's a circle")
+  ) else panic("there are two")
+  (x, y)
+}
+
+// Goes round the tour to this creature, which takes no time by the drop's clock.
+pub fn choose(tab: BrowserTab, name: Str) {
+  for _ in 0..27 {
+    if text_of(tab, ".easel h2") == name { return }
+    tab.click("Next creature")
+  }
+
+  panic("the tour never came to {name}")
+}
+
 // Mabel, who starts in the middle, is the only green thing near it.
 pub fn is_green_at(tab: BrowserTab, x: F64, y: F64) -> Bool {
   color = tab.color_at(eyepiece, x * zoom(tab), y * zoom(tab))

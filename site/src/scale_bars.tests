@@ -1,6 +1,6 @@
 // Measures the scale bars of pictures of every width that the notebook has.
 import test_tabs { BrowserTab, becomes_true, css, wait }
-import ./helpers { captions, focus_on, newest_photo, open_microscope, text_of }
+import ./helpers { captions, choose, focus_on, newest_photo, open_microscope }
 import ./png_reader { read_png }
 import ./rules/optics { Lens }
 import ./rules/picture { Picture }
@@ -26,7 +26,7 @@ fn open_paused() -> BrowserTab {
 }
 
 fn file_portrait(tab: BrowserTab, sitter: Sitter) {
-  while text_of(tab, ".easel h2") != sitter.called { tab.click("Next creature") }
+  choose(tab, sitter.called)
   tab.click("{sitter.lens.power}×")
   wait(2s)
   focus_on(tab, [70, 90])
