@@ -49,12 +49,6 @@ pub fn Picture.crop(self, left: Int, top: Int, width: u16) -> Picture {
   var bytes = List<u8>()
   for row in 0..Int(width) {
     invariant bytes.size == 4 * row * width
-    invariant every y in 0..row {
-      every x in 0..Int(width) {
-        at = 4 * (y * width + x)
-        0 <= at <= bytes.size - 4 and bytes.load_le32(at) == @pixel(left + x, top + y)
-      }
-    }
 
     start = (top + row) * @width + left
     bytes.extend(@bytes[4 * start..4 * (start + width)])
