@@ -23,6 +23,15 @@ pub type Obstacle = out_of_view | moving | focus_too_shallow | focus_too_deep
 
 // Why a frame of this creature can't be captured now, if there's a reason.
 pub fn obstacle(creature: Creature, scope: Scope, time: Size) -> Obstacle? {
+  // Nothing is captured on the move or cut off, and no depth of a creature that's ready is refused.
+  spec is_ready = creature.progress(time).is_resting()
+    and scope.shows_all(creature.pose(time).center, F64(creature.reach()))
+  claim if result is none { is_ready }
+  claim if is_ready
+      and layer_of(creature, time).top <= scope.focus <= layer_of(creature, time).bottom {
+    result is none
+  }
+
   if not scope.shows_all(creature.pose(time).center, F64(creature.reach())) { return :out_of_view }
   if not creature.progress(time).is_resting() { return :moving }
   layer = layer_of(creature, time)
@@ -91,6 +100,11 @@ pub fn Sitting.is_over(self, lens: Lens, time: Size) -> Bool {
 }
 
 pub fn Sitting.wants(self, scope: Scope, time: Size) -> Bool {
+  // So long as nothing has changed or is in the way, it takes each focus once.
+  claim if scope.lens == @lens and @creature.progress(time) == @creature.progress(@began) {
+    result == (obstacle(@creature, scope, time) is none and not @stack.depths.has(scope.focus))
+  }
+
   not @is_over(scope.lens, time)
     and obstacle(@creature, scope, time) is none
     and not @stack.depths.has(scope.focus)
