@@ -28,38 +28,71 @@ neighbor that swims past can get into a portrait. A reload starts the same drop 
 
 ## The rules, and how far they're checked
 
+No proof covers a call that panics, or what the browser does with a canvas. Those about the page
+itself rely on Stet's experimental model of pages.
+
 **Each part of a portrait comes from the sharpest frame that you really captured.**
 
-- Proved: every pixel is copied from the same place in a captured frame, and no captured frame
-  scores higher for sharpness there.
-- Proved: a sweep records only the focus of each picture that it's given, and never a depth in
-  between. All its frames have the same sitter, in the same pose, under the same lens.
-- Proved: it says 100% just when every micron of the creature's band has been in focus, which one
-  frame can never manage.
-- Only tested: the sharpness score itself, cutting a frame out of the picture, that the page passes
-  on the picture that it showed, that a creature is drawn within its band, and saving the result.
+- Proved: a frame can only come from the picture that was just rendered and sent to the eyepiece,
+  with the focus, lens, stage and time that it was rendered for.
+- Proved: every pixel of a portrait is copied from the same place in the square that was cut from
+  one of those pictures, and none of the other squares scores higher for sharpness there. The depth
+  map has that picture's focus. All the frames have one sitter, in one pose, under one lens.
+- Proved: "percent sharp" is the share of the creature's band that has been in focus, rounded down.
+  It's 100% just when every micron has been, which one frame can never manage.
+- Checked on every capture: that the square lies inside the picture.
+- Only tested: that the score measures sharpness, that the square is on the creature wherever the
+  stage is, and that nothing of a creature is sharp five microns outside its band (all 27, in four
+  rests each).
+- Only tested: showing and saving a portrait. Every pixel of the saved picture is compared with the
+  sharpest frame's, before and after a reload. For Iris at 5×, the frames and the portrait are read
+  from the page's canvases. For Mabel under each lens, with the stage sliding, the test renders the
+  frames for itself.
 
 **A creature measures the same number of microns under every lens.**
 
 - Proved: a place on the slide, or a length in whole microns, that's turned into any lens's pixels
   and read back is the same to a millionth of a micron.
-- Only tested: that the drawing, the ruler and the scale bars use those scales. A test measures the
-  pixels of one of each species under each lens, and finds its length to two pixels and a micron.
+- Proved: the size that a creature is given to draw at, in microns, doesn't depend on the lens. A
+  notebook entry has its sitter's length, and exactly the width that its portrait's pixels cover.
+- Only tested: the drawing. All 27 are measured under each lens, each time in a different rest, and
+  a bright outline has its length to two pixels and a micron. The faint glow round it can add up to
+  three microns more, most of all at a feather crown's tips.
+- Only tested: the ruler and the scale bars. The cards' and the plates' bars are measured on
+  pictures of all four widths. No test reads a plate's words, though its bar's label has to change
+  just when the bar's microns do.
 
 **Creatures keep their identities when they're out of view or out of focus.**
 
-- The creatures are a constant, and where each is depends only on the time, so looking can't change
-  them. That's how the code is built, and isn't a claim.
-- Proved: a creature's pose doesn't change during a rest.
-- Only tested: that names are unique, that nobody jumps or leaves the water, and that one who moves
-  while you look away is found again.
+- Proved: a name means just one creature, and a new notebook entry's leads back to its sitter.
+- Proved: every picture goes through the same creatures, once each. Any that's drawn gets its own
+  body, at a place and in a pose that depend only on the time. A pose doesn't change during a rest.
+- Proved: focusing never swaps a creature for another while it's followed, or while it's being swept
+  and is wholly in view. That the page gives this rule the right creature, and changes its choice in
+  no other way unless you ask, is only tested.
+- Only tested: that whoever is in view does get drawn, that markings and names last, and that nobody
+  jumps or leaves the water. Page tests follow Otto and Caspar as they cross, find a swimmer again,
+  and file all 27 and find each from its portrait after a reload.
+
+**A sweep is filed if it's complete, or if it's cut short when at least half done.**
+
+- Proved: a sweep begins just when the focus is turned on a creature that can be captured, unless
+  its portrait from this rest and lens is still on show. Any depth in the band of one that's resting
+  and wholly in view can be.
+- Proved: while its sitter, rest and lens stay the same, a sweep keeps its frames, takes each new
+  focus, and is filed just when it's complete. If one of those changes, it's filed as it stood if
+  half of the band has been in focus, and dropped if not. "Keep as it is" files any running sweep.
+  None is filed twice.
+- Only tested: that the page asks these rules at every tick, tells them when the focus was turned,
+  and acts on their answers. They're also compared with a plain model over thousands of steps.
 
 ## The code
 
-In site/src, rules/ has the optics, the creatures and the focus stacking, with all the claims.
-scene/ renders the drop, blurring every dot and line by its own distance from the focus. It runs as
-Wasm, and its pixels go on a 2D canvas. Neither folder has vars or views, which are in state/ and
-views/.
+In site/src, rules/ has the optics, the creatures, the focus stacking and the sweep, with most of
+the claims. scene/ renders the drop, blurring every dot and line by its own distance from the focus.
+It runs as Wasm, and its pixels go on a 2D canvas. Neither folder has vars or views, which are in
+state/ and views/. The claims about what the page calls are in app.stet, scene/scene.stet,
+state/studio.stet and views/eyepiece.stet.
 
 The page uses Stet's look, icons, gestures, dialog, toasts, tabs, tooltips and shortcuts. It leaves
 out extra/zoomable, which enlarges one picture smoothly, since each lens has to render its own. It also
