@@ -137,7 +137,11 @@ pub fn Sweep.see(edit self, chosen: Creature, sight: Sight, has_turned: Bool) ->
   ending = @end_if_interrupted(chosen, sight.scope.lens, sight.time)
   if @is_gathering() { return @gather(sight) }
   if has_turned and (@sitting?.is_over(sight.scope.lens, sight.time) else true) {
-    self = Sweep { sitting: Sitting.begin(chosen, sight) else return ending, is_filed: false }
+    fresh = Sitting.begin(chosen, sight) else return ending
+
+    // One frame never completes a portrait, so there's nothing to file yet.
+    prove fresh.percent_sharp() < 100 and not fresh.is_complete()
+    self = Sweep { sitting: fresh, is_filed: false }
   }
 
   ending
