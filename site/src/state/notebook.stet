@@ -23,8 +23,11 @@ pub action add(sitting: Sitting) {
   depth_map = await to_png(sitting.depth_map())
   entry = Entry(sitting, Clock.now(), photo, depth_map)
   toasts.show("{entry.name} is in your notebook, {entry.percent_sharp}% sharp.", kind: :success)
-  @saved.set(page.uuid(), entry)
+  save(page.uuid(), entry)
 }
+
+// From here until the entry is on disk, the browser asks before the page is left.
+fn save(id: Str, take entry: Entry) { @saved.set(id, entry) }
 
 pub fn open(id: Str) { @opened = id }
 pub fn close() { @opened = none }
@@ -36,6 +39,6 @@ pub action tear_out(id: Text) {
   close()
   @saved.remove(id)
   if await toasts.show_with_button("{entry.name}'s portrait was torn out.", "Undo") {
-    @saved.set(id, entry)
+    save(id, entry)
   }
 }

@@ -44,6 +44,9 @@ fn settle(ending: Ending?) {
   claim before notebook.add(added) { identical(ending, some(Ending.filed(added))) }
   claim notebook.add.calls.size == if ending is some(:filed(_)) { 1 } else { 0 }
 
+  // It's handed to the browser's storage now, and not after a wait in which the page may be closed.
+  claim notebook.save.calls.size == if ending is some(:filed(_)) { 1 } else { 0 }
+
   match ending else return {
     :filed(finished) => notebook.add(finished)
     :spoiled => toasts.show("{microscope.chosen.name} moved before the portrait was half done.")
