@@ -1,4 +1,5 @@
 import browser
+import codec
 import ./rules/picture { Picture }
 
 // One for each width. Making a new one for every frame is slow.
@@ -12,13 +13,17 @@ pub fn show(canvas: HTMLCanvasElement, picture: Picture) {
     canvas.height = width
   }
 
-  pen = canvas.get_context("2d") else return
+  pen = canvas.get_context("2d") else panic("a canvas has a 2D context")
   pen.put_image_data(image_data(picture), 0, 0)
 }
 
+// The browser's other encoders wait for idle time, of which there's none while the drop is drawn.
 pub fn to_png(picture: Picture) -> List<u8> {
-  blob = await offscreen(picture).convert_to_blob(type: "image/png")
-  (await blob.array_buffer()).list()
+  canvas = document.create_element("canvas")
+  show(canvas, picture)
+  address = canvas.to_data_url("image/png").as_text() else panic("an address is text")
+  encoded = address.strip_prefix("data:image/png;base64,") else panic("a canvas can make a PNG")
+  codec.from_base64(encoded) else panic("it's in base64")
 }
 
 pub fn from_png(png: [u8]) -> Picture {
