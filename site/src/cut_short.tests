@@ -1,6 +1,6 @@
 // Help says that a sweep goes into the notebook if it's cut short when at least half done.
-import test_tabs { wait }
-import ./helpers { focus_on, full_sweep, open_microscope, text_of }
+import test_tabs { BrowserTab, css, wait }
+import ./helpers { captions, click_at, focus_on, full_sweep, open_microscope, text_of }
 
 with test_tabs
 
@@ -11,4 +11,49 @@ test "a reload doesn't take a nearly finished sweep without asking" {
   expect text_of(tab, ".tally") == "90% sharp, from 10 frames"
   tab.reload()
   expect tab.browser_messages() == ["Leave site?"]
+}
+
+type Interruption = lens | tap | checklist | waking_behind_a_portrait | reload | close
+
+fn interrupt(tab: BrowserTab, interruption: Interruption) {
+  match interruption {
+    :lens => tab.click("10×")
+    :tap => click_at(tab, 415, 320)  // That's Iris.
+    :checklist => tab.click("Frost star")
+    :waking_behind_a_portrait => {
+      tab.click(css(".entry"))
+      wait(17s)
+    }
+    :reload => tab.reload()
+    :close => tab.close()
+  }
+}
+
+test "whatever cuts a half-done sweep short, it's filed or you're asked, and less is let go" {
+  set_time_limit(10m)
+  (interruption, is_half_done) = (each(Interruption.all), each(true, false))
+  tab = open_microscope()
+  focus_on(tab, [70])
+  tab.click("Keep as it is")
+
+  // These have seen 39 or 38 of Mabel's 77 microns.
+  tab.click("5×")
+  focus_on(tab, if is_half_done { [41, 60, 61] } else { [41, 59, 60] })
+  interrupt(tab, interruption)
+  wait(1s)
+
+  witness = open_microscope()
+  is_leaving = interruption is :reload | :close
+  _ = captions(witness, if is_half_done and not is_leaving { 2 } else { 1 })
+  expect tab.browser_messages() == if is_half_done and is_leaving { ["Leave site?"] } else { [] }
+}
+
+test "nobody is asked about leaving once a sweep has been filed or thrown away" {
+  set_time_limit(120s)
+  tab = open_microscope()
+  focus_on(tab, full_sweep[..10])
+  tab.click(each("Keep as it is", "Start over", "Next creature"))
+  wait(1s)
+  tab.reload()
+  expect tab.browser_messages().is_empty()
 }
