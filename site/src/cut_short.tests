@@ -1,5 +1,5 @@
 // Help says that a sweep goes into the notebook if it's cut short when at least half done.
-import test_tabs { BrowserTab, css, wait }
+import test_tabs { BrowserTab, becomes_true, css, wait }
 import ./helpers { captions, click_at, focus_on, full_sweep, open_microscope, text_of }
 
 with test_tabs
@@ -45,7 +45,8 @@ test "whatever cuts a half-done sweep short, it's filed or you're asked, and les
   witness = open_microscope()
   is_leaving = interruption is :reload | :close
   _ = captions(witness, if is_half_done and not is_leaving { 2 } else { 1 })
-  expect tab.browser_messages() == if is_half_done and is_leaving { ["Leave site?"] } else { [] }
+  questions = witness.browser_messages()
+  expect questions == if is_half_done and is_leaving { ["Leave site?"] } else { [] }
 }
 
 test "nobody is asked about leaving once a sweep has been filed or thrown away" {
@@ -56,4 +57,17 @@ test "nobody is asked about leaving once a sweep has been filed or thrown away" 
   wait(1s)
   tab.reload()
   expect tab.browser_messages().is_empty()
+}
+
+test "going to the notebook and downloading a portrait isn't leaving" {
+  set_time_limit(120s)
+  tab = open_microscope()
+  focus_on(tab, full_sweep)
+  tab.click("Take another")
+  focus_on(tab, full_sweep[..10])
+  tab.click(css("#notebook h2 a"))
+  tab.click(css(".entry"))
+  tab.click("Download")
+  expect becomes_true(10s, () => tab.downloads().size == 1)
+  expect tab.browser_messages().is_empty() and text_of(tab, ".tally") == "90% sharp, from 10 frames"
 }

@@ -27,6 +27,17 @@ pub fn Sweep.new() -> Sweep {
 
 pub fn Sweep.is_gathering(self) -> Bool { @sitting is not none and not @is_filed }
 
+// Whether it's running, and would be filed if it were cut short now.
+pub fn Sweep.is_worth_keeping(self) -> Bool {
+  claim result == (not @is_filed and @sitting is some(sitting) and is_half_done(sitting))
+
+  @is_gathering() and (@sitting?.percent_sharp() else 0) >= percent_worth_keeping
+}
+
+spec fn is_half_done(sitting: Sitting) -> Bool {
+  2 * sitting.microns_seen() >= sitting.creature.species.thickness + 1
+}
+
 // Whether the viewer is still on this sitter under this lens, and the sitter hasn't stirred.
 spec fn is_undisturbed(sitting: Sitting, chosen: Creature, lens: Lens, time: Size) -> Bool {
   sitting.creature == chosen
@@ -86,7 +97,7 @@ pub fn Sweep.end_if_interrupted(edit self, chosen: Creature, lens: Lens, time: S
   is_cut_short = not @is_filed and (is_abandoned or current.is_over(lens, time))
   ending: Ending? = if not is_cut_short {
     none
-  } else if current.percent_sharp() >= percent_worth_keeping {
+  } else if @is_worth_keeping() {
     @keep()
   } else if is_abandoned {
     :abandoned
@@ -109,7 +120,7 @@ spec fn ends_fairly(
 ) -> Bool {
   sitting = sweep.sitting else return ending is none
   if sweep.is_filed or is_undisturbed(sitting, chosen, lens, time) { return ending is none }
-  if 2 * sitting.microns_seen() >= sitting.creature.species.thickness + 1 {
+  if is_half_done(sitting) {
     identical(ending, some(Ending.filed(sitting)))
   } else {
     ending is some(:spoiled | :abandoned)

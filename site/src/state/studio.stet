@@ -1,4 +1,5 @@
 // Watches what the eyepiece shows, and gathers it into a portrait while the focus is turned.
+import router
 import widgets/toasts
 import ../rules/optics { Depth }
 import ../rules/sitting { Sight }
@@ -15,6 +16,13 @@ pub live is_gathering = @sweep.is_gathering()
 
 // Whether the sitter is still in the same rest, under the same lens.
 pub live is_current = not (@sitting?.is_over(microscope.lens, microscope.time) else true)
+
+// A page that's closing has no time to save, so it can only ask.
+task guard_sweep {
+  run while @sweep.is_worth_keeping()
+
+  await router.ask_before_leaving("Leave without keeping this portrait?")
+}
 
 // This is the only way that a frame gets into a portrait.
 pub fn see(sight: Sight) {
