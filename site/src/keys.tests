@@ -51,3 +51,11 @@ test "keys leave the microscope alone while Help is open" {
   tab.press("n")
   expect text_of(tab, ".easel h2") == "Iris"
 }
+
+test "Help lists the keys in a narrow or a zoomed window too" {
+  set_time_limit(120s)
+  tab = open_microscope()
+  tab.resize(600, 400)
+  tab.press("?")
+  expect tab.has_text(css("dialog"), "Look left")
+}

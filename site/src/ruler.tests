@@ -43,3 +43,10 @@ test "a touch that's interrupted lets go of the ruler" {
   point_at(tab, 500, 500)
   expect text_of(tab, ".ruler text") == "100 µm"
 }
+
+test "the ruler can be laid with the keyboard alone" {
+  set_time_limit(120s)
+  tab = open_microscope()
+  for key in ["r", "m", "d", "d", "m"] { tab.press(key) }
+  expect text_of(tab, ".ruler text") == "48 µm"  // That's 60 pixels at 20×.
+}
