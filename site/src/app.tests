@@ -17,6 +17,12 @@ test "the page fits phones, tablets and laptops, with the focus in sight of the 
     (field, slider) = (tab.bounding_box(eyepiece), tab.bounding_box(css("#focus")))
     expect field.width > 200.0 and not field.overlaps(slider)
     expect max(field.height, slider.y + slider.height - field.y) < F64(height)
+
+    // Any of these may have a keyboard.
+    tab.click("Help")
+    expect tab.has_text(css("dialog"), "Look left")
+      and not tab.overflows_horizontally(css("dialog"))
+    tab.press("escape")
   }
 }
 

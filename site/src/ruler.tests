@@ -1,4 +1,4 @@
-import test_tabs { css, wait }
+import test_tabs { BrowserTab, css, wait }
 import ./helpers { drag, eyepiece, frame, open_microscope, point_at, text_of, zoom }
 
 with test_tabs
@@ -49,4 +49,36 @@ test "the ruler can be laid with the keyboard alone" {
   tab = open_microscope()
   for key in ["r", "m", "d", "d", "m"] { tab.press(key) }
   expect text_of(tab, ".ruler text") == "48 µm"  // That's 60 pixels at 20×.
+}
+
+// Slides the stage by this many of the eyepiece's pixels, in long steps and then short ones.
+fn slide_by_keys(tab: BrowserTab, across: Int, down: Int) {
+  for (pixels, back, on) in [(across, "a", "d"), (down, "w", "s")] {
+    key = if pixels < 0 { back } else { on }
+    for _ in 0..pixels.abs() / 30 { tab.press(key) }
+    for _ in 0..pixels.abs() % 30 { tab.press("shift+{key}") }
+  }
+}
+
+test "under every lens, the keys lay the ruler on the same pixels that a pointer does" {
+  set_time_limit(5m)
+  (lens, reading) = each(("5×", "496 µm"), ("10×", "248 µm"), ("20×", "124 µm"), ("40×", "62 µm"))
+  (across, down) = each((93, 124), (-124, -93))  // Each is 155 pixels long.
+  tab = open_microscope()
+  tab.click(lens)
+
+  // A ruler that's been laid before makes no difference, and nor does sliding on afterward.
+  for key in ["m", "w", "m", "m"] { tab.press(key) }
+  slide_by_keys(tab, across, down)
+  expect text_of(tab, ".ruler text") == reading
+  tab.press("m")
+  slide_by_keys(tab, 30, 0)
+  expect text_of(tab, ".ruler text") == reading
+
+  by_keys = tab.bounding_boxes(css(".ruler circle"))
+  drag(tab, (F64(330 - across), F64(360 - down)), (330, 360))
+  expect text_of(tab, ".ruler text") == reading
+  for index, end in tab.bounding_boxes(css(".ruler circle")) {
+    expect end.x.is_near(by_keys[index].x, 0.1) and end.y.is_near(by_keys[index].y, 0.1)
+  }
 }
