@@ -1,7 +1,6 @@
 // These follow every pixel from the eyepiece to the portrait, and on into the notebook.
 import test_tabs { BrowserTab, css, wait }
 import ./helpers { captions, eyepiece, focus_on, newest_photo, open_microscope }
-import ./rules/drop { creatures }
 import ./rules/optics { Lens, Scope }
 import ./rules/picture { Picture }
 import ./rules/point { Point }
@@ -76,7 +75,7 @@ test "under every lens, a sweep with the drop alive and the stage sliding is sav
   start = Point(if lens == :high { -111.6 } else { -112.0 }, -112)
   tab = open_microscope()
   tab.click("{lens.power}×")
-  var stage = creatures[0].pose(0).center
+  var stage = Point(0, 0)  // The keys step from the pixel that's in the middle.
   var frames = List<Picture>()
   for step, (key, pixels, focus) in [
     ("d", Point(30, 0), 40), ("w", Point(0, -30), 100), ("a", Point(-30, 0), 70),

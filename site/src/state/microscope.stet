@@ -1,7 +1,7 @@
 // The microscope's controls, and the clock of the drop that's under it.
 import ../rules/creature { Creature }
 import ../rules/drop { creature_after, creatures, drop_radius }
-import ../rules/optics { Depth, Lens, Scope, water_depth }
+import ../rules/optics { Depth, Lens, Scope, field_radius, water_depth }
 import ../rules/point { Point }
 
 // The stage closes most of its distance from a creature in this many milliseconds.
@@ -40,6 +40,9 @@ pub fn step_lens(steps: Int) { @lens = Lens.all.get(Int(@lens) + steps) else @le
 
 // Moves the picture by this many of the eyepiece's pixels.
 pub fn slide_by(pixels: Point) { slide_to(@stage - pixels * @lens.microns(1)) }
+
+// The same for whole pixels. From a stage that's between two, a step of one could move none or two.
+pub fn step_by(pixels: Point) { slide_to(@scope.to_slide(field_radius - pixels)) }
 
 pub fn slide_to(point: Point) {
   @is_following = false

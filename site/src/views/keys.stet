@@ -15,6 +15,7 @@ type Deed =
   | follow
   | keep
   | measure
+  | mark
   | pause
   | help
 
@@ -27,10 +28,15 @@ const commands: List<Command<Deed>> = [
   Command { id: :slide(Point(30, 0)), label: "Look left", keys: "a" },
   Command { id: :slide(Point(0, -30)), label: "Look down", keys: "s" },
   Command { id: :slide(Point(-30, 0)), label: "Look right", keys: "d" },
+  Command { id: :slide(Point(0, 1)), label: "A hair up", keys: "shift+w" },
+  Command { id: :slide(Point(1, 0)), label: "A hair left", keys: "shift+a" },
+  Command { id: :slide(Point(0, -1)), label: "A hair down", keys: "shift+s" },
+  Command { id: :slide(Point(-1, 0)), label: "A hair right", keys: "shift+d" },
   Command { id: :next, label: "Next creature", keys: "n" },
   Command { id: :follow, label: "Follow", keys: "f" },
   Command { id: :keep, label: "Keep as it is", keys: "k" },
   Command { id: :measure, label: "Ruler", keys: "r" },
+  Command { id: :mark, label: "Mark a ruler's end", keys: "m" },
   Command { id: :pause, label: "Pause", keys: "p" },
   Command { id: :help, label: "Help", keys: "?" },
 ]
@@ -43,12 +49,13 @@ pub fn press(event: KeyEvent) {
   if not eyepiece.is_on_screen { return }
   match @listener.press(event, commands) else return {
     :focus(microns) => microscope.turn_focus(microns)
-    :slide(pixels) => microscope.slide_by(pixels)
+    :slide(pixels) => microscope.step_by(pixels)
     :change_lens(steps) => microscope.step_lens(steps)
     :next => microscope.follow_next()
     :follow => microscope.toggle_following()
     :keep => studio.finish()
     :measure => ruler.toggle()
+    :mark => ruler.mark()
     :pause => microscope.toggle_pause()
     :help => show_help()
   }
@@ -77,7 +84,7 @@ pub view Help() {
           <p>"If they won't sit for long enough, Pause holds the whole drop still."</p>
           <button class="primary" on.click={@shows_help = false}>"Back to the drop"</button>
         </div>
-        <shortcuts.Sheet class="wide-only" commands={commands}/>
+        <shortcuts.Sheet commands={commands}/>
       </div>
     </dialog.Dialog>
   }

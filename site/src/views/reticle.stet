@@ -43,6 +43,7 @@ view NameTag() {
 
 view Ruler() {
   <g class="ruler">
+    if ruler.is_out { <path d="M 348 360 h 24 M 360 348 v 24"/> }
     if ruler.ends is some((from, to)) and ruler.microns is some(microns) {
       (start, end) = (microscope.scope.to_eyepiece(from), microscope.scope.to_eyepiece(to))
       middle = (start + end) / 2.0
@@ -51,7 +52,8 @@ view Ruler() {
       <circle cx={end.x} cy={end.y} r="4"/>
       <text x={middle.x} y={middle.y} dy="-0.6em">"{microns.to_fixed(0)} µm"</text>
     } else if ruler.is_out {
-      <text x={field_radius} y="620">"Drag across something to measure it"</text>
+      <text x={field_radius} y="596">"Drag across something to measure it"</text>
+      <text x={field_radius} y="622" class="wide-only">"or slide to each end and press M"</text>
     }
   </g>
 }
