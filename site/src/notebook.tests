@@ -79,3 +79,22 @@ test "the checklist slides to the nearest of a species" {
   tab.click("Frost star")
   expect text_of(tab, ".easel h2") == "Caspar"
 }
+
+test "a portrait that's been torn out isn't said to be in the notebook" {
+  set_time_limit(120s)
+  tab = open_microscope()
+  focus_on(tab, full_sweep)
+  tab.click(css(".entry"))
+  tab.click("Tear out")
+  expect text_of(tab, ".totals") == "0 portraits, 0 of 9 species"
+  expect not tab.has_text(css(".easel"), "notebook")
+}
+
+test "a notebook whose portrait can't be read isn't called blank" {
+  set_time_limit(120s)
+  tab = open_microscope()
+  tab.store_file("portraits/old", "\{}".bytes)
+  tab.reload()
+  wait(1s)
+  expect tab.count(css(".blank")) == 0
+}
