@@ -98,3 +98,47 @@ test "a notebook whose portrait can't be read isn't called blank" {
   wait(1s)
   expect tab.count(css(".blank")) == 0
 }
+
+test "the advice for a filed portrait holds however it then leaves the notebook, or fails to stay" {
+  set_time_limit(5m)
+  fate = each("kept", "torn out here", "torn out in another tab", "no room")
+  tab = open_microscope()
+  tab.set_storage_full(fate == "no room")
+  focus_on(tab, full_sweep)
+  wait(1s)
+  if fate.starts_with("torn") {
+    tearer = if fate == "torn out here" { tab } else { open_microscope() }
+    tearer.click(css(".entry"))
+    tearer.click("Tear out")
+    wait(1s)
+  }
+
+  says_it_is_kept = tab.has_text(css(".advice"), "notebook")
+  expect tab.is_visible("Your changes couldn't be saved on this device.") == (fate == "no room")
+  tab.reload()
+  wait(1s)
+  is_kept = tab.count(css(".entry")) == 1
+  expect is_kept == (fate == "kept") and (is_kept or not says_it_is_kept)
+}
+
+test "every saved portrait is either shown or owned up to, and a bad one is left as it was" {
+  set_time_limit(5m)
+  good = `{"name":"Mabel","species":"lantern","length":190,"width":224,"lens":"low","frames":1,`
+    + `"percent_sharp":14,"top":32,"bottom":108,"taken":"2027-01-01T00:00:00Z",`
+    + `"photo":"","depth_map":""}`
+  bad = each("", good.first_bytes(40), good.replace("lantern", "kraken"), good.replace("224", "0"))
+  (good_count, bad_count) = each((0, 1), (1, 2))
+  tab = open_microscope()
+  for index in 0..good_count { tab.store_file("portraits/good-{index}", good.bytes) }
+  for index in 0..bad_count { tab.store_file("portraits/bad-{index}", bad.bytes) }
+  tab.reload()
+  wait(1s)
+  expect tab.count(css(".entry")) == good_count and tab.count(css(".blank")) == 0
+  expect text_of(tab, ".notebook .alert")
+    == "{["1 saved portrait", "2 saved portraits"][bad_count - 1]} couldn't be read."
+
+  focus_on(tab, [70])
+  tab.click("Keep as it is")
+  _ = captions(tab, good_count + 1)
+  expect tab.stored_file("portraits/bad-0")?.text() == bad
+}
