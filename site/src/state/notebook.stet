@@ -13,6 +13,8 @@ pub var opened: Text? = none
 pub live entries = @saved.all
 pub live is_open = @opened is some(id) and @entries.has(id)
 pub live is_loading = @saved.is_loading
+pub live is_unavailable = @saved.is_unavailable
+pub live unreadable_count = @saved.unreadable.size
 pub live newest_first = @entries.keys().sorted_by(id => (-@entries[id].taken.ms(), id))
 pub live species_found = Set.of(@entries.map((_, entry) => entry.species))
 

@@ -12,7 +12,7 @@ pub live next_step = {
       "{name} was paused on the move. Unpause, and wait for a rest."
     some(:moving) => "{name} won't hold still. Wait for the next rest, and then sweep."
     _ if studio.is_current and studio.is_finished =>
-      "It's in your notebook. Try another lens or creature."
+      "This portrait is done. Take another, or try a new lens or creature."
     some(:focus_too_shallow) => "{name} is deeper than this. Focus toward the lit band."
     some(:focus_too_deep) => "{name} is shallower than this. Focus toward the lit band."
     none if studio.is_current => "Keep sweeping, both ways, until the whole band is gold."

@@ -19,7 +19,13 @@ pub view Notebook() {
       </p>
     </header>
     <Checklist/>
-    if notebook.entries.size == 0 and not notebook.is_loading {
+    if notebook.is_unavailable {
+      <p class="alert warning">"This browser wouldn't open your saved portraits."</p>
+    } else if notebook.unreadable_count > 0 {
+      <p class="alert warning">
+        "{notebook.unreadable_count.with_noun("saved portrait", "saved portraits")} couldn't be read."
+      </p>
+    } else if notebook.entries.size == 0 and not notebook.is_loading {
       <p class="blank">
         "The pages are blank. Sweep the focus all the way through a resting creature, and its portrait comes here."
       </p>
