@@ -71,3 +71,14 @@ test "going to the notebook and downloading a portrait isn't leaving" {
   expect becomes_true(10s, () => tab.downloads().size == 1)
   expect tab.browser_messages().is_empty() and text_of(tab, ".tally") == "90% sharp, from 10 frames"
 }
+
+test "a sweep waits while its tab is hidden, for longer than any rest" {
+  set_time_limit(120s)
+  tab = open_microscope()
+  focus_on(tab, full_sweep[..2])
+  tab.hide()
+  wait(1m)
+  tab.show()
+  focus_on(tab, full_sweep[2..])
+  expect captions(tab, 1) == ["20 µm Mabel Lantern globe, 190 µm 20× · 11 frames · 100% sharp"]
+}
