@@ -22,6 +22,9 @@ pub table Lens | power: Int | sharp_within: Int | blur: F64 {
 
 pub Lens is Json
 
+// Whatever counts as in focus is spread by under two and a half pixels.
+claim every lens: Lens { F64(lens.sharp_within) * lens.blur < 2.5 }
+
 pub fn Lens.pixels(self, microns: F64) -> F64 { microns * F64(@power) / 16.0 }
 pub fn Lens.microns(self, pixels: F64) -> F64 { pixels * 16.0 / F64(@power) }
 

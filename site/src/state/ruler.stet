@@ -12,7 +12,10 @@ var laid: (Point, Point)? = none
 var holder: Holder? = none
 
 live crosshair = microscope.scope.to_slide(Point(field_radius, field_radius))
-pub live ends = @laid.map(((from, to)) => (from, if @holder == :crosshair { @crosshair } else { to }))
+
+pub live ends =
+  @laid.map(((from, to)) => (from, if @holder == :crosshair { @crosshair } else { to }))
+
 pub live microns = @ends.map(((from, to)) => from.distance_to(to))
 
 pub fn toggle() {

@@ -26,6 +26,8 @@ task guard_sweep {
 
 // This is the only way that a frame gets into a portrait.
 pub fn see(sight: Sight) {
+  claim after Sweep.see returned ending { is_settled(ending) }
+
   has_turned = @last_focus is some(before) and before != sight.scope.focus
   @last_focus = sight.scope.focus
   if has_turned {
@@ -39,13 +41,24 @@ pub fn see(sight: Sight) {
 
 // The drop lives on while nothing is being shown, so this is called at every tick of its clock.
 pub fn end_if_interrupted() {
+  claim after Sweep.end_if_interrupted returned ending { is_settled(ending) }
+
   settle(@sweep.end_if_interrupted(microscope.chosen, microscope.lens, microscope.time))
 }
 
 // Puts the portrait in the notebook as it stands.
-pub fn finish() { settle(@sweep.keep()) }
+pub fn finish() {
+  claim after Sweep.keep returned ending { is_settled(ending) }
+
+  settle(@sweep.keep())
+}
 
 pub fn start_over() { @sweep = Sweep() }
+
+// However a sweep ends, the page acts on that ending.
+spec fn is_settled(ending: Ending?) -> Bool {
+  any settle(settled) returned _ { identical(settled, ending) }
+}
 
 fn settle(ending: Ending?) {
   // The notebook gets a sitting just when it's filed, and gets it once.

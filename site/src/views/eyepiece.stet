@@ -51,7 +51,7 @@ pub view Eyepiece() {
 fn keep_showing(canvas: HTMLCanvasElement) {
   // A sweep is given the picture that's on the canvas, with the settings that it was rendered for.
   claim before Sweep.see(_, _, sight, _) {
-    last show(_, picture) returned _ and identical(picture, sight.picture)
+    last show(canvas, picture) returned _ and identical(picture, sight.picture)
   }
 
   claim before Sweep.see(_, _, sight, _) {

@@ -18,6 +18,12 @@ const ink = "#2c2618"
 const serif = "Palatino, Georgia, serif"
 
 pub fn draw_plate(pen: CanvasRenderingContext2D, entry: Entry, picture: Picture) {
+  // No test can read a plate, so its words are claimed. Tests measure the bar by `scale_bar`.
+  claim write.calls.size == 3
+  claim write(text: entry.name) called
+  claim write(text: "{entry.species.latin}, {entry.length} µm") called
+  claim write(text: "{scale_bar(entry.width)} µm") called
+
   pen.fill_style = paper
   pen.fill_rect(0, 0, plate_width, plate_height)
 
