@@ -119,7 +119,8 @@ pub fn creature_at(point: Point, time: Size) -> Creature? {
 // The next stop on a tour that shows one of each species before it shows a second of any.
 pub fn creature_after(creature: Creature) -> Creature {
   tour = creatures.sorted_by(
-    one => creatures.filter(other => other.species == one.species).find(one) else 0
+    one => creatures.filter(other => other.species == one.species).find(one)
+      else panic("it's one of its own species")
   )
   tour[((tour.find(creature) else panic("it lives in the drop")) + 1) % tour.size]
 }

@@ -80,7 +80,7 @@ view Explanation(entry: Entry, look: Look) {
 }
 
 fn paint(canvas: HTMLCanvasElement, entry: Entry, look: Look) {
-  pen = canvas.get_context("2d") else return
+  pen = canvas.get_context("2d") else panic("a canvas has a 2D context")
   photo = await from_png(entry.photo)
   depth_map = await from_png(entry.depth_map)
   match look {
