@@ -6,9 +6,23 @@ in it. So you sweep the focus through one while it rests, and its sharp parts ga
 
     stet run --watch    # serves it at http://127.0.0.1:8080
     stet prove
-    stet test           # needs Chromium
+    stet test --scripts # needs Chromium
 
 It's written in Stet, whose pages are experimental. It has only been tried in Chromium.
+
+## Open questions
+
+The spec doesn't settle these, so the page does the first thing in each.
+
+- **A passer-by gets into a portrait,** in pieces, and it's still called 100% sharp. Sweeping back
+  doesn't clear it, since each focus is captured once and the sharpest pixel stays. A moving neighbor
+  crosses about one in thirteen sweeps of three seconds. Should capturing wait until it has gone?
+- **"Start over" throws away any sweep,** even one that's 99% done, with no Undo. Should it file one
+  that's half done, as the other endings do?
+- **3D keeps the scale bar, and Download saves whichever view is showing.** Rocked, Iris measures 127
+  to 153 µm against that bar, and she's 140. Should Download always give the plain portrait?
+- **Leaving the page only asks** about a half-done sweep, and phones often close a tab without asking.
+  Should hiding the tab file it? A glance at another tab would then end the sweep.
 
 ## Using it
 
@@ -18,13 +32,15 @@ It's written in Stet, whose pages are experimental. It has only been tried in Ch
   creature's depth, and turns gold as you capture it. A hurried sweep leaves gaps to go back for.
 - When the band is all gold, the portrait goes into the **notebook,** which your browser keeps. Open
   one to see which depth each part came from, rock it in 3D or download it.
-- **Ruler** measures, **Pause** holds the drop still, and **Help** lists the keys.
+- **Ruler** measures. Drag it, or slide each end under the crosshair and press M.
+- **Pause** holds the drop still, and **Help** lists the keys.
 
 A sweep ends if the creature moves, or if you change the lens or the creature. It's then kept if it
 was at least half done, and dropped otherwise, so that idle focusing doesn't fill the notebook.
-"Keep as it is" keeps any sweep. "Percent sharp" is the share of the creature's depth that has been
-in focus. Frames are cut from the eyepiece's own picture, one for each micron of focus, so a
-neighbor that swims past can get into a portrait. A reload starts the same drop again.
+"Keep as it is" keeps any sweep, and "Start over" drops any. "Percent sharp" is the share of the
+creature's depth that has been in focus. Frames are cut from the eyepiece's own picture, one for each
+micron of focus. A reload starts the same drop again, and the browser asks first if a sweep is half
+done or a portrait isn't on disk yet. The page says so if it can't save a portrait, or read one back.
 
 ## The rules, and how far they're checked
 
@@ -39,7 +55,8 @@ itself rely on Stet's experimental model of pages.
   one of those pictures, and none of the other squares scores higher for sharpness there. The depth
   map has that picture's focus. All the frames have one sitter, in one pose, under one lens.
 - Proved: "percent sharp" is the share of the creature's band that has been in focus, rounded down.
-  It's 100% just when every micron has been, which one frame can never manage.
+  It's 100% just when every micron has been, which one frame can never manage. By the lenses'
+  table, "in focus" is a blur of under two and a half pixels.
 - Checked on every capture: that the square lies inside the picture.
 - Only tested: that the score measures sharpness, that the square is on the creature wherever the
   stage is, and that nothing of a creature is sharp five microns outside its band (all 27, in four
@@ -55,12 +72,13 @@ itself rely on Stet's experimental model of pages.
   and read back is the same to a millionth of a micron.
 - Proved: the size that a creature is given to draw at, in microns, doesn't depend on the lens. A
   notebook entry has its sitter's length, and exactly the width that its portrait's pixels cover.
+- Proved: the words that a plate is given to write are the entry's name, its species and length, and
+  the microns of the scale bar for its width.
 - Only tested: the drawing. All 27 are measured under each lens, each time in a different rest, and
   a bright outline has its length to two pixels and a micron. The faint glow round it can add up to
   three microns more, most of all at a feather crown's tips.
 - Only tested: the ruler and the scale bars. The cards' and the plates' bars are measured on
-  pictures of all four widths. No test reads a plate's words, though its bar's label has to change
-  just when the bar's microns do.
+  pictures of all four widths. No test reads a plate's words.
 
 **Creatures keep their identities when they're out of view or out of focus.**
 
@@ -74,7 +92,7 @@ itself rely on Stet's experimental model of pages.
   jumps or leaves the water. Page tests follow Otto and Caspar as they cross, find a swimmer again,
   and file all 27 and find each from its portrait after a reload.
 
-**A sweep is filed if it's complete, or if it's cut short when at least half done.**
+**A sweep is filed if it's complete, or if its sitter, rest or lens changes when it's half done.**
 
 - Proved: a sweep begins just when the focus is turned on a creature that can be captured, unless
   its portrait from this rest and lens is still on show. Any depth in the band of one that's resting
@@ -83,8 +101,14 @@ itself rely on Stet's experimental model of pages.
   focus, and is filed just when it's complete. If one of those changes, it's filed as it stood if
   half of the band has been in focus, and dropped if not. "Keep as it is" files any running sweep.
   None is filed twice.
+- Proved: whenever the studio is told by these rules that a sweep is filed, it hands one entry to the
+  browser's storage, with no wait in between.
 - Only tested: that the page asks these rules at every tick, tells them when the focus was turned,
-  and acts on their answers. They're also compared with a plain model over thousands of steps.
+  and drops a sweep in no other way but "Start over". They're also compared with a plain model over
+  thousands of steps.
+- Only tested: the question before you leave, and the warnings about storage. The one for a browser
+  that refuses to read has only been tried by hand. test/quick_reload.mjs reloads the built page in
+  real time, just after a portrait is kept.
 
 ## The code
 
@@ -92,7 +116,7 @@ In site/src, rules/ has the optics, the creatures, the focus stacking and the sw
 the claims. scene/ renders the drop, blurring every dot and line by its own distance from the focus.
 It runs as Wasm, and its pixels go on a 2D canvas. Neither folder has vars or views, which are in
 state/ and views/. The claims about what the page calls are in app.stet, scene/scene.stet,
-state/studio.stet and views/eyepiece.stet.
+state/studio.stet, views/eyepiece.stet and views/plate.stet.
 
 The page uses Stet's look, icons, gestures, dialog, toasts, tabs, tooltips and shortcuts. It leaves
 out extra/zoomable, which enlarges one picture smoothly, since each lens has to render its own. It also
