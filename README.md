@@ -12,17 +12,18 @@ It's written in Stet, whose pages are experimental. It has only been tried in Ch
 
 ## Open questions
 
-The spec doesn't settle these, so the page does the first thing in each.
+The spec doesn't settle these. Each says what the page does today.
 
 - **A passer-by gets into a portrait,** in pieces, and it's still called 100% sharp. Sweeping back
-  doesn't clear it, since each focus is captured once and the sharpest pixel stays. A moving neighbor
-  crosses about one in thirteen sweeps of three seconds. Should capturing wait until it has gone?
+  doesn't clear it, since each focus is captured once and the sharpest pixel stays. A moving
+  neighbor crosses about one in thirteen sweeps of three seconds. Should capturing wait until it has
+  gone?
 - **"Start over" throws away any sweep,** even one that's 99% done, with no Undo. Should it file one
   that's half done, as the other endings do?
-- **3D keeps the scale bar, and Download saves whichever view is showing.** Rocked, Iris measures 127
-  to 153 µm against that bar, and she's 140. Should Download always give the plain portrait?
-- **Leaving the page only asks** about a half-done sweep, and phones often close a tab without asking.
-  Should hiding the tab file it? A glance at another tab would then end the sweep.
+- **3D keeps the scale bar, and Download saves whichever view is showing.** Rocked, Iris measures
+  127 to 153 µm against that bar, and she's 140. Should Download always give the plain portrait?
+- **Leaving the page only asks** about a half-done sweep, and phones often close a tab without
+  asking. Should hiding the tab file it? A glance at another tab would then end the sweep.
 
 ## Using it
 
@@ -38,9 +39,10 @@ The spec doesn't settle these, so the page does the first thing in each.
 A sweep ends if the creature moves, or if you change the lens or the creature. It's then kept if it
 was at least half done, and dropped otherwise, so that idle focusing doesn't fill the notebook.
 "Keep as it is" keeps any sweep, and "Start over" drops any. "Percent sharp" is the share of the
-creature's depth that has been in focus. Frames are cut from the eyepiece's own picture, one for each
-micron of focus. A reload starts the same drop again, and the browser asks first if a sweep is half
-done or a portrait isn't on disk yet. The page says so if it can't save a portrait, or read one back.
+creature's depth that has been in focus. Frames are cut from the eyepiece's own picture, one for
+each micron of focus. A reload starts the same drop again, and the browser asks first if a sweep is
+half done or a portrait isn't on disk yet. The page says so if it can't save a portrait, or read one
+back.
 
 ## The rules, and how far they're checked
 
@@ -101,8 +103,8 @@ itself rely on Stet's experimental model of pages.
   focus, and is filed just when it's complete. If one of those changes, it's filed as it stood if
   half of the band has been in focus, and dropped if not. "Keep as it is" files any running sweep.
   None is filed twice.
-- Proved: whenever the studio is told by these rules that a sweep is filed, it hands one entry to the
-  browser's storage, with no wait in between.
+- Proved: when these rules file a sweep, the page hands one entry to the browser's storage, with no
+  wait in between.
 - Only tested: that the page asks these rules at every tick, tells them when the focus was turned,
   and drops a sweep in no other way but "Start over". They're also compared with a plain model over
   thousands of steps.
