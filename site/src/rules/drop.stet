@@ -116,6 +116,18 @@ pub fn creature_at(point: Point, time: Size) -> Creature? {
     .min_by(creature => creature.pose(time).center.distance_to(point))
 }
 
+// A swimmer is passing while it swims near enough to reach into the sitter's ring, at any depth.
+pub spec fn is_passing(other: Creature, sitter: Creature, time: Size) -> Bool {
+  other.species.habit is :swimmer
+    and not other.progress(time).is_resting()
+    and other.pose(time).center.distance_to(sitter.pose(time).center)
+      < F64(sitter.reach()) + F64(other.length) / 2.0
+}
+
+pub spec fn is_in_clear_water(sitter: Creature, time: Size) -> Bool {
+  every other in creatures { not is_passing(other, sitter, time) }
+}
+
 // The next stop on a tour that shows one of each species before it shows a second of any.
 pub fn creature_after(creature: Creature) -> Creature {
   tour = creatures.sorted_by(

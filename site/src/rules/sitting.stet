@@ -1,5 +1,6 @@
 // A sitting is one creature, in one rest, under one lens, having its portrait made.
 import ./creature { Creature }
+import ./drop { is_in_clear_water }
 import ./optics { Depth, Lens, Scope }
 import ./picture { Picture }
 import ./sharpness { sharpness_of }
@@ -59,6 +60,8 @@ pub type Sitting {
   claim every sight in @sights {
     sight.scope.lens == @lens and @creature.progress(sight.time) == @creature.progress(@began)
   }
+  // No swimmer was passing in any of them.
+  claim every sight in @sights { is_in_clear_water(@creature, sight.time) }
 
 // A frame's focus is the sight's, its pixels are the ones round the creature, and its scores are
 // those of the same pixels.

@@ -2,7 +2,7 @@ import ../rules/optics { Depth, Lens }
 import ../rules/picture { brightness }
 import ../rules/point { Point }
 import ../rules/sharpness { sharpness_of }
-import ../rules/sitting { Sight, Sitting, layer_of }
+import ../rules/sitting { Sight, Sitting, layer_of, obstacle }
 import ../rules/species { Species }
 
 fn one_of(species: Species) -> Creature {
@@ -153,5 +153,43 @@ test "everybody is in the picture, even half out of view, out of focus or crosse
     (own, whole) = (brush.finish(), render(scope, time))
     expect own.pixels().count(pixel => brightness(pixel) > 30) > 2_000
     expect every at, amount in own.bytes { amount <= whole.bytes[at] }
+  }
+}
+
+// The moment in the first five minutes when a swimmer is nearest while a frame could be captured.
+fn closest_call(sitter: Creature) -> (Creature, Size)? {
+  var calls = List<(Creature, Size)>()
+  for time in 0..300_000 by 50 {
+    focus = layer_of(sitter, time).top
+    scope = Scope { stage: sitter.pose(time).center, lens: :medium, focus }
+    if obstacle(sitter, scope, time) is not none { continue }
+    for other in creatures {
+      if other.species.habit is :swimmer and other.pose(time).vigor > 0.0 {
+        calls.push((other, time))
+      }
+    }
+  }
+
+  calls.min_by(
+    ((other, time)) => other.pose(time).center.distance_to(sitter.pose(time).center)
+      - F64(other.length) / 2.0
+  )
+}
+
+// This goes by what's drawn, and not by the rule for who is passing.
+test "whenever a frame can be captured, nobody who's swimming is drawn inside the sitter's ring" {
+  set_time_limit(120s)
+  sitter = each(creatures)
+  (swimmer, time) = closest_call(sitter) else panic("somebody swims while it rests")
+  layer = layer_of(swimmer, time)
+  for focus in layer.top..=layer.bottom by 6 {
+    scope = Scope { stage: sitter.pose(time).center, lens: :medium, focus }
+    var brush = Brush(Film(), scope)
+    paint_creature(edit brush, swimmer, time)
+    for at, pixel in brush.finish().pixels() {
+      if brightness(pixel) < bright { continue }
+      place = scope.to_slide(Point(F64(at % 720), F64(at / 720)) + 0.5)
+      expect place.distance_to(scope.stage) > F64(sitter.reach())
+    }
   }
 }
