@@ -14,10 +14,6 @@ It's written in Stet, whose pages are experimental. It has only been tried in Ch
 
 The spec doesn't settle these. Each says what the page does today.
 
-- **A passer-by gets into a portrait,** in pieces, and it's still called 100% sharp. Sweeping back
-  doesn't clear it, since each focus is captured once and the sharpest pixel stays. A moving
-  neighbor crosses about one in thirteen sweeps of three seconds. Should capturing wait until it has
-  gone?
 - **"Start over" throws away any sweep,** even one that's 99% done, with no Undo. Should it file one
   that's half done, as the other endings do?
 - **3D keeps the scale bar, and Download saves whichever view is showing.** Rocked, Iris measures
@@ -35,6 +31,12 @@ The spec doesn't settle these. Each says what the page does today.
   one to see which depth each part came from, rock it in 3D or download it.
 - **Ruler** measures. Drag it, or slide each end under the crosshair and press M.
 - **Pause** holds the drop still, and **Help** lists the keys.
+
+Capturing waits while a swimmer is **passing:** it's swimming, or paused in mid-swim, and its middle
+is nearer to the sitter's than the dotted ring's radius plus half the swimmer's length. No sweep
+begins then. A running one keeps its frames, the depths that you turn through stay as gaps, and it
+goes on once the swimmer has gone. Nobody else holds up a sweep, so a resting neighbor, a drifting
+alga or a feeding feeder may show in a portrait.
 
 A sweep ends if the creature moves, or if you change the lens or the creature. It's then kept if it
 was at least half done, and dropped otherwise, so that idle focusing doesn't fill the notebook.
@@ -68,6 +70,14 @@ itself rely on Stet's experimental model of pages.
   from the page's canvases. For Mabel under each lens, with the stage sliding, the test renders the
   frames for itself.
 
+**No frame of a portrait was captured while a swimmer was passing.**
+
+- Proved: that holds for every frame of every sweep, by the time that its picture was rendered for.
+  The search for a passing swimmer finds one just when there is one, and finds the nearest.
+- Only tested: the advice, and that this keeps swimmers out of the picture. At each sitter's closest
+  call in the first five minutes, a swimmer's tips are at most five microns inside the ring. Its
+  blurred glow can reach further.
+
 **A creature measures the same number of microns under every lens.**
 
 - Proved: a place on the slide, or a length in whole microns, that's turned into any lens's pixels
@@ -98,11 +108,11 @@ itself rely on Stet's experimental model of pages.
 
 - Proved: a sweep begins just when the focus is turned on a creature that can be captured, unless
   its portrait from this rest and lens is still on show. Any depth in the band of one that's resting
-  and wholly in view can be.
+  and wholly in view, with no swimmer passing, can be.
 - Proved: while its sitter, rest and lens stay the same, a sweep keeps its frames, takes each new
-  focus, and is filed just when it's complete. If one of those changes, it's filed as it stood if
-  half of the band has been in focus, and dropped if not. "Keep as it is" files any running sweep.
-  None is filed twice.
+  focus that can be captured, and is filed just when it's complete. If one of those changes, it's
+  filed as it stood if half of the band has been in focus, and dropped if not. "Keep as it is" files
+  any running sweep. None is filed twice.
 - Proved: when these rules file a sweep, the page hands one entry to the browser's storage, with no
   wait in between.
 - Only tested: that the page asks these rules at every tick, tells them when the focus was turned,

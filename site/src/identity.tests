@@ -34,11 +34,18 @@ test "the stage and the name stay with whoever is followed, as one crosses the o
 
 test "a swimmer who takes the middle of the field doesn't take over a sweep" {
   set_time_limit(5m)
-  tab = just_before_crossing("Caspar")
+  tab = open_microscope()
+  choose(tab, "Caspar")
+  wait(30s)
+  focus_on(tab, [21])
+  wait(3.25s)
 
   // This lets go of Caspar, and puts the stage in Otto's way.
   tab.press("s")
   focus_on(tab, List.filled_by(19, step => 7 + 7 * step))
+  expect text_of(tab, ".easel h2, .tally") == "Caspar | 4% sharp, from 1 frame"
+  wait(2 * frame)
+  focus_on(tab, List.filled_by(10, step => 28 + 7 * step))
   expect captions(tab, 1) == ["50 µm Caspar Frost star, 220 µm 20× · 11 frames · 100% sharp"]
 }
 
@@ -65,8 +72,10 @@ test "all 27 are filed under their own names, and each portrait leads back after
   var sitters = List<Creature>()
   for count in 1..=27 {
     sitter = creature_named(text_of(tab, ".easel h2")) else panic("it's in the drop")
-    wait_for_a_long_rest(tab)
+    wait_for_a_rest_in_clear_water(tab)
+    tab.click("Pause")
     focus_on(tab, [15, 34, 53, 72, 91, 110, 129])
+    tab.click("Pause")
     caption = captions(tab, count)[0]
     expect caption.contains(" µm {sitter.name} {sitter.species.title}, {sitter.length} µm 5×")
     expect caption.ends_with(" 100% sharp")
@@ -88,9 +97,9 @@ test "all 27 are filed under their own names, and each portrait leads back after
   }
 }
 
-fn wait_for_a_long_rest(tab: BrowserTab) {
+fn wait_for_a_rest_in_clear_water(tab: BrowserTab) {
   expect becomes_true(20s, () => {
-    seconds = text_of(tab, ".activity").strip_prefix("resting ")?.strip_suffix(" s")?.to_int()
-    (seconds else 0) > 2
+    text_of(tab, ".activity").starts_with("resting ")
+      and not tab.has_text(css(".advice"), "is swimming past")
   })
 }

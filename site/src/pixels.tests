@@ -32,13 +32,13 @@ fn sharpest(frames: [Picture]) -> List<Int> {
   )
 }
 
-fn stacked(frames: [Picture]) -> List<u32> {
+pub fn stacked(frames: [Picture]) -> List<u32> {
   sources = sharpest(frames)
   expect Set.of(sources).size == frames.size
   List.filled_by(sources.size, at => frames[sources[at]].bytes.load_le32(4 * at))
 }
 
-fn wrong_pixels(picture: Picture, expected: [u32]) -> Int {
+pub fn wrong_pixels(picture: Picture, expected: [u32]) -> Int {
   pixels = picture.pixels()
   expect pixels.size == expected.size
   List.filled_by(pixels.size, at => at).count(at => pixels[at] != expected[at])

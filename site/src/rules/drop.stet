@@ -117,7 +117,7 @@ pub fn creature_at(point: Point, time: Size) -> Creature? {
 }
 
 // A swimmer is passing while it swims near enough to reach into the sitter's ring, at any depth.
-pub spec fn is_passing(other: Creature, sitter: Creature, time: Size) -> Bool {
+spec fn is_passing(other: Creature, sitter: Creature, time: Size) -> Bool {
   other.species.habit is :swimmer
     and not other.progress(time).is_resting()
     and other.pose(time).center.distance_to(sitter.pose(time).center)
@@ -126,6 +126,30 @@ pub spec fn is_passing(other: Creature, sitter: Creature, time: Size) -> Bool {
 
 pub spec fn is_in_clear_water(sitter: Creature, time: Size) -> Bool {
   every other in creatures { not is_passing(other, sitter, time) }
+}
+
+// The nearest swimmer that's passing a resting sitter.
+pub fn passer_by(sitter: Creature, time: Size) -> Creature? {
+  claim (result is none) == is_in_clear_water(sitter, time)
+  claim if result is some(found) {
+    lives_in_drop(found)
+      and is_passing(found, sitter, time)
+      and every other in creatures {
+        if is_passing(other, sitter, time) { gap(found, sitter, time) <= gap(other, sitter, time) }
+      }
+  }
+
+  passing = creatures.filter(other => {
+    is_swimming = other.species.habit is :swimmer and not other.progress(time).is_resting()
+    is_swimming and gap(other, sitter, time) < F64(sitter.reach()) + F64(other.length) / 2.0
+  })
+
+  passing.min_by(other => gap(other, sitter, time))
+}
+
+// In microns, from one's middle to the other's.
+fn gap(one: Creature, other: Creature, time: Size) -> F64 {
+  one.pose(time).center.distance_to(other.pose(time).center)
 }
 
 // The next stop on a tour that shows one of each species before it shows a second of any.

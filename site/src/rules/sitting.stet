@@ -1,6 +1,6 @@
 // A sitting is one creature, in one rest, under one lens, having its portrait made.
 import ./creature { Creature }
-import ./drop { is_in_clear_water }
+import ./drop { is_in_clear_water, passer_by }
 import ./optics { Depth, Lens, Scope }
 import ./picture { Picture }
 import ./sharpness { sharpness_of }
@@ -20,13 +20,15 @@ pub fn layer_of(creature: Creature, time: Size) -> Layer {
   Layer { top, bottom: top + creature.species.thickness }
 }
 
-pub type Obstacle = out_of_view | moving | focus_too_shallow | focus_too_deep
+pub type Obstacle = out_of_view | moving | passing(Creature) | focus_too_shallow | focus_too_deep
 
 // Why a frame of this creature can't be captured now, if there's a reason.
 pub fn obstacle(creature: Creature, scope: Scope, time: Size) -> Obstacle? {
-  // Nothing is captured on the move or cut off, and no depth of a creature that's ready is refused.
+  // Nothing is captured on the move, cut off or with a swimmer passing, and no depth of a creature
+  // that's ready is refused.
   spec is_ready = creature.progress(time).is_resting()
     and scope.shows_all(creature.pose(time).center, F64(creature.reach()))
+    and is_in_clear_water(creature, time)
   claim if result is none { is_ready }
   claim if is_ready
       and layer_of(creature, time).top <= scope.focus <= layer_of(creature, time).bottom {
@@ -35,6 +37,7 @@ pub fn obstacle(creature: Creature, scope: Scope, time: Size) -> Obstacle? {
 
   if not scope.shows_all(creature.pose(time).center, F64(creature.reach())) { return :out_of_view }
   if not creature.progress(time).is_resting() { return :moving }
+  if passer_by(creature, time) is some(swimmer) { return :passing(swimmer) }
   layer = layer_of(creature, time)
   if scope.focus < layer.top - scope.lens.sharp_within { return :focus_too_shallow }
   if scope.focus > layer.bottom + scope.lens.sharp_within { return :focus_too_deep }

@@ -29,6 +29,21 @@ test "a creature has to be resting, wholly in view and near the focus" {
   expect obstacle_in(sight(70, time: 17_001)) == :moving
 }
 
+test "the swimmer who's in the way is the nearest one, whatever the lens and the focus" {
+  (caspar, lens, focus) = (creatures[7], each(Lens.all), each(0, 70, 140))
+
+  // Otto, Ruby and Ulysses are all passing at the last two.
+  times: List<Size> = [
+    25_900, 26_000, 27_100, 27_200, 32_300, 32_400, 37_900, 38_100, 38_300, 39_400, 51_000, 51_250,
+  ]
+  in_the_way = times.map(time => {
+    scope = Scope { stage: caspar.pose(time).center, lens, focus }
+    if obstacle(caspar, scope, time) is some(:passing(swimmer)) { swimmer.name } else { "-" }
+  })
+
+  expect in_the_way.join(" ") == "- Marina Marina - - Otto Otto - Ruby - Otto Ruby"
+}
+
 test "a frame is cut from where the creature is drawn" {
   frame = frame_of(mabel, sight(70, nudge: 40))
   expect frame.pixels.size == 280 * 280

@@ -74,6 +74,15 @@ fn rest_of(creature: Creature, time: Size) -> Int? {
   if lived % cycle <= habit.rest { lived / cycle } else { none }
 }
 
+fn is_crossed(sitter: Creature, time: Size) -> Bool {
+  creatures.any(other => {
+    gap = other.pose(time).center - sitter.pose(time).center
+    other.species.habit == :swimmer
+      and rest_of(other, time) is none
+      and 2.0 * gap.length() < F64(2 * sitter.reach() + other.length)
+  })
+}
+
 fn plain_keep(edit plain: PlainSweep?) -> Text {
   if edit plain is some(sweep) and not sweep.is_filed {
     sweep.is_filed = true
@@ -108,6 +117,7 @@ fn plain_see(edit plain: PlainSweep?, chosen: Creature, sight: Sight, has_turned
       depth => layer.top <= depth <= layer.bottom and (depth - focus).abs() <= lens.sharp_within
     )
   if sharp.is_empty() or sight.scope.stage == far_away { return news }
+  if is_crossed(chosen, sight.time) { return news }
   if has_turned and plain?.rest != rest { plain = PlainSweep { creature: chosen, lens, rest } }
   if edit plain is some(sweep) and not sweep.is_filed {
     sweep.frames.add(focus)

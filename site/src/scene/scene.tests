@@ -1,3 +1,4 @@
+import ../rules/drop { passer_by }
 import ../rules/optics { Depth, Lens }
 import ../rules/picture { brightness }
 import ../rules/point { Point }
@@ -24,7 +25,16 @@ fn alone(creature: Creature, lens: Lens, focus: Depth) -> Sight {
   scope = Scope { stage: creature.pose(0).center, lens, focus }
   var brush = Brush(Film(), scope)
   paint_creature(edit brush, creature, 0)
-  Sight { picture: brush.finish(), scope, time: 0 }
+  Sight { picture: brush.finish(), scope, time: first_clear_moment(creature) }
+}
+
+// The swimmers aren't drawn, but a sitting waits for them all the same.
+fn first_clear_moment(creature: Creature) -> Size {
+  for time in 0..creature.species.habit.rest by 250 {
+    if passer_by(creature, time) is none { return time }
+  }
+
+  panic("the water clears before the rest is over")
 }
 
 fn swept(creature: Creature, lens: Lens) -> Sitting {
@@ -176,8 +186,9 @@ fn closest_call(sitter: Creature) -> (Creature, Size)? {
   )
 }
 
-// This goes by what's drawn, and not by the rule for who is passing.
-test "whenever a frame can be captured, nobody who's swimming is drawn inside the sitter's ring" {
+// This goes by what's drawn. A swimmer's tips and their glow stick out a little past half its
+// length, so they may graze the ring, whose outer eight microns are only water.
+test "whenever a frame can be captured, no swimming body is over five microns into the ring" {
   set_time_limit(120s)
   sitter = each(creatures)
   (swimmer, time) = closest_call(sitter) else panic("somebody swims while it rests")
@@ -189,7 +200,7 @@ test "whenever a frame can be captured, nobody who's swimming is drawn inside th
     for at, pixel in brush.finish().pixels() {
       if brightness(pixel) < bright { continue }
       place = scope.to_slide(Point(F64(at % 720), F64(at / 720)) + 0.5)
-      expect place.distance_to(scope.stage) > F64(sitter.reach())
+      expect place.distance_to(scope.stage) > F64(sitter.reach() - 5)
     }
   }
 }

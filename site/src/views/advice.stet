@@ -13,6 +13,9 @@ pub live next_step = {
     some(:moving) => "{name} won't hold still. Wait for the next rest, and then sweep."
     _ if studio.is_current and studio.is_finished =>
       "This portrait is done. Take another, or try a new lens or creature."
+    some(:passing(swimmer)) if microscope.is_paused =>
+      "{swimmer.name} was paused swimming past. Unpause, and wait for clear water."
+    some(:passing(swimmer)) => "{swimmer.name} is swimming past. Wait for clear water."
     some(:focus_too_shallow) => "{name} is deeper than this. Focus toward the lit band."
     some(:focus_too_deep) => "{name} is shallower than this. Focus toward the lit band."
     none if studio.is_current => "Keep sweeping, both ways, until the whole band is gold."

@@ -75,7 +75,7 @@ pub view Help() {
             </li>
             <li>"Pick a lens. A stronger one shows finer detail, but a thinner slice of it."</li>
             <li>
-              "When the creature rests, sweep the focus through its band on the slider. Only what the eyepiece shows is captured, so a hurried sweep leaves gaps to go back for."
+              "When the creature rests, sweep the focus through its band on the slider. Only what the eyepiece shows is captured, so a hurried sweep leaves gaps to go back for. While a swimmer is passing, capturing waits for clear water."
             </li>
             <li>
               "When the band is all gold, the portrait goes into your notebook. One that's cut short goes in too, if it's at least half done."
