@@ -90,7 +90,8 @@ itself rely on Stet's experimental model of pages.
   a bright outline has its length to two pixels and a micron. The faint glow round it can add up to
   three microns more, most of all at a feather crown's tips.
 - Only tested: the ruler and the scale bars. The cards' and the plates' bars are measured on
-  pictures of all four widths. No test reads a plate's words.
+  pictures of all four widths. A downloaded plate has ink of about the right width where its name,
+  its species and length, and its bar's microns belong. No test reads the letters.
 
 **Creatures keep their identities when they're out of view or out of focus.**
 

@@ -1,4 +1,4 @@
-// Measures the scale bars of pictures of every width that the notebook has.
+// Measures the scale bars of pictures of every width that the notebook has, and the plates' words.
 import test_tabs { BrowserTab, becomes_true, css, wait }
 import ./helpers { captions, choose, focus_on, newest_photo, open_microscope }
 import ./png_reader { read_png }
@@ -25,17 +25,18 @@ fn open_paused() -> BrowserTab {
   tab
 }
 
-fn file_portrait(tab: BrowserTab, sitter: Sitter) {
+fn file_portrait(tab: BrowserTab, sitter: Sitter, lens: Lens? = none) {
   choose(tab, sitter.called)
-  tab.click("{sitter.lens.power}×")
+  tab.click("{(lens else sitter.lens).power}×")
   wait(2s)
   focus_on(tab, [70, 90])
   tab.click("Keep as it is")
 }
 
 // Downloads the newest portrait's plate, which is 720 pixels wide.
-fn download_plate(tab: BrowserTab) -> List<u32> {
+fn download_plate(tab: BrowserTab, look: Str = "Portrait") -> List<u32> {
   tab.click(css(".entries li:first-child .entry"))
+  tab.click(look)
   expect becomes_true(10s, () => tab.color_at(css("#plate"), 5, 5).a == 255)
   count = tab.downloads().size
   tab.click("Download")
@@ -94,6 +95,38 @@ test "a downloaded plate has its picture and its scale bar at the same scale" {
     label = List.filled_by(120 * 30, at => plate[(670 + at / 120) * 720 + 550 + at % 120])
     for (bar, earlier) in labels { expect (label == earlier) == (bar == sitter.bar) }
     labels.push((sitter.bar, label))
+  }
+}
+
+// Whether these words could be what's written from `middle` on a baseline, in letters of this size.
+// Fonts differ, so it goes by how wide the ink is, whether it's centered and how much there is.
+fn has_words(plate: [u32], words: Str, middle: Int, baseline: Int, size: Int) -> Bool {
+  var columns = List<Int>()
+  for y in baseline - size / 2..baseline {
+    for x in max(0, 2 * middle - 720)..720 {
+      if plate[y * 720 + x] & 0xff < 140 { columns.push(x) }
+    }
+  }
+
+  (left, right) = (columns.min() else return false, columns.max() else return false)
+  letter_width = F64(right - left) / F64(words.char_count() * size)
+  ink_share = F64(columns.size) / F64((right - left) * size / 2)
+  (left + right - 2 * middle).abs() < size / 2
+    and 0.3 < letter_width < 0.8
+    and 0.1 < ink_share < 0.6
+}
+
+test "a plate has ink for its name, for its species and length, and for its bar's microns" {
+  set_time_limit(5m)
+  (sitter, kind) =
+    each((Sitter.mabel, "Laterna filiarum, 190 µm"), (Sitter.ulysses, "Remigula succina, 225 µm"))
+  tab = open_paused()
+  file_portrait(tab, sitter, lens: Lens.medium)
+  for look in ["Portrait", "Depth"] {
+    plate = download_plate(tab, look: look)
+    expect has_words(plate, sitter.called, 360, 748, 44)
+    expect has_words(plate, kind, 360, 784, 25)
+    expect has_words(plate, "{sitter.bar} µm", 610, 692, 22)
   }
 }
 

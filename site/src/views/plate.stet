@@ -18,7 +18,7 @@ const ink = "#2c2618"
 const serif = "Palatino, Georgia, serif"
 
 pub fn draw_plate(pen: CanvasRenderingContext2D, entry: Entry, picture: Picture) {
-  // No test can read a plate, so its words are claimed. Tests measure the bar by `scale_bar`.
+  // No test can read a plate, so its words are claimed. Tests find their ink, and measure the bar.
   claim write.calls.size == 3
   claim write(text: entry.name) called
   claim write(text: "{entry.species.latin}, {entry.length} µm") called
