@@ -146,3 +146,42 @@ test "Caspar's picture at 40× just fills a plate, which has its pixels unchange
     }
   }
 }
+
+// Whether the plate that's on show has ink across the middle of the bar, and of its label.
+fn shows_bar_and_label(tab: BrowserTab) -> List<Bool> {
+  expect becomes_true(10s, () => tab.color_at(css("#plate"), 5, 5).a == 255)
+  scale = tab.bounding_box(css("#plate")).width / 720.0
+  [662.5, 686.5].map(y => {
+    List
+      .filled_by(40, step => 590.5 + F64(step))
+      .any(x => tab.color_at(css("#plate"), x * scale, y * scale).r < 200)
+  })
+}
+
+test "3D has no scale bar, says that it isn't to scale, and downloads as Portrait does" {
+  set_time_limit(5m)
+  tab = open_paused()
+  file_portrait(tab, :iris)
+  _ = captions(tab, 1)
+  tab.click(css(".entry"))
+  tab.click("3D")
+
+  // It rocks to both sides and back in four and a half seconds.
+  for _ in 0..9 {
+    expect shows_bar_and_label(tab) == [false, false]
+    wait(500ms)
+  }
+
+  expect tab.has_text(css(".explanation"), "isn't to scale")
+  expect tab.name_of(css("#plate")) == "Iris, in 3D"
+  for look in ["Portrait", "3D", "Depth"] {
+    tab.click(look)
+    expect shows_bar_and_label(tab) == [look != "3D", look != "3D"]
+  }
+
+  expect tab.name_of(css("#plate")) == "Iris, with a scale bar"
+  tab.click("Close")
+  plate = download_plate(tab, look: "3D")
+  expect bar_on(plate).is_near(80.0, 0.1) and has_words(plate, "20 µm", 610, 692, 22)
+  expect plate == download_plate(tab) and plate != download_plate(tab, look: "Depth")
+}
