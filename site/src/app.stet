@@ -8,6 +8,8 @@ import ./views/controls { Lenses, Tools }
 import ./views/easel { Easel }
 import ./views/keys
 import ./views/map { DropMap }
+import ./views/entry_page
+import ./views/plate
 import ./views/eyepiece { Eyepiece }
 import ./views/focus { FocusGauge }
 
@@ -20,6 +22,10 @@ const config = site.Config {
 claim never uses Sweep.see except [eyepiece.keep_showing]
 claim never uses Sitting.begin except [Sweep.see]
 claim never uses Sitting.capture except [Sweep.see]
+
+// A plate gets its scale bar only by way of `paint`, whose claim says that the picture is to scale.
+claim never uses plate.draw_scale_bar except [plate.draw_plate]
+claim never uses plate.draw_plate except [entry_page.paint]
 
 view Page() {
   <main class="dark" on.keydown={keys.press(event)}>

@@ -132,11 +132,9 @@ pub spec fn is_in_clear_water(sitter: Creature, time: Size) -> Bool {
 pub fn passer_by(sitter: Creature, time: Size) -> Creature? {
   claim (result is none) == is_in_clear_water(sitter, time)
   claim if result is some(found) {
-    lives_in_drop(found)
-      and is_passing(found, sitter, time)
-      and every other in creatures {
-        if is_passing(other, sitter, time) { gap(found, sitter, time) <= gap(other, sitter, time) }
-      }
+    lives_in_drop(found) and is_passing(found, sitter, time) and every other in creatures {
+      if is_passing(other, sitter, time) { gap(found, sitter, time) <= gap(other, sitter, time) }
+    }
   }
 
   passing = creatures.filter(other => {

@@ -80,6 +80,14 @@ view Explanation(entry: Entry, look: Look) {
 }
 
 fn paint(canvas: HTMLCanvasElement, entry: Entry, look: Look) {
+  // A scale bar only goes beside the entry's own photo, as it is or with new colors.
+  claim before draw_plate(_, labeled, picture) {
+    any from_png(png) returned decoded {
+      png == labeled.photo
+        and (picture == decoded or tinted_by_depth(photo: decoded) returned picture)
+    }
+  }
+
   pen = canvas.get_context("2d") else panic("a canvas has a 2D context")
   photo = await from_png(entry.photo)
   depth_map = await from_png(entry.depth_map)
