@@ -16,8 +16,6 @@ The spec doesn't settle these. Each says what the page does today.
 
 - **"Start over" throws away any sweep,** even one that's 99% done, with no Undo. Should it file one
   that's half done, as the other endings do?
-- **3D keeps the scale bar, and Download saves whichever view is showing.** Rocked, Iris measures
-  127 to 153 µm against that bar, and she's 140. Should Download always give the plain portrait?
 - **Leaving the page only asks** about a half-done sweep, and phones often close a tab without
   asking. Should hiding the tab file it? A glance at another tab would then end the sweep.
 
@@ -28,7 +26,8 @@ The spec doesn't settle these. Each says what the page does today.
 - **Focus** with the slider, the mouse wheel or the up and down arrows. The band on the slider is the
   creature's depth, and turns gold as you capture it. A hurried sweep leaves gaps to go back for.
 - When the band is all gold, the portrait goes into the **notebook,** which your browser keeps. Open
-  one to see which depth each part came from, rock it in 3D or download it.
+  one to see which depth each part came from, rock it in 3D or download it. 3D isn't to scale,
+  so it has no scale bar, and Download gives the plain portrait from there.
 - **Ruler** measures. Drag it, or slide each end under the crosshair and press M.
 - **Pause** holds the drop still, and **Help** lists the keys.
 
@@ -84,8 +83,10 @@ itself rely on Stet's experimental model of pages.
   and read back is the same to a millionth of a micron.
 - Proved: the size that a creature is given to draw at, in microns, doesn't depend on the lens. A
   notebook entry has its sitter's length, and exactly the width that its portrait's pixels cover.
-- Proved: the words that a plate is given to write are the entry's name, its species and length, and
-  the microns of the scale bar for its width.
+- Proved: the words that a plate with a bar is given to write are the entry's name, its species and
+  length, and the microns of the scale bar for its width.
+- Proved: a plate, whether it's shown or downloaded, only gets a scale bar if its picture is the
+  entry's own photo, plain or tinted by depth. That tinting moves no pixel is only tested.
 - Only tested: the drawing. All 27 are measured under each lens, each time in a different rest, and
   a bright outline has its length to two pixels and a micron. The faint glow round it can add up to
   three microns more, most of all at a feather crown's tips.

@@ -33,11 +33,15 @@ fn file_portrait(tab: BrowserTab, sitter: Sitter, lens: Lens? = none) {
   tab.click("Keep as it is")
 }
 
-// Downloads the newest portrait's plate, which is 720 pixels wide.
-fn download_plate(tab: BrowserTab, look: Str = "Portrait") -> List<u32> {
+fn open_newest(tab: BrowserTab, look: Str) {
   tab.click(css(".entries li:first-child .entry"))
   tab.click(look)
   expect becomes_true(10s, () => tab.color_at(css("#plate"), 5, 5).a == 255)
+}
+
+// Downloads the newest portrait's plate, which is 720 pixels wide.
+fn download_plate(tab: BrowserTab, look: Str = "Portrait") -> List<u32> {
+  open_newest(tab, look)
   count = tab.downloads().size
   tab.click("Download")
   expect becomes_true(10s, () => tab.downloads().size > count)
@@ -144,6 +148,29 @@ test "Caspar's picture at 40× just fills a plate, which has its pixels unchange
     if (Point(F64(x), F64(y)) - 319.5).length() < 318.0 {
       expect plate[(40 + y) * 720 + 40 + x] == pixel
     }
+  }
+}
+
+// A download is drawn afresh, so the tests above don't speak for the page without this one.
+test "the plate that's on show is the one that's downloaded, and 3D keeps its name and species" {
+  set_time_limit(5m)
+  tab = open_paused()
+  file_portrait(tab, :mabel)
+  for look in ["Portrait", "Depth", "3D"] {
+    plate = download_plate(tab, look: look)
+    open_newest(tab, look)
+    scale = tab.bounding_box(css("#plate")).width / 720.0
+
+    // These go through the name, the species, the picture, the bar and its label.
+    rows: List<Int> = if look == "3D" { [740, 778] } else { [740, 778, 360, 662, 686] }
+    for y in rows {
+      for x in 200..680 by 5 {
+        color = tab.color_at(css("#plate"), (F64(x) + 0.5) * scale, (F64(y) + 0.5) * scale)
+        expect color.r == Int(plate[y * 720 + x] & 0xff)
+      }
+    }
+
+    tab.click("Close")
   }
 }
 

@@ -9,7 +9,7 @@ import ../rules/entry { Entry }
 import ../rules/species { field_note }
 import ../state/notebook
 import ../scene/relief { tilted, tinted_by_depth }
-import ./plate { draw_plate, plate_height, plate_width }
+import ./plate { draw_plate, draw_plate_without_bar, plate_height, plate_width }
 
 // A portrait knows only one depth for each pixel, so it tears if it's rocked much further.
 const steepest_tilt = 0.26
@@ -35,7 +35,7 @@ pub view EntryPage(id: Str, entry: Entry, on.find) {
         width={plate_width}
         height={plate_height}
         role="img"
-        aria-label="{entry.name}, with a scale bar"
+        aria-label="{entry.name}, {if @look == :relief { "in 3D" } else { "with a scale bar" }}"
         on.mount={await paint(element, entry, @look)}
         key={@look}
       ></canvas>
@@ -59,7 +59,7 @@ pub view EntryPage(id: Str, entry: Entry, on.find) {
         </tabs.Panel>
         <p class="facts">{entry.summary()}<br/>{locale.date_time(entry.taken)}</p>
         <div class="row">
-          <button on.click={await download(entry)}><Icon name={icons.download}/>"Download"</button>
+          <button on.click={await download(entry, @look)}><Icon name={icons.download}/>"Download"</button>
           <button on.click={on.find()}><Icon name={icons.search}/>"Find {entry.name}"</button>
           <button on.click={notebook.tear_out(id)}><Icon name={icons.trash_2}/>"Tear out"</button>
         </div>
@@ -75,7 +75,7 @@ view Explanation(entry: Entry, look: Look) {
       <p>"The color is the focus that each part came from."</p>
       <p class="legend"><span>"{entry.top} µm"</span><span>"{entry.bottom} µm"</span></p>
     }
-    :relief => <p>"Your sweep found how deep each part lies, so the portrait can be rocked."</p>
+    :relief => <p>"Your sweep found how deep each part lies, so the portrait can be rocked. This view isn't to scale."</p>
   }
 }
 
@@ -97,13 +97,19 @@ fn paint(canvas: HTMLCanvasElement, entry: Entry, look: Look) {
     :relief => loop {
       now = await Window.next_frame()
       shift = entry.lens.pixels(steepest_tilt * (now / 700.0).sin())
-      draw_plate(pen, entry, tilted(photo, depth_map, (entry.top + entry.bottom) / 2, shift))
+      rocked = tilted(photo, depth_map, (entry.top + entry.bottom) / 2, shift)
+      draw_plate_without_bar(pen, entry, rocked)
     }
   }
 }
 
-fn download(entry: Entry) {
-  png = await document.element("canvas#plate").blob("image/png")
+// A rocked picture can't be measured, so 3D gives the plain portrait.
+fn download(entry: Entry, look: Look) {
+  canvas = document.create_element("canvas")
+  canvas.width = plate_width
+  canvas.height = plate_height
+  await paint(canvas, entry, if look == :relief { :portrait } else { look })
+  png = await canvas.blob("image/png")
     else return toasts.show("This browser couldn't make the picture.", kind: :error)
   Files.download(File([png], "{entry.name} at {entry.lens.power}x.png", type: "image/png"))
 }

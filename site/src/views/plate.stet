@@ -24,6 +24,11 @@ pub fn draw_plate(pen: CanvasRenderingContext2D, entry: Entry, picture: Picture)
   claim write(text: "{entry.species.latin}, {entry.length} µm") called
   claim write(text: "{scale_bar(entry.width)} µm") called
 
+  draw_plate_without_bar(pen, entry, picture)
+  draw_scale_bar(pen, entry)
+}
+
+pub fn draw_plate_without_bar(pen: CanvasRenderingContext2D, entry: Entry, picture: Picture) {
   pen.fill_style = paper
   pen.fill_rect(0, 0, plate_width, plate_height)
 
@@ -34,7 +39,6 @@ pub fn draw_plate(pen: CanvasRenderingContext2D, entry: Entry, picture: Picture)
   pen.draw_image(offscreen(picture), margin, margin, diameter, diameter)
   pen.restore()
 
-  draw_scale_bar(pen, entry)
   write(pen, entry.name, middle, 748, "44px")
   write(pen, "{entry.species.latin}, {entry.length} µm", middle, 784, "italic 25px")
 }
