@@ -1,9 +1,11 @@
 // What the page says of a portrait has to agree with what's in the browser's storage.
 import sim { always }
-import test_tabs { becomes_true, css, wait }
-import ./helpers { focus_on, full_sweep, open_microscope }
+import test_tabs { BrowserTab, becomes_true, css, wait }
+import ./helpers { captions, focus_on, full_sweep, open_microscope }
 
 with test_tabs
+
+const warning = "Mabel's portrait couldn't be saved. Download it before you leave."
 
 test "with storage full, Mabel isn't said to be in the notebook, and can still be downloaded" {
   set_time_limit(120s)
@@ -14,7 +16,7 @@ test "with storage full, Mabel isn't said to be in the notebook, and can still b
     () => {
       focus_on(tab, full_sweep)
       wait(1s)
-      expect tab.is_visible("Mabel's portrait couldn't be saved. Download it before you leave.")
+      expect tab.is_visible(warning)
       tab.click(css(".entry"))
       tab.click("Download")
       expect becomes_true(10s, () => tab.downloads().size == 1)
@@ -30,4 +32,67 @@ test "with room in storage, Mabel is said to be in the notebook" {
   focus_on(tab, full_sweep)
   wait(1s)
   expect tab.texts(css(".toast")) == ["Mabel is in your notebook, 100% sharp. ×"]
+}
+
+// Reads the toasts that have come, and dismisses them.
+fn take_news(tab: BrowserTab) -> List<Text> {
+  wait(1s)
+  news = tab.texts(css(".toast")).map(text => text.replace(" ×", ""))
+  for _ in news { tab.click(css(".toast:first-child button")) }
+  news
+}
+
+// These are the three ways in which a sweep is filed, each with a percent of its own.
+table Filing | percent: Int {
+  kept       | 24
+  complete   | 100
+  cut_short  | 50
+}
+
+fn file(tab: BrowserTab, filing: Filing) {
+  match filing {
+    :kept => {
+      focus_on(tab, [70])
+      tab.click("Keep as it is")
+    }
+    :complete => focus_on(tab, [41, 60, 79, 98, 99])
+    :cut_short => {
+      focus_on(tab, [41, 60, 61])
+      tab.click("10×")
+    }
+  }
+}
+
+test "as storage fills and empties, a portrait is said to be kept just when another tab has it" {
+  set_time_limit(10m)
+  (tab, witness) = (open_microscope(), open_microscope())
+  for one in [tab, witness] { one.click("Pause") }
+  tab.click("5×")
+  for index, filing in Filing.all {
+    has_room = each(true, false)
+    tab.set_storage_full(not has_room)
+    if index > 0 { tab.click("Take another") }
+    file(tab, filing)
+    success = "Mabel is in your notebook, {filing.percent}% sharp."
+    expect take_news(tab) == [if has_room { success } else { warning }]
+    expect witness.has_text(css(".entries"), " {filing.percent}% sharp") == has_room
+
+    // Saved or not, it's there for this visit.
+    expect captions(tab, index + 1)[0].ends_with(" {filing.percent}% sharp")
+  }
+}
+
+test "a portrait that's put back by Undo is warned of too, if it couldn't be saved" {
+  set_time_limit(120s)
+  has_room = each(true, false)
+  tab = open_microscope()
+  file(tab, :kept)
+  _ = take_news(tab)
+  tab.click(css(".entry"))
+  tab.click("Tear out")
+  wait(1s)
+  tab.set_storage_full(not has_room)
+  tab.click("Undo")
+  expect take_news(tab) == if has_room { [] } else { [warning] }
+  _ = captions(tab, 1)
 }
