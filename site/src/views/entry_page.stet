@@ -59,7 +59,9 @@ pub view EntryPage(id: Str, entry: Entry, on.find) {
         </tabs.Panel>
         <p class="facts">{entry.summary()}<br/>{locale.date_time(entry.taken)}</p>
         <div class="row">
-          <button on.click={await download(entry, @look)}><Icon name={icons.download}/>"Download"</button>
+          <button on.click={await download(entry, @look)}>
+            <Icon name={icons.download}/>"Download"
+          </button>
           <button on.click={on.find()}><Icon name={icons.search}/>"Find {entry.name}"</button>
           <button on.click={notebook.tear_out(id)}><Icon name={icons.trash_2}/>"Tear out"</button>
         </div>
@@ -75,7 +77,9 @@ view Explanation(entry: Entry, look: Look) {
       <p>"The color is the focus that each part came from."</p>
       <p class="legend"><span>"{entry.top} µm"</span><span>"{entry.bottom} µm"</span></p>
     }
-    :relief => <p>"Your sweep found how deep each part lies, so the portrait can be rocked. This view isn't to scale."</p>
+    :relief => <p>
+      "Your sweep found how deep each part lies, so the portrait can be rocked. This view isn't to scale."
+    </p>
   }
 }
 
