@@ -42,8 +42,11 @@ was at least half done, and dropped otherwise, so that idle focusing doesn't fil
 "Keep as it is" keeps any sweep, and "Start over" drops any. "Percent sharp" is the share of the
 creature's depth that has been in focus. Frames are cut from the eyepiece's own picture, one for
 each micron of focus. A reload starts the same drop again, and the browser asks first if a sweep is
-half done or a portrait isn't on disk yet. The page says so if it can't save a portrait, or read one
-back.
+half done or a portrait isn't on disk yet.
+
+The page says that a portrait is in your notebook only once it's saved. If it can't be, a warning
+names it until you dismiss that, and the portrait stays for this visit, so that you can download it.
+It's tried again with the next save. The page also says so if it can't read a portrait back.
 
 ## The rules, and how far they're checked
 
@@ -120,9 +123,15 @@ itself rely on Stet's experimental model of pages.
 - Only tested: that the page asks these rules at every tick, tells them when the focus was turned,
   and drops a sweep in no other way but "Start over". They're also compared with a plain model over
   thousands of steps.
-- Only tested: the question before you leave, and the warnings about storage. The one for a browser
-  that refuses to read has only been tried by hand. test/quick_reload.mjs reloads the built page in
-  real time, just after a portrait is kept.
+- Only tested: the question before you leave. test/quick_reload.mjs reloads the built page in real
+  time, just after a portrait is kept.
+
+**The page never says that a portrait is in your notebook when it couldn't be saved.**
+
+- Proved: the report on a save gives no good news until the browser has found that portrait's file
+  in storage.
+- Only tested: that nothing else on the page says so, that each portrait gets its report, and the
+  warnings about storage. A browser that refuses storage altogether has only been tried by hand.
 
 ## The code
 
@@ -130,7 +139,8 @@ In site/src, rules/ has the optics, the creatures, the focus stacking and the sw
 the claims. scene/ renders the drop, blurring every dot and line by its own distance from the focus.
 It runs as Wasm, and its pixels go on a 2D canvas. Neither folder has vars or views, which are in
 state/ and views/. The claims about what the page calls are in app.stet, scene/scene.stet,
-state/studio.stet, views/eyepiece.stet and views/plate.stet.
+state/notebook.stet, state/studio.stet, views/entry_page.stet, views/eyepiece.stet and
+views/plate.stet.
 
 The page uses Stet's look, icons, gestures, dialog, toasts, tabs, tooltips and shortcuts. It leaves
 out extra/zoomable, which enlarges one picture smoothly, since each lens has to render its own. It also

@@ -49,3 +49,6 @@ h1, h2, h3 { font-family: var(--font-heading); font-weight: 400 }
   .left h1 { font-size: 2.6rem }
   .left h1 em, .hint { display: block }
 }
+
+/* When a save fails, Stet's own notice takes the bottom of the window, and could cover ours. */
+.toasts:has([data-kind="error"]) { --toasts-inset: auto 1rem 5.5rem auto }

@@ -68,6 +68,9 @@ test "two tabs that finish portraits together keep both" {
   for tab in tabs { focus_on(tab, [70]) }
   for tab in tabs { tab.click("Keep as it is") }
   expect captions(tabs[0], 2) == captions(tabs[1], 2)
+  for tab in tabs {
+    expect tab.is_visible("Mabel is in your notebook, 9% sharp.")
+  }
 }
 
 test "the checklist slides to the nearest of a species" {

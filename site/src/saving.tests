@@ -34,6 +34,21 @@ test "with room in storage, Mabel is said to be in the notebook" {
   expect tab.texts(css(".toast")) == ["Mabel is in your notebook, 100% sharp. ×"]
 }
 
+test "the warning stays, and the notice about storage doesn't cover it in a window of any size" {
+  set_time_limit(120s)
+  tab = open_microscope()
+  tab.click("Pause")
+  tab.set_storage_full(true)
+  file(tab, :kept)
+  wait(15s)
+  for (width, height) in [(340, 640), (390, 800), (844, 390), (1280, 800)] {
+    tab.resize(width, height)
+    toast = tab.bounding_box(css(".toast", showing: warning))
+    notice = tab.bounding_box(css("#notices", showing: "Your changes couldn't be saved"))
+    expect not toast.overlaps(notice) and toast.x >= 0.0 and toast.y >= 0.0
+  }
+}
+
 // Reads the toasts that have come, and dismisses them.
 fn take_news(tab: BrowserTab) -> List<Text> {
   wait(1s)
