@@ -10,15 +10,6 @@ in it. So you sweep the focus through one while it rests, and its sharp parts ga
 
 It's written in Stet, whose pages are experimental. It has only been tried in Chromium.
 
-## Open questions
-
-The spec doesn't settle these. Each says what the page does today.
-
-- **"Start over" throws away any sweep,** even one that's 99% done, with no Undo. Should it file one
-  that's half done, as the other endings do?
-- **Leaving the page only asks** about a half-done sweep, and phones often close a tab without
-  asking. Should hiding the tab file it? A glance at another tab would then end the sweep.
-
 ## Using it
 
 - **Drag** the water to slide the stage. **Click** a creature, and the stage follows it.
@@ -39,10 +30,16 @@ alga or a feeding feeder may show in a portrait.
 
 A sweep ends if the creature moves, or if you change the lens or the creature. It's then kept if it
 was at least half done, and dropped otherwise, so that idle focusing doesn't fill the notebook.
-"Keep as it is" keeps any sweep, and "Start over" drops any. "Percent sharp" is the share of the
-creature's depth that has been in focus. Frames are cut from the eyepiece's own picture, one for
-each micron of focus. A reload starts the same drop again, and the browser asks first if a sweep is
-half done or a portrait isn't on disk yet.
+"Keep as it is" keeps any sweep, and "Start over" drops any, with no Undo. "Percent sharp" is the
+share of the creature's depth that has been in focus. Frames are cut from the eyepiece's own
+picture, one for each micron of focus.
+
+A creature is measured by its bright outline, to two pixels and a micron. Its faint glow may add
+three microns more.
+
+A reload starts the same drop again, and the browser asks first if a sweep is half done or a
+portrait isn't on disk yet. Hiding the tab doesn't file a sweep, so a phone that closes the tab
+without asking loses it.
 
 The page says that a portrait is in your notebook only once it's saved. If it can't be, a warning
 names it until you dismiss that, and the portrait stays for this visit, so that you can download it.
@@ -80,7 +77,8 @@ itself rely on Stet's experimental model of pages.
   call in the first five minutes, a swimmer's tips are at most five microns inside the ring. Its
   blurred glow can reach further.
 
-**A creature measures the same number of microns under every lens.**
+**A creature measures the same number of microns under every lens, and every scale bar is true of
+the picture beside it.**
 
 - Proved: a place on the slide, or a length in whole microns, that's turned into any lens's pixels
   and read back is the same to a millionth of a micron.
