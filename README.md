@@ -42,8 +42,28 @@ portrait isn't on disk yet. Hiding the tab doesn't file a sweep, so a phone that
 without asking loses it.
 
 The page says that a portrait is in your notebook only once it's saved. If it can't be, a warning
-names it until you dismiss that, and the portrait stays for this visit, so that you can download it.
-It's tried again with the next save. The page also says so if it can't read a portrait back.
+names it, and the portrait stays for this visit, so that you can download it. It's tried again with
+the next save, and the warning goes once that works. The page also says so if it can't read a
+portrait back.
+
+## Measuring a portrait
+
+- **Drag** on an open portrait, in Portrait or Depth, to lay a line. Escape cancels the drag. **Add
+  measurement** lays a level one of 50 µm. A length is flat across the slide, to the nearest micron.
+- A drag has to begin inside the round picture, and an end stops at its rim. A line that would read
+  under 3 µm isn't kept, and an adjustment that would make one is undone.
+- Each line takes the first free letter from A to H, and keeps it. A ninth is refused. Its label is
+  optional, and has up to 24 characters once its outer spaces are dropped.
+- **Adjust** gives one line two handles, until it's pressed again. Drag one, or Tab to it and use
+  the arrows: 1 µm, or 10 with Shift. Any other drag lays a new line. No key works the microscope
+  while a portrait is open.
+- **Show measurements** is on whenever a portrait is opened. While it's off, or in 3D, no line shows
+  or can be laid or adjusted. While it's on, Download has the lines, and a key below the plate.
+- The notebook's **Download measurements** gives a CSV table of every line, in the notebook's order
+  and then by letter, with times in UTC.
+
+Each change is saved at once, with its portrait. If it can't be, it stays for this visit, what was
+saved earlier stays saved, and there's one warning for that portrait until a later save has kept it.
 
 ## The rules, and how far they're checked
 
