@@ -1,6 +1,9 @@
+import json { Json }
+
 // A place or an offset in a plane, with y pointing down.
 pub data Point { x: F64 = 0.0, y: F64 = 0.0 }
 pub Point is vector
+pub Point is Json
 
 pub fn Point.new(x: F64, y: F64) -> Point { Point { x, y } }
 
