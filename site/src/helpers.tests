@@ -81,3 +81,28 @@ pub fn newest_photo(tab: BrowserTab, count: Int) -> Picture {
   encoded = address.strip_prefix("data:image/png;base64,") else panic("it has a PNG")
   read_png(codec.from_base64(encoded) else panic("that's in base64"))
 }
+
+// Files the chosen creature from one frame, so that the notebook has this many, and opens it.
+pub fn file_and_open(tab: BrowserTab, count: Int = 1) {
+  focus_on(tab, [70 + count])
+  tab.click("Keep as it is")
+  _ = captions(tab, count)
+  open_card(tab, 1)
+}
+
+// `place` counts from 1, which is the newest.
+pub fn open_card(tab: BrowserTab, place: Int) {
+  tab.click(css(".entries li:nth-child({place}) .entry"))
+  expect becomes_true(10s, () => tab.color_at(css("#plate"), 5, 5).a == 255)
+}
+
+// A paused microscope, with a portrait of Mabel at 20× open.
+pub fn open_fresh_mabel() -> BrowserTab {
+  tab = open_microscope()
+  tab.click("Pause")
+  file_and_open(tab)
+  tab
+}
+
+// Each of the open portrait's rows, as its letter and its length.
+pub fn rows(tab: BrowserTab) -> List<Text> { tab.texts(css(".measurement .reading")) }

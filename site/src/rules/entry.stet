@@ -1,5 +1,6 @@
 import json { Json }
 import ./drop { creature_named, lives_in_drop }
+import ./measurements { Measurements }
 import ./optics { Lens }
 import ./sitting { Sitting }
 import ./species { Species }
@@ -20,6 +21,7 @@ pub data Entry {
   taken: Moment,
   photo: List<u8>,
   depth_map: List<u8>,
+  measurements: Measurements = Measurements(),
 } where width > 0 and top < bottom
 
 pub Entry is Json
@@ -64,3 +66,6 @@ pub fn Entry.new(
 pub fn Entry.summary(self) -> Text {
   "{@lens.power}× · {@frames.with_noun("frame", "frames")} · {@percent_sharp}% sharp"
 }
+
+// How far the round picture's rim is from its middle.
+pub fn Entry.radius(self) -> F64 { F64(@width) / 2.0 }

@@ -3,6 +3,7 @@ import storage
 import widgets/toasts
 import ../canvas { to_png }
 import ../rules/entry { Entry }
+import ../rules/measurements { Measurements }
 import ../rules/sitting { Sitting }
 
 const folder = "portraits"
@@ -23,6 +24,15 @@ pub live species_found = Set.of(@entries.map((_, entry) => entry.species))
 pub fn add(sitting: Sitting) {
   entry = Entry(sitting, Clock.now(), to_png(sitting.portrait()), to_png(sitting.depth_map()))
   save(page.uuid(), entry, is_new: true)
+}
+
+// Changes a portrait's measurements, and saves them with it. `change` can reach nothing else of it.
+pub fn measure(id: Str, change: fn(edit Measurements)) {
+  before = copy (@entries.get(id) else return).measurements
+  var measurements = copy before
+  change(edit measurements)
+  if measurements == before { return }
+  @saved.change(id, entry => entry.measurements = copy measurements)
 }
 
 // From here until the entry is on disk, the browser asks before the page is left.

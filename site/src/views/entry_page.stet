@@ -9,6 +9,7 @@ import ../rules/entry { Entry }
 import ../rules/species { field_note }
 import ../state/notebook
 import ../scene/relief { tilted, tinted_by_depth }
+import ./measuring
 import ./plate { draw_plate, draw_plate_without_bar, plate_height, plate_width }
 
 // A portrait knows only one depth for each pixel, so it tears if it's rocked much further.
@@ -57,6 +58,14 @@ pub view EntryPage(id: Str, entry: Entry, on.find) {
         <tabs.Panel id="looks" class="explanation">
           <Explanation entry={entry} look={@look}/>
         </tabs.Panel>
+        <section class="measurements" aria-label="Measurements">
+          <div class="row">
+            <button class="small" on.click={_ = measuring.add_level_line(id)}>
+              <Icon name={icons.ruler}/>"Add measurement"
+            </button>
+          </div>
+          <measuring.Rows id={id} entry={entry}/>
+        </section>
         <p class="facts">{entry.summary()}<br/>{locale.date_time(entry.taken)}</p>
         <div class="row">
           <button on.click={await download(entry, @look)}>

@@ -73,10 +73,12 @@ action find(creature: Creature) {
 
 view Card(entry: Entry, on.open) {
   live bar = scale_bar(entry.width)
+  live count = entry.measurements.lines.size
+  live measured = @count.with_noun("measurement", "measurements")
 
   <button
     class="plain entry"
-    aria-label="Open {entry.name}, {entry.summary()}"
+    aria-label="Open {entry.name}, {entry.summary()}{if @count > 0 { ", {@measured}" } else { "" }}"
     on.click={on.open()}
   >
     <img src={Url.picture("data:image/png;base64,{codec.base64(entry.photo)}")} alt=""/>
@@ -85,5 +87,6 @@ view Card(entry: Entry, on.open) {
     <strong>{entry.name}</strong>
     <em>"{entry.species.title}, {entry.length} µm"</em>
     <small>{entry.summary()}</small>
+    if @count > 0 { <small>{@measured}</small> }
   </button>
 }
