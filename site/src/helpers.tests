@@ -82,9 +82,9 @@ pub fn newest_photo(tab: BrowserTab, count: Int) -> Picture {
   read_png(codec.from_base64(encoded) else panic("that's in base64"))
 }
 
-// Files the chosen creature from one frame, so that the notebook has this many, and opens it.
+// Files the chosen creature from two frames, so that the notebook has this many, and opens it.
 pub fn file_and_open(tab: BrowserTab, count: Int = 1) {
-  focus_on(tab, [70 + count])
+  focus_on(tab, [70, 90])
   tab.click("Keep as it is")
   _ = captions(tab, count)
   open_card(tab, 1)
@@ -106,3 +106,29 @@ pub fn open_fresh_mabel() -> BrowserTab {
 
 // Each of the open portrait's rows, as its letter and its length.
 pub fn rows(tab: BrowserTab) -> List<Text> { tab.texts(css(".measurement .reading")) }
+
+// Where a place on the open portrait is, in the screen's pixels from the plate's corner. Places are
+// in microns from the middle of a picture that's `width` across, which takes up 640 of the plate's
+// 720 pixels.
+pub fn on_screen(tab: BrowserTab, place: (F64, F64), width: F64 = 224.0) -> (F64, F64) {
+  scale = tab.bounding_box(css("#plate")).width / 720.0
+  ((360.0 + place.0 * 640.0 / width) * scale, (360.0 + place.1 * 640.0 / width) * scale)
+}
+
+pub fn point_to(tab: BrowserTab, place: (F64, F64), width: F64 = 224.0) {
+  (x, y) = on_screen(tab, place, width: width)
+  tab.point_at(css("dialog .sheet"), x, y)
+}
+
+pub fn drag_between(tab: BrowserTab, from: (F64, F64), to: (F64, F64), width: F64 = 224.0) {
+  point_to(tab, from, width: width)
+  tab.pointer_down()
+  point_to(tab, to, width: width)
+  tab.pointer_up()
+}
+
+// Whether the white of a line is at this place on Mabel's portrait.
+pub fn has_line_at(tab: BrowserTab, place: (F64, F64)) -> Bool {
+  (x, y) = on_screen(tab, place)
+  tab.count(css("#lines")) == 1 and tab.color_at(css("#lines"), x, y).b > 240
+}

@@ -2,6 +2,7 @@ import json { Json }
 import ./drop { creature_named, lives_in_drop }
 import ./measurements { Measurements }
 import ./optics { Lens }
+import ./point { Point }
 import ./sitting { Sitting }
 import ./species { Species }
 
@@ -69,3 +70,12 @@ pub fn Entry.summary(self) -> Text {
 
 // How far the round picture's rim is from its middle.
 pub fn Entry.radius(self) -> F64 { F64(@width) / 2.0 }
+
+// The place, in microns from the middle, that's this many pixels from the top left corner of the
+// picture when it's shown `shown_width` pixels across.
+pub fn Entry.place_at(self, pixel: Point, shown_width: F64) -> Point {
+  (pixel / shown_width - 0.5) * F64(@width)
+}
+
+// How far across and down the picture a place is, from 0 to 1.
+pub fn Entry.share_at(self, place: Point) -> Point { place / F64(@width) + 0.5 }

@@ -10,6 +10,7 @@ import ../rules/species { field_note }
 import ../state/notebook
 import ../scene/relief { tilted, tinted_by_depth }
 import ./measuring
+import ./overlay { Overlay }
 import ./plate { draw_plate, draw_plate_without_bar, plate_height, plate_width }
 
 // A portrait knows only one depth for each pixel, so it tears if it's rocked much further.
@@ -24,6 +25,8 @@ table Look | label: Str {
 // One portrait at full size.
 pub view EntryPage(id: Str, entry: Entry, on.find) {
   var look = Look.portrait
+  var shows_lines = true
+  live can_measure = @shows_lines and @look != :relief
 
   <dialog.Dialog
     class="page light"
@@ -31,15 +34,18 @@ pub view EntryPage(id: Str, entry: Entry, on.find) {
     on.close={notebook.close()}
   >
     <div class="spread">
-      <canvas
-        id="plate"
-        width={plate_width}
-        height={plate_height}
-        role="img"
-        aria-label="{entry.name}, {if @look == :relief { "in 3D" } else { "with a scale bar" }}"
-        on.mount={await paint(element, entry, @look)}
-        key={@look}
-      ></canvas>
+      <div class="sheet">
+        <canvas
+          id="plate"
+          width={plate_width}
+          height={plate_height}
+          role="img"
+          aria-label="{entry.name}, {if @look == :relief { "in 3D" } else { "with a scale bar" }}"
+          on.mount={await paint(element, entry, @look)}
+          key={@look}
+        ></canvas>
+        if @can_measure { <Overlay id={id} entry={entry}/> }
+      </div>
       <div class="notes">
         <button class="icon ghost close" aria-label="Close" on.click={notebook.close()}>
           <Icon name={icons.x}/>
@@ -60,11 +66,17 @@ pub view EntryPage(id: Str, entry: Entry, on.find) {
         </tabs.Panel>
         <section class="measurements" aria-label="Measurements">
           <div class="row">
-            <button class="small" on.click={_ = measuring.add_level_line(id)}>
+            <button class="small" disabled={not @can_measure} on.click={_ = measuring.add_level_line(id)}>
               <Icon name={icons.ruler}/>"Add measurement"
             </button>
+            <label class="end">
+              <input type="checkbox" checked={edit @shows_lines}/>"Show measurements"
+            </label>
           </div>
           <measuring.Rows id={id} entry={entry}/>
+          if @can_measure and entry.measurements.lines.is_empty() {
+            <p class="facts">"Drag across any part of the picture to measure it."</p>
+          }
         </section>
         <p class="facts">{entry.summary()}<br/>{locale.date_time(entry.taken)}</p>
         <div class="row">

@@ -5,17 +5,23 @@ import ../canvas { offscreen }
 import ../rules/entry { Entry }
 import ../rules/optics { scale_bar }
 import ../rules/picture { Picture }
+import ../rules/point { Point }
 
 pub const plate_width = 720
 pub const plate_height = 820
 
-const margin = 40
-const diameter = plate_width - 2 * margin
-const middle = plate_width / 2
+pub const margin = 40
+pub const diameter = plate_width - 2 * margin
+pub const middle = plate_width / 2
 
 const paper = "#f2ead7"
-const ink = "#2c2618"
+pub const ink = "#2c2618"
 const serif = "Palatino, Georgia, serif"
+
+// Where a place on the portrait, in microns from its middle, is among the plate's pixels.
+pub fn to_plate(entry: Entry, place: Point) -> Point {
+  entry.share_at(place) * F64(diameter) + F64(margin)
+}
 
 pub fn draw_plate(pen: CanvasRenderingContext2D, entry: Entry, picture: Picture) {
   // No test can read a plate, so its words are claimed. Tests find their ink, and measure the bar.
