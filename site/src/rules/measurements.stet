@@ -26,6 +26,10 @@ pub fn Line.end(self, end: End) -> Point {
   if end == :first { @first } else { @second }
 }
 
+pub fn Line.end_nearest(self, place: Point) -> End {
+  if place.distance_to(@first) < place.distance_to(@second) { :first } else { :second }
+}
+
 // `radius` is the round picture's. An end that's taken outside it stops at the rim.
 pub fn Line.with_end(self, end: End, place: Point, radius: F64) -> Line {
   match end {

@@ -6,6 +6,7 @@ import widgets/tabs
 import widgets/toasts
 import ../canvas { from_png }
 import ../rules/entry { Entry }
+import ../rules/measurements { Letter }
 import ../rules/species { field_note }
 import ../state/notebook
 import ../scene/relief { tilted, tinted_by_depth }
@@ -26,7 +27,13 @@ table Look | label: Str {
 pub view EntryPage(id: Str, entry: Entry, on.find) {
   var look = Look.portrait
   var shows_lines = true
+  var adjusted: Letter? = none
   live can_measure = @shows_lines and @look != :relief
+
+  fn adjust(letter: Letter?) {
+    @adjusted = letter
+    if letter is not none { Window.focus("handle-first") }
+  }
 
   <dialog.Dialog
     class="page light"
@@ -44,7 +51,7 @@ pub view EntryPage(id: Str, entry: Entry, on.find) {
           on.mount={await paint(element, entry, @look)}
           key={@look}
         ></canvas>
-        if @can_measure { <Overlay id={id} entry={entry}/> }
+        if @can_measure { <Overlay id={id} entry={entry} adjusted={@adjusted}/> }
       </div>
       <div class="notes">
         <button class="icon ghost close" aria-label="Close" on.click={notebook.close()}>
@@ -66,14 +73,14 @@ pub view EntryPage(id: Str, entry: Entry, on.find) {
         </tabs.Panel>
         <section class="measurements" aria-label="Measurements">
           <div class="row">
-            <button class="small" disabled={not @can_measure} on.click={_ = measuring.add_level_line(id)}>
+            <button class="small" disabled={not @can_measure} on.click={adjust(some(measuring.add_level_line(id) else return))}>
               <Icon name={icons.ruler}/>"Add measurement"
             </button>
             <label class="end">
               <input type="checkbox" checked={edit @shows_lines}/>"Show measurements"
             </label>
           </div>
-          <measuring.Rows id={id} entry={entry}/>
+          <measuring.Rows id={id} entry={entry} adjusted={@adjusted} can_adjust={@can_measure} on.adjust={adjust(value)}/>
           if @can_measure and entry.measurements.lines.is_empty() {
             <p class="facts">"Drag across any part of the picture to measure it."</p>
           }

@@ -3,6 +3,7 @@ import widgets/dialog
 import widgets/shortcuts { Command }
 import ../rules/point { Point }
 import ../state/microscope
+import ../state/notebook
 import ../state/ruler
 import ../state/studio
 import ./eyepiece
@@ -44,9 +45,10 @@ const commands: List<Command<Deed>> = [
 var listener = shortcuts.Listener()
 var shows_help = false
 
-// While someone is far down the notebook, the arrows are left to scroll it.
+// While someone is far down the notebook, the arrows are left to scroll it. An open portrait keeps
+// its own keys, but they come here if nothing in it has the focus.
 pub fn press(event: KeyEvent) {
-  if not eyepiece.is_on_screen { return }
+  if notebook.is_open or not eyepiece.is_on_screen { return }
   match @listener.press(event, commands) else return {
     :focus(microns) => microscope.turn_focus(microns)
     :slide(pixels) => microscope.step_by(pixels)

@@ -18,7 +18,13 @@ pub fn add_level_line(id: Str) -> Letter? {
   lay(id, Line { first: Point(-25, 0), second: Point(25, 0) })
 }
 
-pub view Rows(id: Str, entry: Entry) {
+// `on.adjust` says which line should have the handles, if any.
+pub view Rows(id: Str, entry: Entry, adjusted: Letter?, can_adjust: Bool, on.adjust: Letter?) {
+  fn remove(letter: Letter) {
+    notebook.measure(id, measurements => measurements.remove(letter))
+    if letter == adjusted { on.adjust(none) }
+  }
+
   // The list takes the focus from a row that's removed.
   <ul tabindex="-1">
     for (letter, line) in entry.measurements.by_letter() key letter {
@@ -27,8 +33,17 @@ pub view Rows(id: Str, entry: Entry) {
         <LabelField id={id} letter={letter} label={line.label}/>
         <button
           class="small ghost"
+          aria-label="Adjust {letter.capital}"
+          aria-pressed={can_adjust and letter == adjusted}
+          disabled={not can_adjust}
+          on.click={on.adjust(if letter == adjusted { none } else { letter })}
+        >
+          "Adjust"
+        </button>
+        <button
+          class="small ghost"
           aria-label="Remove {letter.capital}"
-          on.click={notebook.measure(id, measurements => measurements.remove(letter))}
+          on.click={remove(letter)}
         >
           "Remove"
         </button>
