@@ -1,5 +1,5 @@
 import codec
-import test_tabs { BrowserTab, becomes_true, css, open_blank_tab, wait }
+import test_tabs { BrowserTab, TestFile, becomes_true, css, open_blank_tab, wait }
 import ./png_reader { read_png }
 import ./rules/picture { Picture }
 
@@ -131,4 +131,19 @@ pub fn drag_between(tab: BrowserTab, from: (F64, F64), to: (F64, F64), width: F6
 pub fn has_line_at(tab: BrowserTab, place: (F64, F64)) -> Bool {
   (x, y) = on_screen(tab, place)
   tab.count(css("#lines")) == 1 and tab.color_at(css("#lines"), x, y).b > 240
+}
+
+// Presses a button, and returns the file that it gives.
+pub fn download(tab: BrowserTab, button: Str) -> TestFile {
+  count = tab.downloads().size
+  tab.click(button)
+  expect becomes_true(10s, () => tab.downloads().size > count)
+  tab.downloads()[count]
+}
+
+// Gives the open portrait of Mabel a labeled line of 190 microns, and a bare one of 50.
+pub fn measure_colony(tab: BrowserTab) {
+  drag_between(tab, (-95, 0), (95, 0))
+  drag_between(tab, (0, 0), (30, 40))
+  tab.type("Label for A", "whole colony")
 }

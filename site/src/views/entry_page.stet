@@ -10,9 +10,10 @@ import ../rules/measurements { Letter }
 import ../rules/species { field_note }
 import ../state/notebook
 import ../scene/relief { tilted, tinted_by_depth }
+import ./lines { draw_lines }
 import ./measuring
 import ./overlay { Overlay }
-import ./plate { draw_plate, draw_plate_without_bar, plate_height, plate_width }
+import ./plate { draw_key, draw_plate, draw_plate_without_bar, key_height, plate_height, plate_width }
 
 // A portrait knows only one depth for each pixel, so it tears if it's rocked much further.
 const steepest_tilt = 0.26
@@ -87,7 +88,7 @@ pub view EntryPage(id: Str, entry: Entry, on.find) {
         </section>
         <p class="facts">{entry.summary()}<br/>{locale.date_time(entry.taken)}</p>
         <div class="row">
-          <button on.click={await download(entry, @look)}>
+          <button on.click={await download(entry, @look, @shows_lines)}>
             <Icon name={icons.download}/>"Download"
           </button>
           <button on.click={on.find()}><Icon name={icons.search}/>"Find {entry.name}"</button>
@@ -136,11 +137,15 @@ fn paint(canvas: HTMLCanvasElement, entry: Entry, look: Look) {
 }
 
 // A rocked picture can't be measured, so 3D gives the plain portrait.
-fn download(entry: Entry, look: Look) {
+fn download(entry: Entry, look: Look, shows_lines: Bool) {
+  lines = if shows_lines { entry.measurements.by_letter() } else { [] }
   canvas = document.create_element("canvas")
   canvas.width = plate_width
-  canvas.height = plate_height
+  canvas.height = plate_height + key_height(lines.size)
   await paint(canvas, entry, if look == :relief { :portrait } else { look })
+  pen = canvas.get_context("2d") else panic("a canvas has a 2D context")
+  draw_lines(pen, entry, lines)
+  draw_key(pen, lines)
   png = await canvas.blob("image/png")
     else return toasts.show("This browser couldn't make the picture.", kind: :error)
   Files.download(File([png], "{entry.name} at {entry.lens.power}x.png", type: "image/png"))

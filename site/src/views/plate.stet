@@ -3,6 +3,7 @@ import browser
 import math { tau }
 import ../canvas { offscreen }
 import ../rules/entry { Entry }
+import ../rules/measurements { Letter, Line }
 import ../rules/optics { scale_bar }
 import ../rules/picture { Picture }
 import ../rules/point { Point }
@@ -13,6 +14,7 @@ pub const plate_height = 820
 pub const margin = 40
 pub const diameter = plate_width - 2 * margin
 pub const middle = plate_width / 2
+const key_row_height = 32
 
 const paper = "#f2ead7"
 pub const ink = "#2c2618"
@@ -55,6 +57,36 @@ fn draw_scale_bar(pen: CanvasRenderingContext2D, entry: Entry) {
   pen.fill_style = ink
   pen.fill_rect(610.0 - length / 2.0, 660, length, 5)
   write(pen, "{microns} µm", 610, 692, "22px")
+}
+
+// How much a download gains below its plate, for a key to this many lines.
+pub fn key_height(count: Int) -> Int {
+  if count == 0 { 0 } else { (count + 1) * key_row_height }
+}
+
+pub fn draw_key(pen: CanvasRenderingContext2D, lines: [(Letter, Line)]) {
+  pen.fill_style = paper
+  pen.fill_rect(0, plate_height, plate_width, key_height(lines.size))
+  for row, (letter, line) in lines { write_in_key(pen, row, key_words(letter, line)) }
+}
+
+fn key_words(letter: Letter, line: Line) -> Text {
+  label = if line.label.is_empty() { "" } else { "{line.label}, " }
+  "{letter.capital}: {label}{line.microns()} µm"
+}
+
+test "a line of the key has the letter, any label and the length" {
+  line = Line { first: Point(0, 0), second: Point(30, 40) }
+  expect key_words(:b, line) == "B: 50 µm"
+  expect key_words(:a, Line { ..line, label: "whole colony" }) == "A: whole colony, 50 µm"
+}
+
+// Words that are wider than the picture are squeezed to fit.
+fn write_in_key(pen: CanvasRenderingContext2D, row: Int, text: Str) {
+  pen.fill_style = ink
+  pen.font = "22px {serif}"
+  pen.text_align = :left
+  pen.fill_text(text, margin, plate_height + 22 + row * key_row_height, diameter)
 }
 
 fn write(pen: CanvasRenderingContext2D, text: Str, x: Int, y: Int, style: Str) {
