@@ -53,7 +53,7 @@ test "the warning stays, and the notice about storage doesn't cover it in a wind
 fn take_news(tab: BrowserTab) -> List<Text> {
   wait(1s)
   news = tab.texts(css(".toast")).map(text => text.replace(" ×", ""))
-  for _ in news { tab.click(css(".toast:first-child button")) }
+  for _ in news { tab.click(css(".toast:first-child button", text: "×")) }
   news
 }
 

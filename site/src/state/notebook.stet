@@ -1,3 +1,4 @@
+import json
 import page
 import storage
 import widgets/toasts
@@ -7,6 +8,9 @@ import ../rules/measurements { Measurements }
 import ../rules/sitting { Sitting }
 
 const folder = "portraits"
+
+// What a warning is about, by its entry's id.
+type Unsaved = portrait(Text) | measurements(Text)
 
 live saved = storage.records<Entry>(folder)
 
@@ -33,12 +37,14 @@ pub fn measure(id: Str, change: fn(edit Measurements)) {
   change(edit measurements)
   if measurements == before { return }
   @saved.change(id, entry => entry.measurements = copy measurements)
+  report_on_measurements(id)
 }
 
 // From here until the entry is on disk, the browser asks before the page is left.
 fn save(id: Str, take entry: Entry, is_new: Bool = false) {
   @saved.set(id, entry)
   report_on_saving(id, is_new)
+  report_on_measurements(id)
 }
 
 action report_on_saving(id: Text, is_new: Bool) {
@@ -52,8 +58,7 @@ action report_on_saving(id: Text, is_new: Bool) {
   is_on_disk = await reaches_disk(id)
   entry = @entries.get(id) else return
   if not is_on_disk {
-    warning = "{entry.name}'s portrait couldn't be saved. Download it before you leave."
-    toasts.show(warning, kind: :error, duration: 0s)
+    warn(:portrait(id), "{entry.name}'s portrait couldn't be saved. Download it before you leave.")
   } else if is_new {
     toasts.show("{entry.name} is in your notebook, {entry.percent_sharp}% sharp.", kind: :success)
   }
@@ -72,6 +77,47 @@ fn reaches_disk(id: Str) -> Bool {
   false
 }
 
+action report_on_measurements(id: Text) {
+  restart if running for id
+
+  await until @saved.is_saved or @saved.has_failed
+
+  // It takes two looks, as in `reaches_disk`.
+  for _ in 0..2 {
+    if @saved.is_saved { return }
+    on_disk = await measurements_on_disk(id)
+    if on_disk == (@entries.get(id) else return).measurements { return }
+  }
+
+  name = (@entries.get(id) else return).name
+  warn(
+    :measurements(id),
+    "{name}'s measurements couldn't be saved. Download them before you leave.",
+  )
+}
+
+// The ones that a reload would show. A portrait that can't be read would show none.
+fn measurements_on_disk(id: Str) -> Measurements {
+  :found(file) = await Storage.get_file("{folder}/{id}") else return Measurements()
+  text = await Files.read_text(file) else return Measurements()
+  json.try_decode<Entry>(text)?.measurements else Measurements()
+}
+
+// The warning shows until it's dismissed, or this is stopped. Only a toast with a button goes with
+// its action, so it has a blank one, which style.css hides.
+action warn(unsaved: Unsaved, warning: Text) {
+  skip if running for unsaved
+
+  _ = await toasts.show_with_button(warning, "", kind: :error, duration: 0s)
+}
+
+// A save includes every earlier change that failed, whichever portrait it's for.
+task withdraw_warnings {
+  run while warn.running and @saved.is_saved
+
+  warn.stop()
+}
+
 pub fn open(id: Str) { @opened = id }
 pub fn close() { @opened = none }
 
@@ -81,6 +127,8 @@ pub action tear_out(id: Text) {
   entry = copy (@entries.get(id) else return)
   close()
   @saved.remove(id)
+  warn.stop_for(:portrait(id))
+  warn.stop_for(:measurements(id))
   if await toasts.show_with_button("{entry.name}'s portrait was torn out.", "Undo") {
     save(id, entry)
   }

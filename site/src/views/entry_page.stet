@@ -13,7 +13,9 @@ import ../scene/relief { tilted, tinted_by_depth }
 import ./lines { draw_lines }
 import ./measuring
 import ./overlay { Overlay }
-import ./plate { draw_key, draw_plate, draw_plate_without_bar, key_height, plate_height, plate_width }
+import ./plate {
+  draw_key, draw_plate, draw_plate_without_bar, key_height, plate_height, plate_width,
+}
 
 // A portrait knows only one depth for each pixel, so it tears if it's rocked much further.
 const steepest_tilt = 0.26
@@ -74,14 +76,24 @@ pub view EntryPage(id: Str, entry: Entry, on.find) {
         </tabs.Panel>
         <section class="measurements" aria-label="Measurements">
           <div class="row">
-            <button class="small" disabled={not @can_measure} on.click={adjust(some(measuring.add_level_line(id) else return))}>
+            <button
+              class="small"
+              disabled={not @can_measure}
+              on.click={adjust(some(measuring.add_level_line(id) else return))}
+            >
               <Icon name={icons.ruler}/>"Add measurement"
             </button>
             <label class="end">
               <input type="checkbox" checked={edit @shows_lines}/>"Show measurements"
             </label>
           </div>
-          <measuring.Rows id={id} entry={entry} adjusted={@adjusted} can_adjust={@can_measure} on.adjust={adjust(value)}/>
+          <measuring.Rows
+            id={id}
+            entry={entry}
+            adjusted={@adjusted}
+            can_adjust={@can_measure}
+            on.adjust={adjust(value)}
+          />
           if @can_measure and entry.measurements.lines.is_empty() {
             <p class="facts">"Drag across any part of the picture to measure it."</p>
           }

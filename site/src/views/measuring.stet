@@ -1,5 +1,4 @@
 // Laying lines on an open portrait, and their rows beside it.
-import icons { Icon }
 import widgets/toasts
 import ../rules/entry { Entry }
 import ../rules/measurements { Laying, Letter, Line, cut_to_fit, label_from }
@@ -40,11 +39,7 @@ pub view Rows(id: Str, entry: Entry, adjusted: Letter?, can_adjust: Bool, on.adj
         >
           "Adjust"
         </button>
-        <button
-          class="small ghost"
-          aria-label="Remove {letter.capital}"
-          on.click={remove(letter)}
-        >
+        <button class="small ghost" aria-label="Remove {letter.capital}" on.click={remove(letter)}>
           "Remove"
         </button>
       </li>

@@ -89,7 +89,12 @@ pub view Overlay(id: Str, entry: Entry, adjusted: Letter?) {
     await next_draw()
     pen = document.element("canvas#lines").get_context("2d") else panic("a canvas has a 2D context")
     pen.clear_rect(0, 0, plate_width, plate_height)
-    draw_lines(pen, entry, @shown, unlettered: if @drag?.letter is none { @drag?.line } else { none })
+    draw_lines(
+      pen,
+      entry,
+      @shown,
+      unlettered: if @drag?.letter is none { @drag?.line } else { none },
+    )
   }
 
   <canvas id="lines" width={plate_width} height={plate_height} aria-hidden="true"></canvas>

@@ -1,0 +1,127 @@
+// No measurement is lost without a warning.
+import sim { always }
+import test_tabs { BrowserTab, css, wait }
+import ./helpers {
+  captions, download, drag_between, file_and_open, open_card, open_fresh_mabel, open_microscope,
+  rows,
+}
+
+with test_tabs
+
+const warning = "Mabel's measurements couldn't be saved. Download them before you leave."
+const portrait_warning = "Mabel's portrait couldn't be saved. Download it before you leave."
+
+// The newest is first.
+fn warnings(tab: BrowserTab) -> List<Text> {
+  wait(1s)
+  tab.texts(css(".toast[data-kind=error]")).map(text => text.replace(" ×", ""))
+}
+
+fn lay(tab: BrowserTab, microns: F64) { drag_between(tab, (0, 0), (microns, 0)) }
+
+fn rows_after_reload(tab: BrowserTab, place: Int = 1) -> List<Text> {
+  tab.reload()
+  wait(1s)
+  open_card(tab, place)
+  rows(tab)
+}
+
+// Mabel is saved with A, and then B and C can't be.
+fn overfill() -> BrowserTab {
+  tab = open_fresh_mabel()
+  lay(tab, 10)
+  expect warnings(tab) == []
+  tab.set_storage_full(true)
+  for microns in [20.0, 30.0] { lay(tab, microns) }
+  expect warnings(tab) == [warning] and rows(tab) == ["A 10 µm", "B 20 µm", "C 30 µm"]
+  tab
+}
+
+test "with storage full, lines stay for this visit with one warning, and what was saved stays saved" {
+  set_time_limit(120s)
+  tab = overfill()
+  wait(15s)
+  expect warnings(tab) == [warning]
+
+  // Even on a phone the warning doesn't cover Download, whose key has three rows and a margin.
+  tab.resize(390, 740)
+  tab.scroll_by(css("dialog"), 0, 2000)
+  expect not tab.bounding_box("Download").overlaps(tab.bounding_box(css(".toast")))
+  expect download(tab, "Download").body.be32(20) == 820 + 4 * 32
+  expect rows_after_reload(tab) == ["A 10 µm"]
+}
+
+test "once there's room, the next line saves them all, and the warning goes" {
+  set_time_limit(120s)
+  tab = overfill()
+  tab.set_storage_full(false)
+  expect warnings(tab) == [warning]
+  lay(tab, 40)
+  expect warnings(tab) == []
+  expect rows_after_reload(tab) == ["A 10 µm", "B 20 µm", "C 30 µm", "D 40 µm"]
+}
+
+test "every kind of change is warned of, even after a warning has been dismissed" {
+  set_time_limit(120s)
+  tab = overfill()
+  for change in ["label", "nudge", "remove"] {
+    tab.click(css(".toast[data-kind=error] button", text: "×"))
+    expect warnings(tab) == []
+    match change {
+      "label" => tab.type("Label for A", "speck")
+      "nudge" => {
+        tab.click("Adjust A")
+        tab.press("left")
+      }
+      else => tab.click("Remove A")
+    }
+
+    expect warnings(tab) == [warning]
+  }
+}
+
+test "each portrait has its own warnings, which all go when a later save has kept them" {
+  set_time_limit(120s)
+  tab = overfill()
+  tab.click("Close")
+  tab.click("Take another")
+  file_and_open(tab, count: 2)
+  expect warnings(tab) == [portrait_warning, warning]
+  lay(tab, 50)
+  expect warnings(tab) == [warning, portrait_warning, warning]
+
+  // Neither of those portraits is the one that's saved now.
+  tab.click("Close")
+  tab.set_storage_full(false)
+  tab.press_in("Take another", "enter")
+  file_and_open(tab, count: 3)
+  expect warnings(tab) == []
+  expect rows_after_reload(tab, place: 2) == ["A 50 µm"]
+  expect captions(tab, 3)[2].ends_with("3 measurements")
+}
+
+test "the warning goes with a portrait that's torn out, and is back if Undo can't save its lines" {
+  set_time_limit(120s)
+  tab = overfill()
+  tab.click("Tear out")
+  expect warnings(tab) == []
+  tab.click("Undo")
+  expect warnings(tab).count(text => text == warning) == 1
+  expect captions(tab, 1)[0].ends_with("3 measurements")
+}
+
+test "quick changes that are saved bring no warning, even just after a failure" {
+  set_time_limit(120s)
+  tab = overfill()
+  tab.click(css(".toast[data-kind=error] button", text: "×"))
+  tab.set_storage_full(false)
+  always(
+    () => tab.count(css(".toast[data-kind=error]")) == 0,
+    () => {
+      tab.type("Label for B", "pink speck")
+      wait(1s)
+    },
+  )
+
+  expect rows_after_reload(tab).size == 3 and tab.value("Label for B") == "pink speck"
+}
