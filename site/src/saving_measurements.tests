@@ -3,7 +3,7 @@ import sim { always }
 import test_tabs { BrowserTab, css, wait }
 import ./helpers {
   captions, download, drag_between, file_and_open, open_card, open_fresh_mabel, open_microscope,
-  rows,
+  point_to, rows,
 }
 
 with test_tabs
@@ -124,4 +124,47 @@ test "quick changes that are saved bring no warning, even just after a failure" 
   )
 
   expect rows_after_reload(tab).size == 3 and tab.value("Label for B") == "pink speck"
+}
+
+fn open_in_second_tab() -> BrowserTab {
+  tab = open_microscope()
+  tab.click("Pause")
+  _ = captions(tab, 1)
+  open_card(tab, 1)
+  tab
+}
+
+test "two tabs that measure one portrait keep each other's lines and labels" {
+  set_time_limit(120s)
+  tabs = [open_fresh_mabel(), open_in_second_tab()]
+
+  // Both drags are under way before either is let go.
+  for index, tab in tabs {
+    point_to(tab, (0, 0))
+    tab.pointer_down()
+    point_to(tab, (10.0 + F64(index), 0))
+  }
+
+  for tab in tabs { tab.pointer_up() }
+  tabs[0].type("Label for A", "one")
+  tabs[1].type("Label for A", "two")
+  for tab in tabs {
+    expect warnings(tab) == [] and rows(tab) == ["A 10 µm", "B 11 µm"]
+    expect tab.value("Label for A") == "two"
+  }
+}
+
+test "a tab with unsaved lines warns before it replaces those that another tab has laid since" {
+  set_time_limit(120s)
+  tab = overfill()
+  tab.set_storage_full(false)
+  other = open_in_second_tab()
+  tab.store_file("portraits/another", "".bytes)
+  expect warnings(tab) == [warning]
+  lay(other, 77)
+  clash = "Mabel was also measured in another tab. "
+    + "Download those measurements there, before a save here replaces them."
+  expect warnings(tab) == [clash, warning] and rows(other) == ["A 10 µm", "B 77 µm"]
+  lay(tab, 40)
+  expect warnings(tab) == [clash] and rows(other) == rows(tab)
 }

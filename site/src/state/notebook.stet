@@ -13,6 +13,8 @@ const folder = "portraits"
 type Unsaved = portrait(Text) | measurements(Text)
 
 live saved = storage.records<Entry>(folder)
+live other_tabs = storage.watch("{folder}/", on.outside_change: @outside_saves += 1)
+var outside_saves = 0
 
 // The id of the entry that's shown at full size.
 pub var opened: Text? = none
@@ -83,6 +85,7 @@ action report_on_measurements(id: Text) {
   await until @saved.is_saved or @saved.has_failed
 
   // It takes two looks, as in `reaches_disk`.
+  var on_disk = Measurements()
   for _ in 0..2 {
     if @saved.is_saved { return }
     on_disk = await measurements_on_disk(id)
@@ -93,6 +96,27 @@ action report_on_measurements(id: Text) {
   warn(
     :measurements(id),
     "{name}'s measurements couldn't be saved. Download them before you leave.",
+  )
+  watch_other_tabs(id, name, on_disk)
+}
+
+// While this tab has lines that it couldn't save, it doesn't take in another tab's for the same
+// portrait, and its next save will replace them. `known` are the ones that it started from.
+action watch_other_tabs(id: Text, name: Text, known: Measurements) {
+  skip if running for id
+
+  loop {
+    seen = @outside_saves
+    await until @outside_saves != seen or @saved.is_saved
+    if @saved.is_saved { return }
+    on_disk = await measurements_on_disk(id)
+    if not @saved.is_saved and on_disk != known and not on_disk.lines.is_empty() { break }
+  }
+
+  toasts.show(
+    "{name} was also measured in another tab. Download those measurements there, before a save here replaces them.",
+    kind: :error,
+    duration: 0s,
   )
 }
 
