@@ -26,6 +26,7 @@ pub live is_unavailable = @saved.is_unavailable
 pub live unreadable_count = @saved.unreadable.size
 pub live newest_first = @entries.keys().sorted_by(id => (-@entries[id].taken.ms(), id))
 pub live species_found = Set.of(@entries.map((_, entry) => entry.species))
+pub live has_measurements = @entries.any((_, entry) => not entry.measurements.lines.is_empty())
 
 pub fn add(sitting: Sitting) {
   entry = Entry(sitting, Clock.now(), to_png(sitting.portrait()), to_png(sitting.depth_map()))

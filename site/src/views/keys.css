@@ -2,3 +2,6 @@
 .columns { --column-width: 12rem }
 h2 { font-size: 1.8rem; font-weight: 400 }
 li + li { margin-top: 0.7em }
+
+/* This button gets the focus, and would otherwise scroll a small window past the first words. */
+.primary { position: sticky; bottom: 0 }

@@ -84,6 +84,13 @@ pub view Help() {
             </li>
           </ol>
           <p>"If they won't sit for long enough, Pause holds the whole drop still."</p>
+          <h2>"Measuring a portrait"</h2>
+          <p>
+            "Open one in the notebook, and drag across it to lay a line, or press Add measurement. Escape cancels a drag. A portrait holds eight lines, and each can have a label."
+          </p>
+          <p>
+            "Adjust gives a line two handles. Drag one, or Tab to it and use the arrows: 1 µm, or 10 with Shift. Download has the lines and a key, and Download measurements gives a table of them all."
+          </p>
           <button class="primary" on.click={@shows_help = false}>"Back to the drop"</button>
         </div>
         <shortcuts.Sheet commands={commands}/>

@@ -14,8 +14,9 @@
   color: var(--ink);
 }
 
-header { display: flex; flex-wrap: wrap; align-items: baseline; justify-content: space-between }
-h2 { margin: 0; font-size: 1.8rem }
+header { display: flex; flex-wrap: wrap; align-items: baseline; justify-content: space-between; gap: 8px 16px }
+header button { border: 1px solid #bfb28d; background: #fbf6e9 }
+h2 { margin: 0 auto 0 0; font-size: 1.8rem }
 h2 a { color: inherit; font: inherit; text-decoration: none }
 .totals, .blank { color: var(--faded-ink); font: italic 1.1rem var(--font-heading) }
 .blank { max-width: 26rem; margin: 3rem auto; text-align: center }

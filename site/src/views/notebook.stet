@@ -1,3 +1,4 @@
+import browser
 import codec
 import icons { Icon }
 import ../rules/drop { creature_named, nearest_of }
@@ -6,6 +7,7 @@ import ./entry_page { EntryPage }
 import ../rules/entry { Entry }
 import ../rules/optics { scale_bar }
 import ../rules/species { Species }
+import ../rules/spreadsheet { table_of }
 import ../state/microscope
 import ../state/notebook
 
@@ -17,6 +19,9 @@ pub view Notebook() {
         "{notebook.entries.size.with_noun("portrait", "portraits")}, "
         "{notebook.species_found.size} of {Species.all.size} species"
       </p>
+      <button class="small" disabled={not notebook.has_measurements} on.click={download_table()}>
+        <Icon name={icons.download}/>"Download measurements"
+      </button>
     </header>
     <Checklist/>
     if notebook.is_unavailable {
@@ -40,6 +45,11 @@ pub view Notebook() {
       <EntryPage id={id} entry={entry} on.find={find(creature_named(entry.name) else return)}/>
     }
   </section>
+}
+
+fn download_table() {
+  text = table_of(notebook.newest_first.map(id => notebook.entries[id]))
+  Files.download(File([text], "Pond measurements.csv", type: "text/csv"))
 }
 
 view Checklist() {
