@@ -16,7 +16,6 @@ h1, h2, h3 { font-family: var(--font-heading); font-weight: 400 }
 /* On a phone the bench is one column. It gains a second and a third as there's room. */
 .bench {
   display: grid;
-  grid-template: "title" "eyepiece" "focus" "lenses" "easel" "tools" "map" / minmax(0, 1fr);
   gap: 10px 14px;
   align-items: center;
   justify-content: center;
@@ -30,6 +29,14 @@ h1, h2, h3 { font-family: var(--font-heading); font-weight: 400 }
 .left h1 { font-size: 1.6rem; line-height: 1.05; color: var(--paper) }
 .left h1 em { color: var(--brass) }
 .left header p { margin-top: 0.6em; color: #a3b3b6; font-size: 0.88rem }
+
+/* The lenses go beside the title, and the words below, to leave room for the portrait and advice. */
+@media (width < 621px) {
+  .bench { grid-template: "title lenses" "eyepiece eyepiece" "focus focus" "easel easel" "tools tools" "words words" "map map" / minmax(0, 1fr) 200px; row-gap: 8px; padding-top: 8px }
+  .left header { display: contents }
+  .left h1 { grid-area: title }
+  .left header p { grid-area: words; text-align: center }
+}
 
 @media (min-width: 621px) {
   .bench {

@@ -1,4 +1,4 @@
-import test_tabs { css }
+import test_tabs { css, wait }
 import ./helpers { captions, eyepiece, focus_on, open_microscope }
 
 with test_tabs
@@ -29,4 +29,25 @@ test "the page fits phones, tablets and laptops, with the focus in sight of the 
 test "nothing that's done at random breaks the page" {
   set_time_limit(5m)
   open_microscope().run_random_steps(60)
+}
+
+test "at 390×740, the portrait and the advice show whole along with the eyepiece and the slider" {
+  set_time_limit(5m)
+  tab = open_microscope()
+  tab.resize(390, 740)
+  tab.click("Pause")
+  focus_on(tab, [70, 80])
+  expect tab.is_visible(css("#portrait"))
+
+  // Each creature has its own name and advice, which take up more lines or fewer.
+  for _ in 0..27 {
+    top = tab.bounding_box(css(".bench")).y
+    for part in [".eyepiece", "#focus", ".lenses", ".easel figure", ".advice"] {
+      box = tab.bounding_box(css(part))
+      expect box.y >= top and box.y + box.height - top <= 740.0
+    }
+
+    tab.press("n")
+    wait(1s)
+  }
 }

@@ -1,5 +1,5 @@
 import test_tabs { css, wait }
-import ./helpers { drag, eyepiece, frame, is_green_at, open_microscope, text_of, zoom }
+import ./helpers { choose, drag, eyepiece, frame, is_green_at, open_microscope, text_of, zoom }
 
 with test_tabs
 
@@ -71,4 +71,19 @@ test "a pinch changes the lens, and an interrupted one leaves no finger behind" 
   tab.finger_down(eyepiece, 450, 280, finger: 3)
   tab.finger_move(eyepiece, 260, 280, finger: 3)
   expect text_of(tab, ".lens[aria-pressed=true]") == "40×"
+}
+
+test "the map's field of view ends at the drop's rim, and isn't cut flat by the map's edge" {
+  set_time_limit(120s)
+  tab = open_microscope()
+  tab.click("Pause")
+  choose(tab, "Hugo")
+  tab.click("10×")
+  wait(2s)
+
+  // Both places are well within the ring's 576 microns of Hugo. The rim is 1,080 from the middle.
+  for (y, is_in_drop) in [(940.0, true), (1100.0, false)] {
+    tab.point_at(css("#map"), -420, y)
+    expect (tab.count(css(".field:hover")) == 1) == is_in_drop
+  }
 }

@@ -32,6 +32,12 @@
 .lens-medium { --length: 64px; --band: #2c9c54 }
 .lens-high { --length: 72px; --band: #3f93e0 }
 
+@media (max-width: 620px) {
+  .lenses { height: 68px }
+  .lens { height: calc(var(--length) - 14px); padding-bottom: 14px }
+  .lens[aria-pressed="true"] { height: calc(var(--length) - 8px) }
+}
+
 .tools { grid-area: tools; display: flex; flex-wrap: wrap; justify-content: center; gap: 2px }
 .tools button { padding-inline: 8px }
 .tools [aria-pressed="true"] { background: var(--brass); color: #1c1505 }

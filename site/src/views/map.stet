@@ -28,12 +28,13 @@ pub view DropMap() {
         r="36"
       />
     }
-    <circle
-      class="field"
-      cx={microscope.stage.x.round()}
-      cy={microscope.stage.y.round()}
-      r={microscope.lens.microns(field_radius)}
-    />
+    // The ring ends at the drop's rim, and the part of the rim that's in view closes it.
+    (x, y) = (microscope.stage.x.round(), microscope.stage.y.round())
+    radius = microscope.lens.microns(field_radius)
+    <clipPath id="in-drop"><circle r={drop_radius}/></clipPath>
+    <clipPath id="in-field"><circle cx={x} cy={y} r={radius}/></clipPath>
+    <circle class="field" cx={x} cy={y} r={radius} clip-path="url(#in-drop)"/>
+    <circle class="rim" r={drop_radius} clip-path="url(#in-field)"/>
   </svg>
 }
 
