@@ -60,7 +60,7 @@ h1, h2, h3 { font-family: var(--font-heading); font-weight: 400 }
 /* When a save fails, Stet's own notice takes the bottom of the window, and could cover ours. */
 .toasts:has([data-kind="error"]) { --toasts-inset: auto 1rem 5.5rem auto }
 
-/* A warning that can be withdrawn has a blank button (state/notebook.stet), and a key for that. */
+/* A warning that can be withdrawn has a blank button (views/notebook.stet), and a key for that. */
 .toast button:empty, .toast:has(button:empty) kbd { display: none }
 
 /* A portrait's Download button has to scroll clear of a warning that says to use it. */

@@ -32,6 +32,17 @@ pub fn Line.end_nearest(self, place: Point) -> End {
 
 // `radius` is the round picture's. An end that's taken outside it stops at the rim.
 pub fn Line.with_end(self, end: End, place: Point, radius: F64) -> Line {
+  claim result.label == @label
+  claim every other: End { other == end or identical(result.end(other), @end(other)) }
+  claim if place.length() <= radius { identical(result.end(end), place) }
+  claim if is_near_picture(place) and 1.0 <= radius <= 1000.0 and place.length() > radius {
+    (
+      result.end(end).x * result.end(end).x
+        + result.end(end).y * result.end(end).y
+        - radius * radius
+    ).abs() <= 1e-6
+  }
+
   match end {
     :first => Line { ..self, first: place.limited_to(radius) }
     :second => Line { ..self, second: place.limited_to(radius) }
@@ -39,7 +50,20 @@ pub fn Line.with_end(self, end: End, place: Point, radius: F64) -> Line {
 }
 
 // The length that the row, the download and the table all give.
-pub fn Line.microns(self) -> Int { @first.distance_to(@second).round().to_int_clamped() }
+pub fn Line.microns(self) -> Int {
+  // It's within half a micron of the length that Pythagoras gives.
+  spec across = @second.x - @first.x
+  spec down = @second.y - @first.y
+  claim if is_near_picture(@first) and is_near_picture(@second) {
+    (F64(result) - (across * across + down * down).sqrt()).abs() <= 0.500_001
+  }
+
+  @first.distance_to(@second).round().to_int_clamped()
+}
+
+pub spec fn is_near_picture(place: Point) -> Bool {
+  place.x.abs() <= 10_000.0 and place.y.abs() <= 10_000.0
+}
 
 pub type Laying = laid(Letter) | too_short | too_many
 
@@ -53,6 +77,13 @@ pub Line is Json
 pub Measurements is Json
 
 pub fn Measurements.by_letter(self) -> List<(Letter, Line)> {
+  claim every letter, line in @lines {
+    any listed in result { identical(listed, (letter, line)) }
+  }
+
+  claim every listed in result { identical(@lines.get(listed.0), some(listed.1)) }
+  claim every at in 1..result.size { Int(result[at - 1].0) < Int(result[at].0) }
+
   Letter.all.filter_map(letter => (letter, try @lines.get(letter)))
 }
 

@@ -20,6 +20,9 @@ pub fn table_of(entries: [Entry]) -> Text {
 }
 
 fn cells(entry: Entry, letter: Letter, line: Line) -> List<Text> {
+  claim result.size == 7 and result[4] == letter.capital and result[5] == line.label
+  claim result[6].to_int() == line.microns()
+
   [
     entry.name,
     entry.species.title,

@@ -10,11 +10,13 @@ import ../rules/sitting { Sitting }
 const folder = "portraits"
 
 // What a warning is about, by its entry's id.
-type Unsaved = portrait(Text) | measurements(Text)
+pub type Unsaved = portrait(Text) | measurements(Text)
 
 live saved = storage.records<Entry>(folder)
 live other_tabs = storage.watch("{folder}/", on.outside_change: @outside_saves += 1)
 var outside_saves = 0
+
+pub var warnings = Map<Unsaved, Text>()
 
 // The id of the entry that's shown at full size.
 pub var opened: Text? = none
@@ -128,19 +130,14 @@ fn measurements_on_disk(id: Str) -> Measurements {
   json.try_decode<Entry>(text)?.measurements else Measurements()
 }
 
-// The warning shows until it's dismissed, or this is stopped. Only a toast with a button goes with
-// its action, so it has a blank one, which style.css hides.
-action warn(unsaved: Unsaved, warning: Text) {
-  skip if running for unsaved
-
-  _ = await toasts.show_with_button(warning, "", kind: :error, duration: 0s)
-}
+fn warn(unsaved: Unsaved, warning: Str) { @warnings[unsaved] = warning }
+pub fn dismiss(unsaved: Unsaved) { _ = @warnings.swap_remove(unsaved) }
 
 // A save includes every earlier change that failed, whichever portrait it's for.
 task withdraw_warnings {
-  run while warn.running and @saved.is_saved
+  run while @saved.is_saved and not @warnings.is_empty()
 
-  warn.stop()
+  @warnings.clear()
 }
 
 pub fn open(id: Str) { @opened = id }
@@ -152,8 +149,8 @@ pub action tear_out(id: Text) {
   entry = copy (@entries.get(id) else return)
   close()
   @saved.remove(id)
-  warn.stop_for(:portrait(id))
-  warn.stop_for(:measurements(id))
+  dismiss(:portrait(id))
+  dismiss(:measurements(id))
   if await toasts.show_with_button("{entry.name}'s portrait was torn out.", "Undo") {
     save(id, entry)
   }

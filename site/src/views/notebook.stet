@@ -1,6 +1,7 @@
 import browser
 import codec
 import icons { Icon }
+import widgets/toasts
 import ../rules/drop { creature_named, nearest_of }
 import ../rules/creature { Creature }
 import ./entry_page { EntryPage }
@@ -44,7 +45,19 @@ pub view Notebook() {
     if notebook.opened is some(id) and notebook.entries.get(id) is some(entry) {
       <EntryPage id={id} entry={entry} on.find={find(creature_named(entry.name) else return)}/>
     }
+    for unsaved, text in notebook.warnings key unsaved {
+      <Warning text={text} on.dismiss={notebook.dismiss(unsaved)}/>
+    }
   </section>
+}
+
+// A toast that shows for as long as this is drawn. Only one with a button goes with its task, so it
+// has a blank one, which style.css hides.
+view Warning(text: Str, on.dismiss) {
+  task show {
+    _ = await toasts.show_with_button(text, "", kind: :error, duration: 0s)
+    await on.dismiss()
+  }
 }
 
 fn download_table() {

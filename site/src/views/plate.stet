@@ -25,6 +25,21 @@ pub fn to_plate(entry: Entry, place: Point) -> Point {
   entry.share_at(place) * F64(diameter) + F64(margin)
 }
 
+// The picture's width in microns is spread over the plate's circle, and a window shows that circle
+// `shown` pixels across. Pointing at a place then gives that place, and a line is drawn back there,
+// to a millionth of a micron or of a pixel. The lens doesn't come into it.
+pub proof fn every_window_reads_the_same_place(entry: Entry, place: Point, shown: F64) {
+  require 1 <= entry.width <= 1000 and 10.0 <= shown <= 10_000.0
+  require place.x.abs() <= 500.0 and place.y.abs() <= 500.0
+
+  spec width = F64(entry.width)
+  spec pixel = Point(shown / 2.0 + place.x * shown / width, shown / 2.0 + place.y * shown / width)
+  claim (entry.place_at(pixel, shown).x - place.x).abs() <= 1e-6
+  claim (entry.place_at(pixel, shown).y - place.y).abs() <= 1e-6
+  claim (to_plate(entry, place).x - (360.0 + place.x * 640.0 / width)).abs() <= 1e-6
+  claim (to_plate(entry, place).y - (360.0 + place.y * 640.0 / width)).abs() <= 1e-6
+}
+
 pub fn draw_plate(pen: CanvasRenderingContext2D, entry: Entry, picture: Picture) {
   // No test can read a plate, so its words are claimed. Tests find their ink, and measure the bar.
   claim write.calls.size == 3
@@ -65,6 +80,11 @@ pub fn key_height(count: Int) -> Int {
 }
 
 pub fn draw_key(pen: CanvasRenderingContext2D, lines: [(Letter, Line)]) {
+  // Each line has its own row, with its own words.
+  claim every at, listed in lines {
+    write_in_key(row: at, text: key_words(listed.0, listed.1)) called
+  }
+
   pen.fill_style = paper
   pen.fill_rect(0, plate_height, plate_width, key_height(lines.size))
   for row, (letter, line) in lines { write_in_key(pen, row, key_words(letter, line)) }
