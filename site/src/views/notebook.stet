@@ -99,12 +99,16 @@ view Card(entry: Entry, on.open) {
   live count = entry.measurements.lines.size
   live measured = @count.with_noun("measurement", "measurements")
 
+  // The entry changes with each key of a label, and its picture needn't be encoded again.
+  live photo = entry.photo
+  live address = Url.picture("data:image/png;base64,{codec.base64(@photo)}")
+
   <button
     class="plain entry"
     aria-label="Open {entry.name}, {entry.summary()}{if @count > 0 { ", {@measured}" } else { "" }}"
     on.click={on.open()}
   >
-    <img src={Url.picture("data:image/png;base64,{codec.base64(entry.photo)}")} alt=""/>
+    <img src={@address} alt=""/>
     <span class="bar" style.width="{100.0 * F64(@bar) / F64(entry.width)}%"></span>
     <small>"{@bar} µm"</small>
     <strong>{entry.name}</strong>
