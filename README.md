@@ -60,10 +60,16 @@ portrait back.
 - **Show measurements** is on whenever a portrait is opened. While it's off, or in 3D, no line shows
   or can be laid or adjusted. While it's on, Download has the lines, and a key below the plate.
 - The notebook's **Download measurements** gives a CSV table of every line, in the notebook's order
-  and then by letter, with times in UTC.
+  and then by letter, with times in UTC. A label that a spreadsheet would run as a formula, such as
+  `=1+1`, gets a `'` before it. The file has a byte-order mark if a label isn't all ASCII.
 
 Each change is saved at once, with its portrait. If it can't be, it stays for this visit, what was
 saved earlier stays saved, and there's one warning for that portrait until a later save has kept it.
+If it's dismissed, the next change that fails brings it back.
+
+Tabs share their lines. But a tab with lines that it couldn't save will replace those that another
+tab lays on the same portrait meanwhile, so it warns of that first. If two tabs save one portrait
+in the same instant, the later wins, with no warning.
 
 ## The rules, and how far they're checked
 
@@ -151,15 +157,43 @@ the picture beside it.**
 - Only tested: that nothing else on the page says so, that each portrait gets its report, and the
   warnings about storage. A browser that refuses storage altogether has only been tried by hand.
 
+**A measurement is the true distance between the places that you marked, and its row, the download
+and the table agree.**
+
+- Proved: at any size that the picture is shown, a pixel of it is read as the right place in
+  microns, and a place is given the right pixel of the plate. The lens doesn't come into either.
+- Proved: a line's length is the flat distance between its ends, to the nearest micron, and no kept
+  line reads under 3. An end goes just where it's taken, or onto the rim if that's outside.
+- Proved: a new line takes the first free letter, and is refused only if it's too short or there are
+  eight. Laying, adjusting, labeling or removing one leaves the others as they were.
+- Proved: the list that the rows, the key and the table are made from has each line once, by letter.
+  The key is given a row to write for each, and a line's cells have its letter, label and length.
+- Only tested: that the page gives these rules the right pixels (by mouse and finger, under each
+  lens, in four windows), that the rim's point is the nearest, the limit on labels, the rows, the
+  key's wording and the table's text. A downloaded line is measured against the bar, and each row of
+  the key has ink inside the margins. No test reads the letters.
+
+**Measuring never changes a portrait's own pixels, or another portrait's measurements.**
+
+- Only tested: a measured portrait's saved file is the same but for its lines, the other cards stay
+  as they were, and a download with the lines off or removed has the same bytes as before.
+
+**No measurement is lost without a warning.**
+
+- Only tested: reloads, Tear out and Undo, each kind of change with storage full, the warnings'
+  coming and going, and two tabs on one portrait.
+
 ## The code
 
-In site/src, rules/ has the optics, the creatures, the focus stacking and the sweep, with most of
-the claims. scene/ renders the drop, blurring every dot and line by its own distance from the focus.
-It runs as Wasm, and its pixels go on a 2D canvas. Neither folder has vars or views, which are in
-state/ and views/. The claims about what the page calls are in app.stet, scene/scene.stet,
-state/notebook.stet, state/studio.stet, views/entry_page.stet, views/eyepiece.stet and
-views/plate.stet.
+In site/src, rules/ has the optics, the creatures, the focus stacking, the sweep and the
+measurements, with most of the claims. scene/ renders the drop, blurring every dot and line by its
+own distance from the focus. It runs as Wasm, and its pixels go on a 2D canvas. Neither folder has
+vars or views, which are in state/ and views/. The claims about what the page calls are in app.stet,
+scene/scene.stet, state/notebook.stet, state/studio.stet, views/entry_page.stet, views/eyepiece.stet
+and views/plate.stet.
 
 The page uses Stet's look, icons, gestures, dialog, toasts, tabs, tooltips and shortcuts. It leaves
-out extra/zoomable, which enlarges one picture smoothly, since each lens has to render its own. It also
-leaves out extra/data_table, since the notebook is a gallery.
+out extra/zoomable, which enlarges one picture smoothly, since each lens has to render its own. It
+also leaves out extra/data_table, since the notebook is a gallery, and a portrait's rows are a form
+of at most eight fields, always in one order. Measuring doesn't use extra/gestures, which ignores a
+drag's first few pixels and is for panning and zooming.
