@@ -62,6 +62,3 @@ h1, h2, h3 { font-family: var(--font-heading); font-weight: 400 }
 
 /* A warning that can be withdrawn has a blank button (views/notebook.stet), and a key for that. */
 .toast button:empty, .toast:has(button:empty) kbd { display: none }
-
-/* A portrait's Download button has to scroll clear of a warning that says to use it. */
-:root:has(.toast[data-kind="error"]) dialog .notes { padding-bottom: 11rem }

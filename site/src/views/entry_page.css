@@ -15,6 +15,9 @@ hgroup p, .facts { color: var(--faded-ink); font-size: 0.85rem }
 .row { --gap: 6px }
 .row button { border: 1px solid #bfb28d; background: #fbf6e9 }
 
+/* Download has to scroll clear of a warning that says to use it. */
+.notes.warned { padding-bottom: 11rem }
+
 /* On a phone the measurements come before the words, so that they show along with the picture. */
 @media (width < 760px) {
   hgroup, .field-note, .facts, .notes > .row { order: 1 }

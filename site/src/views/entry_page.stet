@@ -56,7 +56,7 @@ pub view EntryPage(id: Str, entry: Entry, on.find) {
         ></canvas>
         if @can_measure { <Overlay id={id} entry={entry} adjusted={@adjusted}/> }
       </div>
-      <div class="notes">
+      <div class="notes" class.warned={not notebook.warnings.is_empty()}>
         <button class="icon ghost close" aria-label="Close" on.click={notebook.close()}>
           <Icon name={icons.x}/>
         </button>
