@@ -10,6 +10,12 @@ in it. So you sweep the focus through one while it rests, and its sharp parts ga
 
 It's written in Stet, whose pages are experimental. It has only been tried in Chromium.
 
+## Open question
+
+- **Should a finished portrait replace an unfinished one that you've measured?** Today it doesn't.
+  Replacing has no Undo, and no measurement may be lost without a warning. So a measured one stays
+  until you tear it out, and the message doesn't count it.
+
 ## Using it
 
 - **Drag** the water to slide the stage. **Click** a creature, and the stage follows it.
@@ -46,12 +52,24 @@ names it, and the portrait stays for this visit, so that you can download it. It
 the next save, and the warning goes once that works. The page also says so if it can't read a
 portrait back.
 
+## Finished portraits
+
+A portrait is **finished** if it's 100% sharp. When a sweep files one, it replaces the notebook's
+unfinished portraits of the same creature under the same lens, however and whenever they were filed.
+Its message says how many. They have no Undo, and stay gone if you tear out the finished one.
+
+- An unfinished portrait that has a measurement isn't replaced.
+- The old ones go only once the finished one is saved. If it can't be, it replaces nothing, even
+  when a later save keeps it.
+- Nothing else replaces a portrait: not an unfinished one, opening the page or undoing a Tear out.
+
 ## Measuring a portrait
 
 - **Drag** on an open portrait, in Portrait or Depth, to lay a line. Escape cancels the drag. **Add
   measurement** lays a level one of 50 µm. A length is flat across the slide, to the nearest micron.
 - A drag has to begin inside the round picture, and an end stops at its rim. A line that would read
   under 3 µm isn't kept, and an adjustment that would make one is undone.
+- A line ends in ticks. A short one ends in dots, since with ticks it would look like an H or an I.
 - Each line takes the first free letter from A to H, and keeps it. A ninth is refused. Its label is
   optional, and has up to 24 characters once its outer spaces are dropped.
 - **Adjust** gives one line two handles, until it's pressed again. Drag one, or Tab to it and use
