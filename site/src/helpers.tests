@@ -82,6 +82,14 @@ pub fn newest_photo(tab: BrowserTab, count: Int) -> Picture {
   read_png(codec.from_base64(encoded) else panic("that's in base64"))
 }
 
+// Reads the toasts that have come, and dismisses them.
+pub fn take_news(tab: BrowserTab) -> List<Text> {
+  wait(1s)
+  news = tab.texts(css(".toast")).map(text => text.replace(" ×", ""))
+  for _ in news { tab.click(css(".toast:first-child button", text: "×")) }
+  news
+}
+
 // Files the chosen creature from two frames, so that the notebook has this many, and opens it.
 pub fn file_and_open(tab: BrowserTab, count: Int = 1) {
   focus_on(tab, [70, 90])

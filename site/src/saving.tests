@@ -1,7 +1,7 @@
 // What the page says of a portrait has to agree with what's in the browser's storage.
 import sim { always }
 import test_tabs { BrowserTab, becomes_true, css, wait }
-import ./helpers { captions, focus_on, full_sweep, open_microscope }
+import ./helpers { captions, focus_on, full_sweep, open_microscope, take_news }
 
 with test_tabs
 
@@ -49,14 +49,6 @@ test "the warning stays, and the notice about storage doesn't cover it in a wind
   }
 }
 
-// Reads the toasts that have come, and dismisses them.
-fn take_news(tab: BrowserTab) -> List<Text> {
-  wait(1s)
-  news = tab.texts(css(".toast")).map(text => text.replace(" ×", ""))
-  for _ in news { tab.click(css(".toast:first-child button", text: "×")) }
-  news
-}
-
 // These are the three ways in which a sweep is filed, each with a percent of its own.
 table Filing | percent: Int {
   kept       | 24
@@ -83,17 +75,24 @@ test "as storage fills and empties, a portrait is said to be kept just when anot
   (tab, witness) = (open_microscope(), open_microscope())
   for one in [tab, witness] { one.click("Pause") }
   tab.click("5×")
+  var count = 0
   for index, filing in Filing.all {
     has_room = each(true, false)
     tab.set_storage_full(not has_room)
     if index > 0 { tab.click("Take another") }
     file(tab, filing)
-    success = "Mabel is in your notebook, {filing.percent}% sharp."
+    var success = "Mabel is in your notebook, {filing.percent}% sharp."
+    if filing == :complete and has_room {
+      success += " It replaces 1 unfinished portrait."
+    } else {
+      count += 1
+    }
+
     expect take_news(tab) == [if has_room { success } else { warning }]
     expect witness.has_text(css(".entries"), " {filing.percent}% sharp") == has_room
 
     // Saved or not, it's there for this visit.
-    expect captions(tab, index + 1)[0].ends_with(" {filing.percent}% sharp")
+    expect captions(tab, count)[0].ends_with(" {filing.percent}% sharp")
   }
 }
 

@@ -5,6 +5,7 @@ import widgets/toasts
 import ../canvas { to_png }
 import ../rules/entry { Entry }
 import ../rules/measurements { Measurements }
+import ../rules/replacing { replaced_by }
 import ../rules/sitting { Sitting }
 
 const folder = "portraits"
@@ -60,13 +61,25 @@ action report_on_saving(id: Text, is_new: Bool) {
     kind == :error or Storage.get_file(key: "{folder}/{id}") returned :found(_)
   }
 
+  // What's filed or put back while this one is being saved isn't its to replace.
+  await until not @saved.is_loading or @saved.is_unavailable
+  earlier = @entries.keys()
+
   is_on_disk = await reaches_disk(id)
   entry = @entries.get(id) else return
   if not is_on_disk {
     warn(:portrait(id), "{entry.name}'s portrait couldn't be saved. Download it before you leave.")
   } else if is_new {
-    toasts.show("{entry.name} is in your notebook, {entry.percent_sharp}% sharp.", kind: :success)
+    replaced = replaced_by(entry, earlier, @entries)
+    toasts.show(good_news(entry, replaced.size), kind: :success)
+    for old_id in replaced { remove(old_id) }
   }
+}
+
+fn good_news(entry: Entry, replaced_count: Int) -> Text {
+  news = "{entry.name} is in your notebook, {entry.percent_sharp}% sharp."
+  if replaced_count == 0 { return news }
+  "{news} It replaces {replaced_count.with_noun("unfinished portrait", "unfinished portraits")}."
 }
 
 // The records' flags are about all of them together, so this looks for the entry's own file.
@@ -148,10 +161,14 @@ pub action tear_out(id: Text) {
 
   entry = copy (@entries.get(id) else return)
   close()
-  @saved.remove(id)
-  dismiss(:portrait(id))
-  dismiss(:measurements(id))
+  remove(id)
   if await toasts.show_with_button("{entry.name}'s portrait was torn out.", "Undo") {
     save(id, entry)
   }
+}
+
+fn remove(id: Str) {
+  @saved.remove(id)
+  dismiss(:portrait(id))
+  dismiss(:measurements(id))
 }

@@ -80,7 +80,7 @@ pub view Help() {
               "When the creature rests, sweep the focus through its band on the slider. Only what the eyepiece shows is captured, so a hurried sweep leaves gaps to go back for. While a swimmer is passing, capturing waits for clear water."
             </li>
             <li>
-              "When the band is all gold, the portrait goes into your notebook. One that's cut short goes in too, if it's at least half done."
+              "When the band is all gold, the portrait goes into your notebook. One that's cut short goes in too, if it's at least half done. A finished portrait, which is 100% sharp, replaces your unfinished ones of the same creature under the same lens, except any that have measurements."
             </li>
           </ol>
           <p>"If they won't sit for long enough, Pause holds the whole drop still."</p>

@@ -1,0 +1,158 @@
+// A finished portrait replaces the unfinished ones of its creature and lens.
+import sim { always }
+import test_tabs { BrowserTab, css, wait }
+import ./helpers { choose, focus_on, frame, full_sweep, open_microscope, take_news, text_of }
+
+with test_tabs
+
+const finished = "Mabel 20× · 11 frames · 100% sharp"
+const rough = "Mabel 20× · 2 frames · 18% sharp"
+const rough_hugo = "Hugo 20× · 2 frames · 18% sharp"
+
+const plain_news = "Mabel is in your notebook, 100% sharp."
+const replaces_one = "Mabel is in your notebook, 100% sharp. It replaces 1 unfinished portrait."
+const replaces_two = "Mabel is in your notebook, 100% sharp. It replaces 2 unfinished portraits."
+const warning = "Mabel's portrait couldn't be saved. Download it before you leave."
+
+fn open_paused() -> BrowserTab {
+  tab = open_microscope()
+  tab.click("Pause")
+  tab
+}
+
+fn sweep(tab: BrowserTab, depths: [Int]) {
+  if tab.is_visible("Take another") { tab.click("Take another") }
+  focus_on(tab, depths)
+}
+
+fn finish(tab: BrowserTab) -> List<Text> {
+  sweep(tab, full_sweep)
+  take_news(tab)
+}
+
+fn file_rough(tab: BrowserTab, name: Str = "Mabel") {
+  slide_to(tab, name)
+  sweep(tab, [70, 90])
+  tab.click("Keep as it is")
+  _ = take_news(tab)
+}
+
+fn slide_to(tab: BrowserTab, name: Str) {
+  if text_of(tab, ".easel h2") == name { return }
+  choose(tab, name)
+  wait(2s)
+}
+
+fn tear_out(tab: BrowserTab, place: Int) {
+  tab.click(css(".entries li:nth-child({place}) .entry"))
+  tab.click("Tear out")
+}
+
+// Each card's name and summary, in order.
+fn cards(tab: BrowserTab) -> List<Text> {
+  wait(1s)
+  tab.texts(css(".entry strong, .entry em + small")).chunks(2).map(card => card.join(" "))
+}
+
+fn cards_after_reload(tab: BrowserTab) -> List<Text> {
+  tab.reload()
+  wait(500ms)
+  tab.click("Pause")
+  cards(tab)
+}
+
+test "a finished portrait replaces a kept try and one that was cut short, for good" {
+  set_time_limit(120s)
+  tab = open_paused()
+  file_rough(tab)
+  sweep(tab, full_sweep[..6])
+  tab.click("10×")
+  wait(frame)
+  tab.click("20×")
+  expect take_news(tab) == ["Mabel is in your notebook, 54% sharp."]
+  expect cards(tab) == ["Mabel 20× · 6 frames · 54% sharp", rough]
+
+  expect finish(tab) == [replaces_two] and cards(tab) == [finished]
+  expect text_of(tab, ".totals") == "1 portrait, 1 of 9 species"
+  expect cards_after_reload(tab) == [finished]
+  tear_out(tab, 1)
+  expect cards(tab) == [] and tab.has_text(css(".blank"), "The pages are blank")
+  expect cards_after_reload(tab) == []
+}
+
+test "it replaces a try from an earlier visit, but not another creature's or another lens's" {
+  set_time_limit(120s)
+  tab = open_paused()
+  tab.click("10×")
+  file_rough(tab)
+  tab.click("20×")
+  for name in ["Hugo", "Mabel"] { file_rough(tab, name: name) }
+  others: List<Text> = [rough_hugo, "Mabel 10× · 2 frames · 28% sharp"]
+  expect cards_after_reload(tab) == [rough] + others
+  expect finish(tab) == [replaces_one] and cards(tab) == [finished] + others
+}
+
+test "finished portraits stay, and neither a reload nor undoing their Tear out replaces a try" {
+  set_time_limit(120s)
+  tab = open_paused()
+  for _ in 0..2 { expect finish(tab) == [plain_news] }
+  file_rough(tab)
+  expect cards_after_reload(tab) == [rough, finished, finished]
+  tear_out(tab, 2)
+  expect cards(tab) == [rough, finished]
+  tab.click("Undo")
+  expect take_news(tab) == [] and cards(tab) == [rough, finished, finished]
+}
+
+test "a portrait that's 98% sharp replaces nothing, and is replaced" {
+  set_time_limit(120s)
+  tab = open_paused()
+  file_rough(tab)
+  sweep(tab, full_sweep[..10] + [104])
+  tab.click("Keep as it is")
+  expect take_news(tab) == ["Mabel is in your notebook, 98% sharp."]
+  expect cards(tab) == ["Mabel 20× · 11 frames · 98% sharp", rough]
+  expect finish(tab) == [replaces_two] and cards(tab) == [finished]
+}
+
+test "a finished portrait that can't be saved replaces nothing, even when a later save keeps it" {
+  set_time_limit(5m)
+  makes_room = each(false, true)
+  tab = open_paused()
+  file_rough(tab)
+  tab.set_storage_full(true)
+  always(
+    () => tab.has_text(css(".entries"), "18% sharp") and not tab.has_text(css("body"), "replace"),
+    () => {
+      expect finish(tab) == [warning] and cards(tab) == [finished, rough]
+    },
+  )
+
+  if makes_room {
+    tab.set_storage_full(false)
+    file_rough(tab, name: "Hugo")
+    expect cards(tab) == [rough_hugo, finished, rough]
+  }
+
+  expect cards_after_reload(tab) == if makes_room { [rough_hugo, finished, rough] } else { [rough] }
+}
+
+test "a try that's torn out isn't counted, and Undo brings it back" {
+  set_time_limit(120s)
+  tab = open_paused()
+  file_rough(tab)
+  sweep(tab, full_sweep[..10])
+  tear_out(tab, 1)
+  focus_on(tab, [105])
+  expect cards(tab) == [finished]
+  expect text_of(tab, ".toast[data-kind=success]") == "{plain_news} ×"
+  tab.click("Undo")
+  expect cards(tab) == [finished, rough] and cards_after_reload(tab) == [finished, rough]
+}
+
+test "Help says what a finished portrait replaces" {
+  set_time_limit(120s)
+  tab = open_microscope()
+  tab.click("Help")
+  expect tab.has_text(css("dialog"), "replaces your unfinished ones of the same creature")
+}
