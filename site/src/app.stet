@@ -3,6 +3,7 @@ import widgets/toasts
 import widgets/tooltips
 import ./rules/sitting { Sitting }
 import ./rules/sweep { Sweep }
+import ./state/notebook as notebook_state
 import ./views/notebook { Notebook }
 import ./views/controls { Lenses, Tools }
 import ./views/easel { Easel }
@@ -26,6 +27,12 @@ claim never uses Sitting.capture except [Sweep.see]
 // A plate gets its scale bar only by way of `paint`, whose claim says that the picture is to scale.
 claim never uses plate.draw_scale_bar except [plate.draw_plate]
 claim never uses plate.draw_plate except [entry_page.paint]
+
+// A portrait goes only if it's torn out, or by way of the report whose claims say what's replaced.
+claim never uses notebook_state.remove except [
+  notebook_state.tear_out,
+  notebook_state.report_on_saving,
+]
 
 view Page() {
   <main class="dark" on.keydown={keys.press(event)}>

@@ -1,7 +1,10 @@
 // A finished portrait replaces the unfinished ones of its creature and lens.
 import sim { always }
 import test_tabs { BrowserTab, css, wait }
-import ./helpers { choose, focus_on, frame, full_sweep, open_microscope, take_news, text_of }
+import ./helpers {
+  choose, drag_between, focus_on, frame, full_sweep, open_card, open_microscope, rows, take_news,
+  text_of,
+}
 
 with test_tabs
 
@@ -148,6 +151,72 @@ test "a try that's torn out isn't counted, and Undo brings it back" {
   expect text_of(tab, ".toast[data-kind=success]") == "{plain_news} ×"
   tab.click("Undo")
   expect cards(tab) == [finished, rough] and cards_after_reload(tab) == [finished, rough]
+}
+
+test "a try that couldn't be saved is replaced too, and its warning goes" {
+  set_time_limit(120s)
+  tab = open_paused()
+  tab.set_storage_full(true)
+  sweep(tab, [70, 90])
+  tab.click("Keep as it is")
+  expect cards(tab) == [rough] and tab.is_visible(warning)
+  tab.set_storage_full(false)
+  expect finish(tab) == [replaces_one] and cards_after_reload(tab) == [finished]
+}
+
+fn measure_newest(tab: BrowserTab) {
+  open_card(tab, 1)
+  drag_between(tab, (0, 0), (30, 40))
+  tab.click("Close")
+}
+
+test "a try that has a measurement stays and isn't counted, until the measurement is removed" {
+  set_time_limit(120s)
+  tab = open_paused()
+  file_rough(tab)
+  measure_newest(tab)
+  file_rough(tab)
+  expect finish(tab) == [replaces_one] and cards_after_reload(tab) == [finished, rough]
+  open_card(tab, 2)
+  expect rows(tab) == ["A 50 µm"]
+  for control in ["Remove A", "Close"] { tab.click(control) }
+  expect cards(tab) == [finished, rough]
+  tab.press_in("20×", "enter")
+  expect finish(tab) == [replaces_one] and cards(tab) == [finished, finished]
+}
+
+test "a measurement that's laid in another tab during the sweep isn't lost, saved or not" {
+  set_time_limit(5m)
+  is_saved = each(true, false)
+  (tab, other) = (open_paused(), open_paused())
+  file_rough(tab)
+  sweep(tab, full_sweep[..10])
+  other.set_storage_full(not is_saved)
+  measure_newest(other)
+  wait(1s)
+  other.set_storage_full(false)
+
+  // This tab can't know of a line that's only in the other, which keeps its own copy of the try.
+  focus_on(tab, [105])
+  expect take_news(tab) == [if is_saved { plain_news } else { replaces_one }]
+  expect cards(other) == [finished, rough]
+  expect other.has_text(css("body"), "measurements couldn't be saved") == not is_saved
+  open_card(other, 2)
+  drag_between(other, (0, 0), (10, 0))
+  expect cards(tab) == [finished, rough] and cards_after_reload(tab) == [finished, rough]
+  open_card(tab, 2)
+  expect rows(tab) == ["A 50 µm", "B 10 µm"]
+}
+
+test "two tabs that finish together keep both, and a third that has the try open lets it go" {
+  set_time_limit(5m)
+  (tabs, reader) = ([open_paused(), open_paused()], open_paused())
+  file_rough(tabs[0])
+  open_card(reader, 1)
+  for tab in tabs { sweep(tab, full_sweep[..10]) }
+  for tab in tabs { tab.type("Focus", "105") }
+  for tab in [tabs[0], tabs[1], reader] { expect cards(tab) == [finished, finished] }
+  expect reader.count(css("dialog")) == 0 and cards_after_reload(reader) == [finished, finished]
 }
 
 test "Help says what a finished portrait replaces" {

@@ -61,6 +61,15 @@ action report_on_saving(id: Text, is_new: Bool) {
     kind == :error or Storage.get_file(key: "{folder}/{id}") returned :found(_)
   }
 
+  // Nor does it replace any until then, and those that go are the ones that the rule gave for it.
+  claim before remove(gone) {
+    is_new
+      and Storage.get_file(key: "{folder}/{id}") returned :found(_)
+      and any replaced_by(filed, _, notebook) returned replaced {
+        identical(notebook.get(id), some(filed)) and replaced.has(gone)
+      }
+  }
+
   // What's filed or put back while this one is being saved isn't its to replace.
   await until not @saved.is_loading or @saved.is_unavailable
   earlier = @entries.keys()
