@@ -69,7 +69,8 @@ Its message says how many. They have no Undo, and stay gone if you tear out the 
   measurement** lays a level one of 50 µm. A length is flat across the slide, to the nearest micron.
 - A drag has to begin inside the round picture, and an end stops at its rim. A line that would read
   under 3 µm isn't kept, and an adjustment that would make one is undone.
-- A line ends in ticks. A short one ends in dots, since with ticks it would look like an H or an I.
+- A line ends in ticks. A short one ends in gold dots, since ticks would make it an H or an I.
+  Short is under 9% of the picture's width, or about 20 µm on Mabel.
 - Each line takes the first free letter from A to H, and keeps it. A ninth is refused. Its label is
   optional, and has up to 24 characters once its outer spaces are dropped.
 - **Adjust** gives one line two handles, until it's pressed again. Drag one, or Tab to it and use

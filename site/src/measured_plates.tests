@@ -1,6 +1,9 @@
 // The lines and the key on a downloaded plate, which is 720 pixels wide.
-import test_tabs { BrowserTab }
-import ./helpers { download, drag_between, measure_colony, open_fresh_mabel }
+import test_tabs { BrowserTab, TestColor, css }
+import ./helpers {
+  download, drag_between, focus_on, full_sweep, has_line_at, measure_colony, on_screen, open_card,
+  open_fresh_mabel, open_microscope, rows,
+}
 import ./png_reader { read_png }
 import ./rules/point { Point }
 
@@ -8,6 +11,7 @@ with test_tabs
 
 const white: u32 = 0xff_ff_ff_ff
 const ink: u32 = 0xff_18_26_2c
+const gold: u32 = 0xff_3f_b9_f3
 
 fn download_plate(tab: BrowserTab) -> List<u32> {
   read_png(download(tab, "Download").body).pixels()
@@ -58,6 +62,48 @@ test "a download has the lines at the bar's scale, and a key, over the plate tha
   // No test reads the letters. Fonts differ, but "A: whole colony, 190 µm" is much the longer.
   [(_, a_end), (_, b_end)] = key_spans(measured) else panic("the key has two lines")
   expect 190 < a_end - 40 < 330 and 70 < b_end - 40 < 130
+}
+
+test "a short line has gold dots in place of ticks, on the page and in a download" {
+  set_time_limit(5m)
+
+  // With ticks, the level one would be an H, and the upright one an I.
+  (along, microns) = each((Point(1, 0), 4.0), (Point(0, 1), 7.0))
+  tab = open_microscope()
+  tab.click("Pause")
+  focus_on(tab, full_sweep)
+  open_card(tab, 1)
+  (from, aside) = (Point(20, -60), Point(along.y, along.x))
+  to = from + along * microns
+  drag_between(tab, (from.x, from.y), (to.x, to.y))
+  expect rows(tab) == ["A {microns.to_fixed(0)} µm"]
+  plate = download_plate(tab)
+
+  for step in 0..=4 {
+    place = from + (to - from) * (F64(step) / 4.0)
+    expect has_line_at(tab, (place.x, place.y)) and downloaded_at(plate, place) == white
+  }
+
+  // A tick would be white at both of these distances from an end.
+  for end in [from, to] {
+    for side in [aside, aside * -1.0] {
+      (near, far) = (end + side * 1.15, end + side * 2.1)
+      expect shown_at(tab, near) == TestColor { r: 243, g: 185, b: 63, a: 255 }
+      expect downloaded_at(plate, near) == gold
+      expect shown_at(tab, far).b < 100 and (downloaded_at(plate, far) >> 16) & 0xff < 100
+    }
+  }
+}
+
+// Places are in microns from the middle of Mabel's picture.
+fn shown_at(tab: BrowserTab, place: Point) -> TestColor {
+  (x, y) = on_screen(tab, (place.x, place.y))
+  tab.color_at(css("#lines"), x, y)
+}
+
+fn downloaded_at(plate: [u32], place: Point) -> u32 {
+  pixel = place * (640.0 / 224.0) + 360.0
+  plate[pixel.y.floor().to_int_clamped() * 720 + pixel.x.floor().to_int_clamped()]
 }
 
 test "a download has no handles, is the same from 3D, and is as before if the lines are off or gone" {

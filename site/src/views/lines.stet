@@ -1,5 +1,6 @@
 // Draws measurements over a plate, in the same way for the page and for a download.
 import browser
+import math { tau }
 import ../rules/entry { Entry }
 import ../rules/measurements { Letter, Line }
 import ../rules/point { Point }
@@ -8,12 +9,18 @@ import ./plate { diameter, ink, middle, to_plate }
 // In the plate's pixels. A letter fits in a circle of this radius.
 const letter_radius = 16.0
 const tick_length = 14.0
+const dot_radius = 5.0
+
+const gold = "#f3b93f"
 
 // A line's ends, in the plate's pixels.
 data Stroke { from: Point, to: Point }
 
-// Everything is white with a dark edge, so that it shows over a creature of any color. A line
-// that's still being laid has no letter.
+// With ticks, a line this short would look like an H or an I. So it ends in gold dots.
+fn Stroke.is_short(self) -> Bool { @from.distance_to(@to) < 4.0 * tick_length }
+
+// Everything has a dark edge, so that it shows over a creature of any color. A line that's still
+// being laid has no letter.
 pub fn draw_lines(
   pen: CanvasRenderingContext2D,
   entry: Entry,
@@ -21,15 +28,18 @@ pub fn draw_lines(
   unlettered: Line? = none,
 ) {
   strokes = lines.map(((_, line)) => stroke_of(entry, line))
+  var drawn = copy strokes
+  if unlettered is some(line) { drawn.push(stroke_of(entry, line)) }
   pen.save()
-  pen.begin_path()
-  for stroke in strokes { trace_stroke(pen, stroke) }
-  if unlettered is some(line) { trace_stroke(pen, stroke_of(entry, line)) }
+  draw_dots(pen, drawn, dot_radius + 2.0, ink)
+  trace_strokes(pen, drawn)
   pen.line_cap = :round
   pen.line_join = :round
   pen.stroke_style = ink
   pen.line_width = 7
   pen.stroke()
+  draw_dots(pen, drawn, dot_radius, gold)
+  trace_strokes(pen, drawn)
   pen.stroke_style = "white"
   pen.line_width = 3
   pen.stroke()
@@ -51,15 +61,29 @@ fn stroke_of(entry: Entry, line: Line) -> Stroke {
   Stroke { from: to_plate(entry, line.first), to: to_plate(entry, line.second) }
 }
 
-fn trace_stroke(pen: CanvasRenderingContext2D, stroke: Stroke) {
-  tick = stroke.sideways() * (tick_length / 2.0)
-  for (from, to) in [
-    (stroke.from, stroke.to),
-    (stroke.from - tick, stroke.from + tick),
-    (stroke.to - tick, stroke.to + tick),
-  ] {
-    pen.move_to(from.x, from.y)
-    pen.line_to(to.x, to.y)
+fn trace_strokes(pen: CanvasRenderingContext2D, strokes: [Stroke]) {
+  pen.begin_path()
+  for stroke in strokes {
+    trace_segment(pen, stroke.from, stroke.to)
+    if stroke.is_short() { continue }
+    tick = stroke.sideways() * (tick_length / 2.0)
+    for end in [stroke.from, stroke.to] { trace_segment(pen, end - tick, end + tick) }
+  }
+}
+
+fn trace_segment(pen: CanvasRenderingContext2D, from: Point, to: Point) {
+  pen.move_to(from.x, from.y)
+  pen.line_to(to.x, to.y)
+}
+
+fn draw_dots(pen: CanvasRenderingContext2D, strokes: [Stroke], radius: F64, color: Str) {
+  pen.fill_style = color
+  for stroke in strokes.filter(stroke => stroke.is_short()) {
+    for end in [stroke.from, stroke.to] {
+      pen.begin_path()
+      pen.arc(end.x, end.y, radius, 0, tau)
+      pen.fill()
+    }
   }
 }
 
