@@ -58,7 +58,8 @@ A portrait is **finished** if it's 100% sharp. When a sweep files one, it replac
 unfinished portraits of the same creature under the same lens, however and whenever they were filed.
 Its message says how many. They have no Undo, and stay gone if you tear out the finished one.
 
-- An unfinished portrait that has a measurement isn't replaced.
+- An unfinished portrait that has a measurement isn't replaced. If its only lines are in another tab
+  that couldn't save them, that tab keeps it, and its next save brings it back.
 - The old ones go only once the finished one is saved. If it can't be, it replaces nothing, even
   when a later save keeps it.
 - Nothing else replaces a portrait: not an unfinished one, opening the page or undoing a Tear out.
@@ -88,7 +89,8 @@ If it's dismissed, the next change that fails brings it back.
 
 Tabs share their lines. But a tab with lines that it couldn't save will replace those that another
 tab lays on the same portrait meanwhile, so it warns of that first. If two tabs save one portrait
-in the same instant, the later wins, with no warning.
+in the same instant, the later wins, with no warning. That includes one tab replacing a portrait just
+as the other saves its first line.
 
 ## The rules, and how far they're checked
 
@@ -176,6 +178,23 @@ the picture beside it.**
 - Only tested: that nothing else on the page says so, that each portrait gets its report, and the
   warnings about storage. A browser that refuses storage altogether has only been tried by hand.
 
+**No finished portrait is ever replaced, and nor is one of another creature or lens.**
+
+- Proved: given a notebook, the rule picks nothing for an unfinished portrait. For a finished one,
+  it picks just the earlier unfinished ones that have its name and lens, and no measurement.
+- Proved: the report on a save removes only portraits that the rule picked for the one that's saved.
+- Only tested: that the rule is given the notebook as it stands, that all that it picks do go and
+  stay gone, the message's count, and that a reload or an Undo replaces nothing.
+- Not tested: finishing a portrait before the notebook has loaded, and that a try is spared if it's
+  filed or put back in the moment that the finished one takes to save.
+
+**An old portrait goes only once its replacement is saved.**
+
+- Proved: the report on a save removes nothing until the browser has found the new portrait's file
+  in storage.
+- Only tested: that with storage full nothing is replaced, then or at a later save, and two tabs
+  that finish together.
+
 **A measurement is the true distance between the places that you marked, and its row, the download
 and the table agree.**
 
@@ -190,7 +209,8 @@ and the table agree.**
 - Only tested: that the page gives these rules the right pixels (by mouse and finger, under each
   lens, in four windows), that the rim's point is the nearest, the limit on labels, the rows, the
   key's wording and the table's text. A downloaded line is measured against the bar, and each row of
-  the key has ink inside the margins. No test reads the letters.
+  the key has ink inside the margins. No test reads the letters. A short line's dots are found on
+  the page and in a download, and that they don't look like a letter was judged by eye.
 
 **Measuring never changes a portrait's own pixels, or another portrait's measurements.**
 
@@ -199,12 +219,14 @@ and the table agree.**
 
 **No measurement is lost without a warning.**
 
+- Proved: the rule for replacing never picks a portrait that has a measurement.
 - Only tested: reloads, Tear out and Undo, each kind of change with storage full, the warnings'
-  coming and going, and two tabs on one portrait.
+  coming and going, two tabs on one portrait, and finishing a creature whose try has been measured,
+  in this tab or another.
 
 ## The code
 
-In site/src, rules/ has the optics, the creatures, the focus stacking, the sweep and the
+In site/src, rules/ has the optics, the creatures, the focus stacking, the sweep, replacing and the
 measurements, with most of the claims. scene/ renders the drop, blurring every dot and line by its
 own distance from the focus. It runs as Wasm, and its pixels go on a 2D canvas. Neither folder has
 vars or views, which are in state/ and views/. The claims about what the page calls are in app.stet,
