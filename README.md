@@ -94,16 +94,21 @@ as the other saves its first line.
 
 ## The rules, and how far they're checked
 
-No proof covers a call that panics, or what the browser does with a canvas. Those about the page
-itself rely on Stet's experimental model of pages.
+Each rule is in bold, and under it are the parts that are proved and those that are only tested.
+All the proofs share these limits:
+
+- None covers a call that panics, or what the browser draws on a canvas or writes to storage.
+- They're about one tab, and its own copy of the notebook. That copy can miss what another tab has
+  saved, so whatever takes two tabs is only tested.
+- Those about the page itself rely on Stet's experimental model of pages.
 
 **Each part of a portrait comes from the sharpest frame that you really captured.**
 
-- Proved: a frame can only come from the picture that was just rendered and sent to the eyepiece,
-  with the focus, lens, stage and time that it was rendered for.
-- Proved: every pixel of a portrait is copied from the same place in the square that was cut from
-  one of those pictures, and none of the other squares scores higher for sharpness there. The depth
-  map has that picture's focus. All the frames have one sitter, in one pose, under one lens.
+- Proved: a frame is a square cut from the picture that was just sent to the eyepiece, and goes by
+  that picture's focus, lens, stage and time.
+- Proved: every pixel of a portrait is copied from the same place in one of its frames, and no other
+  frame scores higher for sharpness there. The depth map has that frame's focus.
+- Proved: all of a portrait's frames are of one creature (its sitter), in one pose, under one lens.
 - Proved: "percent sharp" is the share of the creature's band that has been in focus, rounded down.
   It's 100% just when every micron has been, which one frame can never manage. By the lenses'
   table, "in focus" is a blur of under two and a half pixels.
@@ -120,9 +125,11 @@ itself rely on Stet's experimental model of pages.
 
 - Proved: that holds for every frame of every sweep, by the time that its picture was rendered for.
   The search for a passing swimmer finds one just when there is one, and finds the nearest.
-- Only tested: the advice, and that this keeps swimmers out of the picture. At each sitter's closest
-  call in the first five minutes, a swimmer's tips are at most five microns inside the ring. Its
-  blurred glow can reach further.
+- Only tested: the advice, and that this keeps moving swimmers out of the picture. At each sitter's
+  closest call in the first five minutes, a swimmer's tips are at most five microns inside the ring.
+  Its blurred glow can reach further.
+- Not covered: a swimmer that's resting isn't passing, even if it lies right across the sitter.
+  Jasper and Bram sometimes rest like that, and a portrait of either then shows both.
 
 **A creature measures the same number of microns under every lens, and every scale bar is true of
 the picture beside it.**
@@ -131,10 +138,10 @@ the picture beside it.**
   and read back is the same to a millionth of a micron.
 - Proved: the size that a creature is given to draw at, in microns, doesn't depend on the lens. A
   notebook entry has its sitter's length, and exactly the width that its portrait's pixels cover.
-- Proved: the words that a plate with a bar is given to write are the entry's name, its species and
-  length, and the microns of the scale bar for its width.
-- Proved: a plate, whether it's shown or downloaded, only gets a scale bar if its picture is the
-  entry's own photo, plain or tinted by depth. That tinting moves no pixel is only tested.
+- Proved: a plate, which is a portrait as it's opened or downloaded, only gets a scale bar if its
+  picture is the saved one, plain or tinted by depth. That tinting moves no pixel is only tested.
+- Proved: a plate with a bar is given the right words: the creature's name, its species and length,
+  and the bar's microns. That the bar is drawn that long is only tested.
 - Only tested: the drawing. All 27 are measured under each lens, each time in a different rest, and
   a bright outline has its length to two pixels and a micron. The faint glow round it can add up to
   three microns more, most of all at a feather crown's tips.
@@ -144,9 +151,9 @@ the picture beside it.**
 
 **Creatures keep their identities when they're out of view or out of focus.**
 
-- Proved: a name means just one creature, and a new notebook entry's leads back to its sitter.
-- Proved: every picture goes through the same creatures, once each. Any that's drawn gets its own
-  body, at a place and in a pose that depend only on the time. A pose doesn't change during a rest.
+- Proved: a name means just one creature, and a new portrait is filed under its sitter's name.
+- Proved: every picture is made from the same list of creatures. Where each one is, and its pose,
+  depend only on the time, and not on the stage, lens or focus. A pose doesn't change during a rest.
 - Proved: focusing never swaps a creature for another while it's followed, or while it's being swept
   and is wholly in view. That the page gives this rule the right creature, and changes its choice in
   no other way unless you ask, is only tested.
@@ -157,14 +164,14 @@ the picture beside it.**
 **A sweep is filed if it's complete, or if its sitter, rest or lens changes when it's half done.**
 
 - Proved: a sweep begins just when the focus is turned on a creature that can be captured, unless
-  its portrait from this rest and lens is still on show. Any depth in the band of one that's resting
-  and wholly in view, with no swimmer passing, can be.
+  its portrait from this rest and lens is still on show. A creature can be captured at any depth in
+  its band, so long as it's resting and wholly in view, with no swimmer passing.
 - Proved: while its sitter, rest and lens stay the same, a sweep keeps its frames, takes each new
   focus that can be captured, and is filed just when it's complete. If one of those changes, it's
   filed as it stood if half of the band has been in focus, and dropped if not. "Keep as it is" files
   any running sweep. None is filed twice.
-- Proved: when these rules file a sweep, the page hands one entry to the browser's storage, with no
-  wait in between.
+- Proved: when these rules file a sweep, the page begins one save at once. That the save puts the
+  portrait in storage is only tested.
 - Only tested: that the page asks these rules at every tick, tells them when the focus was turned,
   and drops a sweep in no other way but "Start over". They're also compared with a plain model over
   thousands of steps.
@@ -173,25 +180,23 @@ the picture beside it.**
 
 **The page never says that a portrait is in your notebook when it couldn't be saved.**
 
-- Proved: the report on a save gives no good news until the browser has found that portrait's file
-  in storage.
-- Only tested: that nothing else on the page says so, that each portrait gets its report, and the
+- Proved: the message after a save gives no good news until the browser has found that portrait's
+  file in storage.
+- Only tested: that nothing else on the page says so, that each portrait gets its message, and the
   warnings about storage. A browser that refuses storage altogether has only been tried by hand.
 
 **No finished portrait is ever replaced, and nor is one of another creature or lens.**
 
-- Proved: given a notebook, the rule picks nothing for an unfinished portrait. For a finished one,
-  it picks just the earlier unfinished ones that have its name and lens, and no measurement.
-- Proved: the report on a save removes only portraits that the rule picked for the one that's saved.
-- Only tested: that the rule is given the notebook as it stands, that all that it picks do go and
-  stay gone, the message's count, and that a reload or an Undo replaces nothing.
+- Proved: an unfinished portrait replaces nothing. A finished one picks just the earlier unfinished
+  ones that have its name and lens, and no measurement. Replacing removes no others.
+- Only tested: that it picks from the notebook as it stands, that the picked ones do go and stay
+  gone, the message's count, and that a reload or an Undo replaces nothing.
 - Not tested: finishing a portrait before the notebook has loaded, and that a try is spared if it's
   filed or put back in the moment that the finished one takes to save.
 
 **An old portrait goes only once its replacement is saved.**
 
-- Proved: the report on a save removes nothing until the browser has found the new portrait's file
-  in storage.
+- Proved: replacing removes nothing until the browser has found the new portrait's file in storage.
 - Only tested: that with storage full nothing is replaced, then or at a later save, and two tabs
   that finish together.
 
@@ -204,13 +209,15 @@ and the table agree.**
   line reads under 3. An end goes just where it's taken, or onto the rim if that's outside.
 - Proved: a new line takes the first free letter, and is refused only if it's too short or there are
   eight. Laying, adjusting, labeling or removing one leaves the others as they were.
-- Proved: the list that the rows, the key and the table are made from has each line once, by letter.
-  The key is given a row to write for each, and a line's cells have its letter, label and length.
+- Proved: a portrait's list of lines has each one once, by letter. The key writes a row for each
+  line that it's given, and a line's cells in the table have its letter, label and length. That
+  the rows, the key and the table all use that list is only tested.
 - Only tested: that the page gives these rules the right pixels (by mouse and finger, under each
   lens, in four windows), that the rim's point is the nearest, the limit on labels, the rows, the
   key's wording and the table's text. A downloaded line is measured against the bar, and each row of
   the key has ink inside the margins. No test reads the letters. A short line's dots are found on
   the page and in a download, and that they don't look like a letter was judged by eye.
+- Known bug: a Hebrew or Arabic label garbles its length in a download's key (REVIEWS.md).
 
 **Measuring never changes a portrait's own pixels, or another portrait's measurements.**
 
@@ -219,10 +226,12 @@ and the table agree.**
 
 **No measurement is lost without a warning.**
 
-- Proved: the rule for replacing never picks a portrait that has a measurement.
+- Proved: replacing never picks a portrait that has a measurement in this tab.
 - Only tested: reloads, Tear out and Undo, each kind of change with storage full, the warnings'
   coming and going, two tabs on one portrait, and finishing a creature whose try has been measured,
   in this tab or another.
+- Known bug: after a Tear out and Undo that couldn't be saved, a tab can wipe out lines that another
+  tab saves on that portrait, or replace the portrait, with no warning (REVIEWS.md).
 
 ## The code
 
