@@ -70,3 +70,74 @@ I saw each of these. README.md allows them, but they could hurt someone.
 - **A tab that's closed without asking loses its sweep,** as a phone's may be. One at 81% was lost.
 - **Of two lines that two tabs lay in the same instant, one is lost** with no warning. It took a
   script to do it, and the ticket accepts it.
+
+## 2027-01-08, at 0bef3ea
+
+The code is as it was for the review above, so I looked where that one didn't, again with the built
+page in Chromium. Two more bugs are below. These held up:
+
+- Tearing out three portraits and undoing all three, and a double click or tap on a card, just where
+  its dialog puts Remove.
+- Labels typed through an input method, even past the limit while composing, and labels with control
+  characters or 5,000 accents, before and after a reload.
+- Clearing the site's data while the page is open, and then filing more.
+- Closing a portrait just after Download, in Portrait and 3D, with the processor slowed four times.
+- 151 portraits in two tabs: typing a label, and replacing 149 tries while the measured one stays.
+- Over three minutes of sweeps in the living drop, which filed 50 portraits of all nine species.
+- Measuring on a phone that's on its side, and on one that's 320 pixels wide.
+
+### Bugs
+
+"Rough" is as in TICKET.md, each tab is paused at its start, and places are in microns from the
+picture's middle.
+
+**1. Two lines that lie close together get each other's letters, on the page and in a download.**
+
+Open a portrait of Mabel at 20×. Drag from (−95, 0) to (95, 0), and then from (−20, −2) to (20, −2),
+as you would to measure a part along the whole. Press Download.
+
+Right: A is by the long line and B by the short one. README.md says that a line keeps its letter,
+and a letter is all that ties a line to its row and to the key.
+
+Seen: from top to bottom come the letter A, the short line, the long line and the letter B. So each
+letter sits against the other's line, while the key says "A: 190 µm" and "B: 40 µm". A reader gives
+each line the other's length and label, though there's free room all along the long one.
+
+Wider gaps can mislead too. With A from (−60, 0) to (60, 0), and B from (−30, −14) to (30, −14),
+both letters on the page are nearer to line B than to line A.
+
+**2. A Tear out that couldn't be saved later wipes out a line that another tab has saved since.**
+
+This is close to the first bug of the review above, but it takes no Undo, so README.md's "Known bug"
+doesn't cover it.
+
+1. In tab A, with a quota of 400,000 bytes, file a rough Mabel at 20×, which is saved. File two rough
+   ones at 40×, which get the warning that they couldn't be saved.
+2. Tear out the 20× one. A says "Mabel's portrait was torn out." Then make room.
+3. Open tab B, which still has the 20× one. Drag from (0, 0) to (77, 0) on it. Its row is A 77 µm.
+4. In tab A, file another rough Mabel.
+
+Right: the line stays, or a warning comes first. README.md says that no measurement is lost without
+a warning, and the Tear out came before this one was laid.
+
+Seen: B's open portrait closes, and it's gone from both tabs with its line. B shows no message, and
+A never speaks of measurements.
+
+### For the owner to decide
+
+I saw each of these. README.md allows them, or doesn't say.
+
+- **Scrolling up the notebook by keyboard can make a portrait unseen, and replace tries.** At
+  1280×800, file five rough Mabels, press Take another, and focus at 120. Press End, and then hold
+  Up. The page stops scrolling once the eyepiece's bottom edge shows, and the key turns the focus
+  from then on. Two seconds later it says "Mabel is in your notebook, 100% sharp. It replaces 5
+  unfinished portraits." Mabel was never in the window, and there's no Undo. Should the arrows go on
+  scrolling until most of the eyepiece shows?
+- **A Tear out that couldn't be saved is undone by a reload.** Reload after step 2 of bug 2, and the
+  torn-out portrait is back. The browser asks first, and the general notice shows, but the only
+  message about that portrait said that it was torn out.
+- **Warnings don't say which portrait is unsaved.** With four Mabels, of which one was saved, there
+  were three of "Mabel's portrait couldn't be saved. Download it before you leave." No card or open
+  portrait is marked, so it's easy to download the wrong one and leave.
+- **An Undo in one tab opens a portrait in another.** If tab B has a portrait open when tab A tears
+  it out, B closes it. At A's Undo, it opens again in B unasked.
