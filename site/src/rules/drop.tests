@@ -49,6 +49,14 @@ test "nobody jumps, even as a rest starts or ends" {
   }
 }
 
+fn named(name: Str) -> Creature { creature_named(name) else panic("it's in the drop") }
+
+test "Bram doesn't lie across Jasper at 14 seconds, nor Ulysses across Felix at 27" {
+  (one, other, time) = each(("Jasper", "Bram", 14_000), ("Felix", "Ulysses", 27_000))
+  for name in [one, other] { expect named(name).progress(time).is_resting() }
+  expect gap(named(one), named(other), time) >= 120.0
+}
+
 test "an alga rests for 17 seconds, drifts for 7, and rests somewhere else" {
   mabel = creatures[0]
   resting = [0, 17_000, 17_001, 23_999, 24_000].map(time => mabel.progress(time).is_resting())
