@@ -57,6 +57,56 @@ test "Bram doesn't lie across Jasper at 14 seconds, nor Ulysses across Felix at 
   expect gap(named(one), named(other), time) >= 120.0
 }
 
+// The resting swimmers that are within 120 microns of another resting creature at any of these
+// times. Every rest begins and ends on a tenth of a second, so looking that often misses none.
+fn resting_too_close(from: Size, to: Size) -> Set<Text> {
+  var pairs = Set<Text>()
+  for time in from / 100 * 100..=to by 100 {
+    resting = creatures.filter(one => one.progress(time).is_resting())
+    centers = resting.map(one => one.pose(time).center)
+    for at, swimmer in resting {
+      if swimmer.species.habit is not :swimmer { continue }
+      for other, center in centers {
+        if other != at and center.distance_to(centers[at]) < 120.0 {
+          pairs.add("{swimmer.name} on {resting[other].name}")
+        }
+      }
+    }
+  }
+
+  pairs
+}
+
+test "no swimmer rests on top of another resting creature in the first hour" {
+  set_time_limit(120s)
+  expect resting_too_close(0, 3_600_000) == Set<Text>()
+}
+
+// In seconds of the next 100, which is one lap of every swimmer's route.
+fn time_to_sit(swimmer: Creature, from: Size) -> F64 {
+  var moments = 0
+  for time in from..from + 100_000 by 20 {
+    if swimmer.progress(time).is_resting() and passer_by(swimmer, time) is none { moments += 1 }
+  }
+
+  F64(moments) / 50.0
+}
+
+fn kept_waiting(from: Size) -> List<Text> {
+  creatures
+    .filter(one => one.species.habit is :swimmer and time_to_sit(one, from) < 35.0)
+    .map(one => "{one.name}: {time_to_sit(one, from)} s")
+}
+
+test "each swimmer rests with nobody passing for 35 of the first 100 seconds" {
+  expect kept_waiting(0) == []
+}
+
+test "in any later 100 seconds, swimmers rest apart and have as long to sit" (from: u32) {
+  set_time_limit(120s)
+  expect resting_too_close(from, Int(from) + 100_000) == Set<Text>() and kept_waiting(from) == []
+}
+
 test "an alga rests for 17 seconds, drifts for 7, and rests somewhere else" {
   mabel = creatures[0]
   resting = [0, 17_000, 17_001, 23_999, 24_000].map(time => mabel.progress(time).is_resting())
