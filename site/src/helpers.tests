@@ -51,6 +51,13 @@ pub fn choose(tab: BrowserTab, name: Str) {
   panic("the tour never came to {name}")
 }
 
+pub fn wait_for_a_rest_in_clear_water(tab: BrowserTab) {
+  expect becomes_true(20s, () => {
+    text_of(tab, ".activity").starts_with("resting ")
+      and not tab.has_text(css(".advice"), "is swimming past")
+  })
+}
+
 // Mabel, who starts in the middle, is the only green thing near it.
 pub fn is_green_at(tab: BrowserTab, x: F64, y: F64) -> Bool {
   color = tab.color_at(eyepiece, x * zoom(tab), y * zoom(tab))

@@ -1,5 +1,8 @@
-import test_tabs { BrowserTab, becomes_true, css, wait }
-import ./helpers { captions, choose, focus_on, frame, on_map, open_microscope, text_of }
+import test_tabs { BrowserTab, css, wait }
+import ./helpers {
+  captions, choose, focus_on, frame, on_map, open_microscope, text_of,
+  wait_for_a_rest_in_clear_water,
+}
 import ./rules/creature { Creature }
 import ./rules/drop { creature_named, creatures }
 
@@ -95,11 +98,4 @@ test "all 27 are filed under their own names, and each portrait leads back after
     expect text_of(tab, ".easel h2, .kind")
       == "{sitter.name} | {sitter.species.title}, {sitter.length} µm"
   }
-}
-
-fn wait_for_a_rest_in_clear_water(tab: BrowserTab) {
-  expect becomes_true(20s, () => {
-    text_of(tab, ".activity").starts_with("resting ")
-      and not tab.has_text(css(".advice"), "is swimming past")
-  })
 }

@@ -1,7 +1,10 @@
 // Caspar rests from 25.1 to 42.1 seconds, from 22 to 90 microns deep. Marina is passing him from 26
 // to 27.1, Otto from 32.4 to 38, and Ruby from 38.3 to 39.3.
 import test_tabs { BrowserTab, css, wait }
-import ./helpers { captions, choose, focus_on, frame, newest_photo, open_microscope, text_of }
+import ./helpers {
+  captions, choose, focus_on, frame, newest_photo, open_microscope, text_of,
+  wait_for_a_rest_in_clear_water,
+}
 import ./pixels { stacked, wrong_pixels }
 import ./rules/drop { creature_named }
 import ./rules/optics { Scope }
@@ -114,4 +117,16 @@ test "Help says that capturing waits for a swimmer" {
   tab = open_microscope()
   tab.click("Help")
   expect tab.has_text(css("dialog"), "While a swimmer is passing, capturing waits")
+}
+
+test "Jasper, Bram, Felix and Ulysses can each be finished in his first rest in clear water" {
+  set_time_limit(5m)
+  name = each("Jasper", "Bram", "Felix", "Ulysses")
+  tab = following(name, "20×")
+  wait_for_a_rest_in_clear_water(tab)
+  tab.click("Pause")
+  wait(2s)
+  focus_on(tab, List.filled_by(19, step => 7 + 7 * step))
+  caption = captions(tab, 1)[0]
+  expect caption.contains(" µm {name} ") and caption.ends_with(" 100% sharp")
 }

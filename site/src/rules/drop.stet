@@ -44,12 +44,13 @@ pub const creatures: List<Creature> = out_of_step([
   rooted("Lucia", :candelabra, 195, weeds[0], along: 0.635, side: -1),
   rooted("Ambrose", :candelabra, 225, weeds[1], along: 0.17, side: 1),
   rooted("Goldie", :candelabra, 180, weeds[2], along: 0.22, side: 1),
-  // The swimmers' routes were picked so that they rest in clear water.
+  // The swimmers' routes were picked so that they rest clear of the weed and of other creatures,
+  // and aren't often passed. drop.tests checks that.
   roaming("Otto", :slipper, 205, Point(-50, 30), range: 480, bearing: 3.2),
   roaming("Dinah", :slipper, 170, Point(330, -580), range: -270, bearing: 0.21),
-  roaming("Felix", :slipper, 225, Point(10, 110), range: 490, bearing: 4.41),
+  roaming("Felix", :slipper, 225, Point(-40, 20), range: 490, bearing: 4.45),
   roaming("Ruby", :corkscrew, 185, Point(10, 310), range: 570, bearing: 0.35),
-  roaming("Jasper", :corkscrew, 210, Point(-230, -460), range: -370, bearing: 1.67),
+  roaming("Jasper", :corkscrew, 210, Point(300, -580), range: -320, bearing: 2.53),
   roaming("Wren", :corkscrew, 160, Point(-240, 90), range: -430, bearing: 1.1),
   roaming("Ulysses", :galley, 225, Point(110, 100), range: -530, bearing: 0.66),
   roaming("Marina", :galley, 190, Point(270, 130), range: 460, bearing: 0.3),

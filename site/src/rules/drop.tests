@@ -82,6 +82,15 @@ test "no swimmer rests on top of another resting creature in the first hour" {
   expect resting_too_close(0, 3_600_000) == Set<Text>()
 }
 
+test "no swimmer rests on the weed" (time: u32) {
+  strands = weeds.flat_map(weed => List.filled_by(101, step => weed.point(F64(step) / 100.0)))
+  for one in creatures {
+    if one.species.habit is :swimmer and one.progress(time).is_resting() {
+      expect strands.all(point => point.distance_to(one.pose(time).center) > 90.0)
+    }
+  }
+}
+
 // In seconds of the next 100, which is one lap of every swimmer's route.
 fn time_to_sit(swimmer: Creature, from: Size) -> F64 {
   var moments = 0
