@@ -22,3 +22,50 @@ test "a letter is beside its own line, and keeps off another" {
     expect [upright, level][index].distance_to(spot) > 50.0
   }
 }
+
+// A line on Mabel's portrait, from its ends in microns.
+fn on_mabel(from: Point, to: Point) -> Stroke {
+  Stroke { from: from * (640.0 / 224.0) + 360.0, to: to * (640.0 / 224.0) + 360.0 }
+}
+
+// Two pairs of level lines, one of them 2 microns apart and the other 14.
+const close_pairs: List<(Point, Point)> = [
+  (Point(-95, 0), Point(95, 0)),
+  (Point(-20, -2), Point(20, -2)),
+  (Point(-60, 50), Point(60, 50)),
+  (Point(-30, 36), Point(30, 36)),
+]
+
+// This is worked out in another way than `Stroke.distance_to`, so as to share no slip with it.
+fn gap(point: Point, stroke: Stroke) -> F64 {
+  (one, other) = (point.distance_to(stroke.from), point.distance_to(stroke.to))
+  length = stroke.from.distance_to(stroke.to)
+  if (one * one - other * other).abs() >= length * length { return min(one, other) }
+  (a, b) = (stroke.from - point, stroke.to - point)
+  (a.x * b.y - a.y * b.x).abs() / length
+}
+
+fn is_nearest(point: Point, own: Int, strokes: [Stroke], by: F64 = 1e-6) -> Bool {
+  for index, other in strokes {
+    if index != own and gap(point, other) < gap(point, strokes[own]) + by { return false }
+  }
+
+  true
+}
+
+// The letters that a reader could give to another line.
+fn strays(strokes: [Stroke]) -> List<Int> {
+  spots = letter_spots(strokes)
+  List
+    .filled_by(strokes.size, index => index)
+    .filter(own => not is_nearest(spots[own], own, strokes))
+}
+
+test "lines that lie close together keep their own letters, in any order and direction" {
+  (is_backward, is_leftward) = (each(false, true), each(false, true))
+  strokes = (if is_backward { close_pairs.reversed() } else { close_pairs }).map(
+    ((left, right)) => if is_leftward { on_mabel(right, left) } else { on_mabel(left, right) }
+  )
+
+  expect strays(strokes) == [] and letters_are_legible(strokes)
+}
