@@ -1,3 +1,5 @@
+import random
+
 fn letters_are_legible(strokes: [Stroke]) -> Bool {
   spots = letter_spots(strokes)
   spots.all(spot => {
@@ -68,4 +70,52 @@ test "lines that lie close together keep their own letters, in any order and dir
   )
 
   expect strays(strokes) == [] and letters_are_legible(strokes)
+}
+
+// Two to eight lines, most of which lie along an earlier one or cross it. Some end at the rim.
+fn tangle(seed: u32) -> List<Stroke> {
+  var rng = random.new(seed), strokes = List<Stroke>()
+  count = 2 + rng.below(7)
+  while strokes.size < count {
+    var center = Point.toward(rng.float() * tau) * (rng.float() * 320.0), angle = rng.float() * tau
+    if not strokes.is_empty() and rng.below(5) > 0 {
+      near = strokes[rng.below(strokes.size)]
+      aside = Point.toward(rng.float() * tau) * (rng.float() * 50.0)
+      center = near.from + (near.to - near.from) * rng.float() + aside - 360.0
+      if rng.below(3) > 0 { angle = (near.to - near.from).angle() }
+    }
+
+    half = Point.toward(angle) * (4.0 + rng.float().powi(2) * 300.0)
+    (from, to) = ((center - half).limited_to(320), (center + half).limited_to(320))
+    if from.distance_to(to) >= 7.0 { strokes.push(Stroke { from: from + 360.0, to: to + 360.0 }) }
+  }
+
+  strokes
+}
+
+// Searches the whole picture for a place beside a line where its letter would fit, with a few
+// pixels to spare, and be nearer to that line than to any other.
+fn room_for(own: Int, strokes: [Stroke], spots: [Point]) -> Point? {
+  for at in 0..360 * 360 {
+    point = Point(F64(at % 360), F64(at / 360)) * 2.0
+    if not (17.0 <= gap(point, strokes[own]) <= 24.0) { continue }
+    has_room = List
+      .filled_by(16, turn => point + Point.toward(F64(turn) * tau / 16.0) * 5.0)
+      .all(
+        near => (near - 360.0).length() <= 304.0
+          and is_nearest(near, own, strokes, by: 1.0)
+          and every index, spot in spots { index == own or spot.distance_to(near) >= 32.0 }
+      )
+
+    if has_room { return point }
+  }
+
+  none
+}
+
+test "however lines are laid, a letter is nearest to its own unless there's no room" (seed: u32) {
+  set_time_limit(120s)
+  strokes = tangle(seed)
+  expect letters_are_legible(strokes)
+  for own in strays(strokes) { expect room_for(own, strokes, letter_spots(strokes)) == none }
 }
