@@ -77,6 +77,11 @@ Its message says how many. They have no Undo, and stay gone if you tear out the 
   Short is under 9% of the picture's width, or about 20 µm on Mabel.
 - Each line takes the first free letter from A to H, and keeps it. A ninth is refused. Its label is
   optional, and has up to 24 characters once its outer spaces are dropped.
+- A letter goes beside its line or just past an end, where it's nearer to that line than to any
+  other. Letters stay on the picture, and off each other.
+- Lines can be too crowded for that, as when one lies between two close ones or along a longer one,
+  or other letters have its only room. Its letter then stands further out, and a thin gold pointer
+  leads from it to a dot on its own line.
 - **Adjust** gives one line two handles, until it's pressed again. Drag one, or Tab to it and use
   the arrows: 1 µm, or 10 with Shift. Any other drag lays a new line. No key works the microscope
   while a portrait is open.
@@ -224,6 +229,14 @@ and the table agree.**
   the key has ink inside the margins. No test reads the letters. A short line's dots are found on
   the page and in a download, and that they don't look like a letter was judged by eye.
 - Known bug: a Hebrew or Arabic label garbles its length in a download's key (REVIEWS.md).
+
+**A reader of a download can tell which length belongs to which line.**
+
+- Only tested: that letters are on the picture, off each other, and nearest to their own lines. For
+  tangles of up to eight lines, that's compared with a search of the picture for room. Letters are
+  placed one at a time, so in rare tangles one gets a pointer though moving several would make room.
+- Only tested: that letters and a pointer are drawn at those places, on the page and in a download.
+  That a pointer is easy to follow was judged by eye.
 
 **Measuring never changes a portrait's own pixels, or another portrait's measurements.**
 

@@ -49,9 +49,10 @@ test "a download has the lines at the bar's scale, and a key, over the plate tha
   bar = measured[662 * 720 + 500..663 * 720].sum(pixel => (242.0 - F64(pixel & 0xff)) / 198.0)
   expect F64(right - left - 1).is_near(9.5 * bar, 1.0) and left + right == 719
 
-  // B ends at (30, 40). A line has a dark edge, and a letter has both white and dark.
+  // B ends at (30, 40). A line has a dark edge, and a letter has both white and dark. A's is a
+  // quarter of the way along, since B begins at its middle.
   expect measured[474 * 720 + 445] == white and measured[357 * 720 + 200] == ink
-  letter = List.filled_by(32 * 32, at => measured[(320 + at / 32) * 720 + 344 + at % 32])
+  letter = List.filled_by(32 * 32, at => measured[(320 + at / 32) * 720 + 208 + at % 32])
   expect letter.count(pixel => pixel == white) > 50 and letter.count(pixel => pixel == ink) > 50
 
   // Away from the lines and their letters, no pixel has changed.

@@ -1,4 +1,9 @@
 import random
+import test_tabs { BrowserTab, css }
+import ../helpers {
+  download, drag_between, focus_on, full_sweep, open_card, open_fresh_mabel, open_microscope, rows,
+}
+import ../png_reader { read_png }
 
 fn letters_are_legible(strokes: [Stroke]) -> Bool {
   spots = letter_spots(strokes)
@@ -72,6 +77,25 @@ test "lines that lie close together keep their own letters, in any order and dir
   expect strays(strokes) == [] and letters_are_legible(strokes)
 }
 
+fn level(y: F64, from: F64 = -95.0, to: F64 = 95.0) -> Stroke {
+  on_mabel(Point(from, y), Point(to, y))
+}
+
+test "a line between two close ones has its letter past an end, or tight against it" {
+  strokes = each(
+    [level(-2), level(0, from: -80, to: 100), level(2)],
+    [level(-14), level(0, from: -20, to: 20), level(14)],
+  )
+
+  expect strays(strokes) == [] and letters_are_legible(strokes)
+}
+
+test "a letter leaves a later one the only room that it has" {
+  // The short line's room is all in one strip, just where the first line's letter would like to be.
+  strokes = [level(0), level(-22, from: -2, to: 2), level(-23), level(1)]
+  expect strays(strokes) == [] and letters_are_legible(strokes)
+}
+
 // Two to eight lines, most of which lie along an earlier one or cross it. Some end at the rim.
 fn tangle(seed: u32) -> List<Stroke> {
   var rng = random.new(seed), strokes = List<Stroke>()
@@ -118,4 +142,49 @@ test "however lines are laid, a letter is nearest to its own unless there's no r
   strokes = tangle(seed)
   expect letters_are_legible(strokes)
   for own in strays(strokes) { expect room_for(own, strokes, letter_spots(strokes)) == none }
+}
+
+const white: u32 = 0xff_ff_ff_ff
+const gold_pixel: u32 = 0xff_3f_b9_f3
+
+// The color at one of the plate's pixels, on the page and in a download.
+fn colors_at(tab: BrowserTab, plate: [u32], point: Point) -> (u32, u32) {
+  scale = tab.bounding_box(css("#lines")).width / 720.0
+  (x, y) = (point.x.floor(), point.y.floor())
+  shown = tab.color_at(css("#lines"), (x + 0.5) * scale, (y + 0.5) * scale)
+  (
+    u32((shown.a << 24) | (shown.b << 16) | (shown.g << 8) | shown.r),
+    plate[(y * 720.0 + x).to_int_clamped()],
+  )
+}
+
+test "the page and a download have close lines' letters at those spots" with test_tabs {
+  set_time_limit(5m)
+  tab = open_microscope()
+  tab.click("Pause")
+  focus_on(tab, full_sweep)
+  open_card(tab, 1)
+  for (from, to) in close_pairs { drag_between(tab, (from.x, from.y), (to.x, to.y)) }
+  expect rows(tab) == ["A 190 µm", "B 40 µm", "C 120 µm", "D 60 µm"]
+  plate = read_png(download(tab, "Download").body).pixels()
+  for spot in letter_spots(close_pairs.map(((from, to)) => on_mabel(from, to))) {
+    across = List.filled_by(17, step => colors_at(tab, plate, spot + Point(F64(step - 8), 0)))
+    expect across.has((white, white))
+  }
+
+  expect not plate.has(gold_pixel)
+}
+
+test "a letter with no room stands apart, with a gold pointer to its own line" with test_tabs {
+  set_time_limit(5m)
+  tab = open_fresh_mabel()
+  for (reach, y) in [(60.0, -3.0), (20.0, 0.0), (90.0, 3.0)] {
+    drag_between(tab, (-reach, y), (reach, y))
+  }
+
+  // B's pointer comes down the middle from above, over A, and stops short of C.
+  plate = read_png(download(tab, "Download").body).pixels()
+  column = List.filled_by(50, step => colors_at(tab, plate, Point(360, 322.0 + F64(step))))
+  expect column[..38].all(colors => colors == (gold_pixel, gold_pixel))
+  expect column[46] == (white, white)
 }
