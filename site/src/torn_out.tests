@@ -1,5 +1,6 @@
 // A Tear out that couldn't be saved must not cost another tab its lines.
-import test_tabs { BrowserTab, css, wait }
+import random
+import test_tabs { BrowserTab, css, role, wait }
 import ./helpers {
   drag_between, focus_on, frame, full_sweep, open_card, open_microscope, rows, take_news,
 }
@@ -93,5 +94,85 @@ test "a portrait that's torn out with storage full comes back just if another ta
     expect_everywhere([tab, other], 4, ["A 77 µm"])
   } else {
     expect_everywhere([tab, other], 3, [])
+  }
+}
+
+// What's done to one portrait, here while storage is full, or there while it has room.
+type Step = tear_out_or_undo | lay_here | remove_here | lay_there | label_there | remove_there
+
+// Toasts may cover a button, so these use the keyboard.
+fn press_if_there(tab: BrowserTab, button: Str) {
+  if tab.count(role(:button, button)) == 1 { tab.press_in(button, "enter") }
+}
+
+fn lines_in(tab: BrowserTab) -> List<Text> {
+  rows(tab).map(row => "{row} {tab.value("Label for {row[..1]}")}")
+}
+
+// `number` makes a line or a label unlike any before it.
+fn take_step(here: BrowserTab, there: BrowserTab, step: Step, number: Int) {
+  is_here = step is :tear_out_or_undo | :lay_here | :remove_here
+  is_torn_out = here.count(css(".entry")) == 1
+  if is_here and not is_torn_out { open_oldest(here) }
+  here.set_storage_full(is_here)
+  match step {
+    :tear_out_or_undo => press_if_there(here, if is_torn_out { "Undo" } else { "Tear out" })
+    :lay_here => if not is_torn_out { drag_between(here, (-50, 0), (F64(number), 0)) }
+    :remove_here => press_if_there(here, "Remove {rows(here).last()?.first_bytes(1) else "A"}")
+    :lay_there => drag_between(there, (-50, 0), (F64(number), 0))
+    :label_there => if not rows(there).is_empty() {
+      there.type("Label for {rows(there)[0][..1]}", "{number}")
+    }
+    :remove_there => press_if_there(there, "Remove A")
+  }
+
+  wait(500ms)
+}
+
+// Any change to the newer portrait begins a save of all that's unsaved.
+fn begin_a_save(tab: BrowserTab) {
+  press_if_there(tab, "Close")
+  tab.press_in(css(".entries li:first-child .entry"), "enter")
+  tab.press_in(if rows(tab).is_empty() { "Add measurement" } else { "Remove A" }, "enter")
+  tab.press_in("Close", "enter")
+  wait(500ms)
+}
+
+test "whatever a tab couldn't save, it keeps what another then measures, or has lines and warns" {
+  set_time_limit(10m)
+  var rng = random.new(each(1, 2, 3))
+  here = open_paused()
+  for lens in ["5×", "10×"] { file_rough(here, lens) }
+  there = open_paused()
+  open_oldest(there)
+
+  for round in 0..12 {
+    steps = List.filled_by(1 + rng.below(4), _ => Step.all[max(0, rng.below(8) - 2)])
+      + [if rng.below(3) == 0 { Step.label_there } else { :lay_there }]
+    var has_unsaved_lines = false
+    for index, step in steps {
+      if index == steps.size - 1 and rows(there).is_empty() {
+        take_step(here, there, :lay_there, 90)
+      }
+
+      take_step(here, there, step, 5 * round + index)
+      if here.has_text(css("body"), "measurements couldn't be saved") { has_unsaved_lines = true }
+    }
+
+    measured = lines_in(there)
+    is_warned = has_unsaved_lines and here.has_text(css("body"), "also measured in another tab")
+    press_if_there(here, "Undo")
+    begin_a_save(here)
+    kept = lines_in(there)
+    if not is_warned { expect (steps, kept) == (steps, measured) }
+    open_oldest(here)
+    expect lines_in(here) == kept
+
+    // The next round starts with at most one line.
+    for row in rows(there) {
+      if not row.starts_with("A") { there.click("Remove {row[..1]}") }
+    }
+
+    _ = take_news(here)
   }
 }
