@@ -100,6 +100,11 @@ tab lays on the same portrait meanwhile, so it warns of that first. If two tabs 
 in the same instant, the later wins, with no warning. That includes one tab replacing a portrait just
 as the other saves its first line.
 
+A Tear out that couldn't be saved gives way if another tab then lays, adjusts or labels a line on
+that portrait. It comes back with that tab's lines, and a message that stays until it's dismissed.
+Only opening it there, or removing a line, doesn't bring it back. If Undo was pressed first, it just
+gets the other tab's lines. Undo is no longer offered once a portrait is back.
+
 ## The rules, and how far they're checked
 
 Each rule is in bold, and under it are the parts that are proved and those that are only tested.
@@ -246,16 +251,18 @@ and the table agree.**
 **No measurement is lost without a warning.**
 
 - Proved: replacing never picks a portrait that has a measurement in this tab.
+- Proved: the rule for a portrait that has an unsaved change here, and is saved by another tab. It
+  never passes over a new or changed line, and never gives up this tab's own unsaved ones. It brings
+  back a removed portrait just if that has such a line. That the page asks this rule, with the right
+  lines, and does as it says, is only tested, with random runs of steps in two tabs.
 - Only tested: reloads, Tear out and Undo, each kind of change with storage full, the warnings'
   coming and going, two tabs on one portrait, and finishing a creature whose try has been measured,
   in this tab or another.
-- Known bug: after a Tear out and Undo that couldn't be saved, a tab can wipe out lines that another
-  tab saves on that portrait, or replace the portrait, with no warning (REVIEWS.md).
 
 ## The code
 
-In site/src, rules/ has the optics, the creatures, the focus stacking, the sweep, replacing and the
-measurements, with most of the claims. scene/ renders the drop, blurring every dot and line by its
+In site/src, rules/ has the optics, the creatures, the focus stacking, the sweep, replacing, the
+measurements and sharing them between tabs, with most of the claims. scene/ renders the drop, blurring every dot and line by its
 own distance from the focus. It runs as Wasm, and its pixels go on a 2D canvas. Neither folder has
 vars or views, which are in state/ and views/. The claims about what the page calls are in app.stet,
 scene/scene.stet, state/notebook.stet, state/studio.stet, views/entry_page.stet, views/eyepiece.stet

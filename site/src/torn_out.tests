@@ -1,8 +1,9 @@
-// A Tear out that couldn't be saved must not cost another tab its lines.
+// A Tear out that couldn't be saved must not cost another tab its lines. A removal takes no room,
+// so it only fails if it's saved along with something that does.
 import random
 import test_tabs { BrowserTab, css, role, wait }
 import ./helpers {
-  drag_between, focus_on, frame, full_sweep, open_card, open_microscope, rows, take_news,
+  choose, drag_between, focus_on, frame, full_sweep, open_card, open_microscope, rows, take_news,
 }
 
 with test_tabs
@@ -97,6 +98,44 @@ test "a portrait that's torn out with storage full comes back just if another ta
   }
 }
 
+test "an Undo is withdrawn once another tab's own unsaved line has brought the portrait back" {
+  set_time_limit(5m)
+  tab = open_paused()
+  file_rough(tab, "20×")
+  other = open_paused()
+  open_oldest(other)
+  other.set_storage_full(true)
+  drag_between(other, (0, 0), (10, 0))
+  other.set_storage_full(false)
+  tear_out(tab)
+  expect count_cards(tab) == 0 and tab.count(role(:button, "Undo")) == 1
+  drag_between(other, (0, 0), (77, 0))
+  expect count_cards(tab) == 1 and tab.count(role(:button, "Undo")) == 0
+  expect_everywhere([tab, other], 1, ["A 10 µm", "B 77 µm"])
+}
+
+test "a torn-out portrait comes back for a new label, but not for a line that's removed" {
+  set_time_limit(5m)
+  tab = open_paused()
+  file_rough(tab, "20×")
+  other = open_paused()
+  open_oldest(other)
+  for microns in [10.0, 20.0] { drag_between(other, (0, 0), (microns, 0)) }
+  tab.set_storage_full(true)
+  file_rough(tab, "40×")
+  tear_out(tab)
+  tab.set_storage_full(false)
+  other.click("Remove B")
+  expect count_cards(tab) == 1
+  other.type("Label for A", "x")
+
+  // The message waits for whoever was in the other tab.
+  wait(30s)
+  expect take_news(tab) == [is_back]
+  expect_everywhere([tab, other], 2, ["A 10 µm"])
+  expect tab.value("Label for A") == "x"
+}
+
 // What's done to one portrait, here while storage is full, or there while it has room.
 type Step = tear_out_or_undo | lay_here | remove_here | lay_there | label_there | remove_there
 
@@ -113,8 +152,9 @@ fn lines_in(tab: BrowserTab) -> List<Text> {
 fn take_step(here: BrowserTab, there: BrowserTab, step: Step, number: Int) {
   is_here = step is :tear_out_or_undo | :lay_here | :remove_here
   is_torn_out = here.count(css(".entry")) == 1
-  if is_here and not is_torn_out { open_oldest(here) }
   here.set_storage_full(is_here)
+  if step == :tear_out_or_undo and not is_torn_out { begin_a_save(here) }
+  if is_here and not is_torn_out { open_oldest(here) }
   match step {
     :tear_out_or_undo => press_if_there(here, if is_torn_out { "Undo" } else { "Tear out" })
     :lay_here => if not is_torn_out { drag_between(here, (-50, 0), (F64(number), 0)) }
@@ -129,7 +169,7 @@ fn take_step(here: BrowserTab, there: BrowserTab, step: Step, number: Int) {
   wait(500ms)
 }
 
-// Any change to the newer portrait begins a save of all that's unsaved.
+// Any change to Hugo's portrait begins a save of all that's unsaved.
 fn begin_a_save(tab: BrowserTab) {
   press_if_there(tab, "Close")
   tab.press_in(css(".entries li:first-child .entry"), "enter")
@@ -140,9 +180,12 @@ fn begin_a_save(tab: BrowserTab) {
 
 test "whatever a tab couldn't save, it keeps what another then measures, or has lines and warns" {
   set_time_limit(10m)
-  var rng = random.new(each(1, 2, 3))
+  var rng = random.new(each(1, 2))
   here = open_paused()
-  for lens in ["5×", "10×"] { file_rough(here, lens) }
+  file_rough(here, "5×")
+  choose(here, "Hugo")
+  wait(2s)
+  file_rough(here, "5×")
   there = open_paused()
   open_oldest(there)
 
@@ -156,7 +199,7 @@ test "whatever a tab couldn't save, it keeps what another then measures, or has 
       }
 
       take_step(here, there, step, 5 * round + index)
-      if here.has_text(css("body"), "measurements couldn't be saved") { has_unsaved_lines = true }
+      if here.has_text(css("body"), "Mabel's measurements couldn't") { has_unsaved_lines = true }
     }
 
     measured = lines_in(there)

@@ -6,6 +6,7 @@ import ../canvas { to_png }
 import ../rules/entry { Entry }
 import ../rules/measurements { Measurements }
 import ../rules/replacing { replaced_by }
+import ../rules/sharing { response_to }
 import ../rules/sitting { Sitting }
 
 const folder = "portraits"
@@ -104,6 +105,7 @@ fn reaches_disk(id: Str) -> Bool {
   false
 }
 
+// Every change to a portrait comes here, since any that isn't saved could cost another tab's lines.
 action report_on_measurements(id: Text) {
   restart if running for id
 
@@ -113,43 +115,59 @@ action report_on_measurements(id: Text) {
   var on_disk = Measurements()
   for _ in 0..2 {
     if @saved.is_saved { return }
-    on_disk = await measurements_on_disk(id)
-    if on_disk == (@entries.get(id) else return).measurements { return }
+    on_disk = (await entry_on_disk(id))?.measurements else Measurements()
   }
 
-  name = (@entries.get(id) else return).name
-  warn(
-    :measurements(id),
-    "{name}'s measurements couldn't be saved. Download them before you leave.",
-  )
-  watch_other_tabs(id, name, on_disk)
+  if @saved.is_saved { return }
+  if @entries.get(id) is some(entry) and entry.measurements != on_disk {
+    warn(
+      :measurements(id),
+      "{entry.name}'s measurements couldn't be saved. Download them before you leave.",
+    )
+  }
+
+  watch_other_tabs(id, on_disk)
 }
 
-// While this tab has lines that it couldn't save, it doesn't take in another tab's for the same
-// portrait, and its next save will replace them. `known` are the ones that it started from.
-action watch_other_tabs(id: Text, name: Text, known: Measurements) {
+// While a change to a portrait is unsaved, the records don't take in what another tab saves of it,
+// and the next save here would replace that. `started_from` are the lines that were on disk.
+action watch_other_tabs(id: Text, started_from: Measurements) {
   skip if running for id
 
-  loop {
+  var known = started_from
+  while not @saved.is_saved {
     seen = @outside_saves
-    await until @outside_saves != seen or @saved.is_saved
-    if @saved.is_saved { return }
-    on_disk = await measurements_on_disk(id)
-    if not @saved.is_saved and on_disk != known and not on_disk.lines.is_empty() { break }
-  }
+    if await entry_on_disk(id) is some(theirs) {
+      match response_to(theirs.measurements, known, @entries.get(id)?.measurements) {
+        :ignore => {}
+        :take_in => @saved.set(id, theirs)
+        :bring_back => {
+          @saved.set(id, theirs)
 
-  toasts.show(
-    "{name} was also measured in another tab. Download those measurements there, before a save here replaces them.",
-    kind: :error,
-    duration: 0s,
-  )
+          // It stays, since whoever should read it is in the other tab.
+          toasts.show(
+            "{theirs.name}'s portrait is back, since it was measured in another tab.",
+            duration: 0s,
+          )
+        }
+        :warn => return toasts.show(
+          "{theirs.name} was also measured in another tab. Download those measurements there, before a save here replaces them.",
+          kind: :error,
+          duration: 0s,
+        )
+      }
+
+      known = theirs.measurements
+    }
+
+    await until @outside_saves != seen or @saved.is_saved
+  }
 }
 
-// The ones that a reload would show. A portrait that can't be read would show none.
-fn measurements_on_disk(id: Str) -> Measurements {
-  :found(file) = await Storage.get_file("{folder}/{id}") else return Measurements()
-  text = await Files.read_text(file) else return Measurements()
-  json.try_decode<Entry>(text)?.measurements else Measurements()
+// The one that a reload would show.
+fn entry_on_disk(id: Str) -> Entry? {
+  :found(file) = await Storage.get_file("{folder}/{id}") else return none
+  json.try_decode<Entry>(try await Files.read_text(file))
 }
 
 fn warn(unsaved: Unsaved, warning: Str) { @warnings[unsaved] = warning }
@@ -171,6 +189,16 @@ pub action tear_out(id: Text) {
   entry = copy (@entries.get(id) else return)
   close()
   remove(id)
+  offer_undo(id, entry)
+
+  // If another tab brings it back, Undo would put the old lines in place of that tab's.
+  await until @entries.has(id) or not offer_undo.running_for(id)
+  offer_undo.stop_for(id)
+}
+
+action offer_undo(id: Text, entry: Entry) {
+  restart if running for id
+
   if await toasts.show_with_button("{entry.name}'s portrait was torn out.", "Undo") {
     save(id, entry)
   }
@@ -178,6 +206,7 @@ pub action tear_out(id: Text) {
 
 fn remove(id: Str) {
   @saved.remove(id)
+  report_on_measurements(id)
   dismiss(:portrait(id))
   dismiss(:measurements(id))
 }
