@@ -1,4 +1,5 @@
 // The arrows that scroll the page must not turn a focus that can't be seen.
+import random
 import test_tabs { BrowserTab, css, wait }
 import ./helpers { captions, eyepiece, focus_on, frame, open_microscope, take_news, text_of }
 
@@ -41,7 +42,7 @@ test "holding Up scrolls from the notebook to the top, and only the next press f
   }
 
   tab.key_up("up")
-  expect focus_of(tab) == "120 µm" and tab.bounding_box(css("main")).y == 0.0
+  expect focus_of(tab) == "120 µm" and page_top(tab) == 0.0
   expect captions(tab, 5).all(caption => caption.ends_with("18% sharp"))
   tab.press("up")
   expect focus_of(tab) == "118 µm"
@@ -61,4 +62,56 @@ test "pressing Up again and again scrolls until the eyepiece's middle shows, and
   tab.press("up")
   wait(frame)
   expect focus_of(tab) == "118 µm" and eyepiece_middle(tab) == middle
+}
+
+fn page_top(tab: BrowserTab) -> F64 { tab.bounding_box(css("main")).y }
+
+// In the shortest of these windows, the eyepiece's middle starts below the bottom edge.
+test "in any window, an arrow focuses just if the middle has shown ever since it went down" {
+  set_time_limit(10m)
+  (width, height) = each((1280, 400), (390, 500), (844, 200))
+  var rng = random.new(width), focus = 62, outcomes = Set<Text>()
+  tab = open_microscope()
+  tab.resize(width, height)
+  tab.click("Pause")
+  for _ in 0..30 {
+    if rng.below(2) == 0 { tab.press(["home", "pagedown", "pageup"][rng.below(3)]) }
+    (key, turn) = if rng.below(2) == 0 { ("up", -2) } else { ("down", 2) }
+    var is_scrolling = false
+    wait(frame)
+    for beat in 0..1 + rng.below(6) {
+      (top, is_shown) = (page_top(tab), 0.0 <= eyepiece_middle(tab) <= F64(height))
+      is_scrolling = is_scrolling or not is_shown
+      if beat == 0 { tab.key_down(key) } else { tab.key_repeat(key) }
+      wait(frame)
+      if not is_scrolling { focus = (focus + turn).clamp(0, 140) }
+      expect focus_of(tab) == "{focus} µm"
+
+      is_at_end = if key == "up" {
+        top == 0.0
+      } else {
+        top + tab.bounding_box(css("main")).height < F64(height + 1)
+      }
+
+      expect (page_top(tab) != top) == (is_scrolling and not is_at_end)
+      outcomes.add("{is_scrolling} {is_shown}")
+    }
+
+    tab.key_up(key)
+  }
+
+  // It has focused, scrolled, and gone on scrolling with the middle in view.
+  expect outcomes.size == 3
+}
+
+test "the slider's own arrows still focus with only the eyepiece's edge showing" {
+  set_time_limit(120s)
+  tab = open_microscope()
+  tab.resize(1280, 400)
+  tab.focus("Focus")
+  tab.scroll_by(css(".left header"), 0, eyepiece_middle(tab) + 60.0)
+  wait(frame)
+  expect eyepiece_middle(tab) < 0.0
+  tab.press("up")
+  expect focus_of(tab) == "60 µm"
 }
