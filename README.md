@@ -28,6 +28,10 @@ It's written in Stet, whose pages are experimental. It has only been tried in Ch
 - **Ruler** measures. Drag it, or slide each end under the crosshair and press M.
 - **Pause** holds the drop still, and **Help** lists the keys.
 
+While the eyepiece's middle is outside the window, the up and down arrows scroll the page and leave
+the focus alone. One that has scrolled only scrolls until it's let go. That doesn't apply to the
+Focus slider's own arrows, or an open portrait's.
+
 Capturing waits while a swimmer is **passing:** it's swimming, or paused in mid-swim, and its middle
 is nearer to the sitter's than the dotted ring's radius plus half the swimmer's length. No sweep
 begins then. A running one keeps its frames, the depths that you turn through stay as gaps, and it
@@ -193,6 +197,11 @@ the picture beside it.**
   thousands of steps.
 - Only tested: the question before you leave. test/quick_reload.mjs reloads the built page in real
   time, just after a portrait is kept.
+
+**Scrolling with the arrows never turns the focus.**
+
+- Only tested: holding and pressing Up from the notebook's end, and both arrows at random in three
+  windows.
 
 **The page never says that a portrait is in your notebook when it couldn't be saved.**
 

@@ -74,11 +74,16 @@ test "in any window, an arrow focuses just if the middle has shown ever since it
   tab = open_microscope()
   tab.resize(width, height)
   tab.click("Pause")
-  for _ in 0..30 {
-    if rng.below(2) == 0 { tab.press(["home", "pagedown", "pageup"][rng.below(3)]) }
-    (key, turn) = if rng.below(2) == 0 { ("up", -2) } else { ("down", 2) }
+  for _ in 0..20 {
+    if 0.0 <= eyepiece_middle(tab) <= F64(height) and rng.below(3) > 0 {
+      tab.press(["home", "pagedown"][rng.below(2)])
+      wait(frame)
+    }
+
+    // Most presses lead toward the eyepiece, so that some bring its middle into view.
+    is_up = (eyepiece_middle(tab) < 0.0) == (rng.below(5) > 0)
+    (key, turn) = if is_up { ("up", -2) } else { ("down", 2) }
     var is_scrolling = false
-    wait(frame)
     for beat in 0..1 + rng.below(6) {
       (top, is_shown) = (page_top(tab), 0.0 <= eyepiece_middle(tab) <= F64(height))
       is_scrolling = is_scrolling or not is_shown

@@ -48,6 +48,12 @@ pub view Eyepiece() {
   </div>
 }
 
+pub fn is_middle_in_window() -> Bool {
+  box = document.element("canvas#eyepiece").get_bounding_client_rect()
+  (width, height) = Window.size()
+  0.0 <= box.x + box.width / 2.0 <= F64(width) and 0.0 <= box.y + box.height / 2.0 <= F64(height)
+}
+
 fn keep_showing(canvas: HTMLCanvasElement) {
   // A sweep is given the picture that's on the canvas, with the settings that it was rendered for.
   claim before Sweep.see(_, _, sight, _) {

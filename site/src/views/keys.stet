@@ -1,4 +1,5 @@
 // The keyboard, and the help sheet that lists it.
+import browser
 import widgets/dialog
 import widgets/shortcuts { Command }
 import ../rules/point { Point }
@@ -45,10 +46,13 @@ const commands: List<Command<Deed>> = [
 var listener = shortcuts.Listener()
 var shows_help = false
 
-// While someone is far down the notebook, the arrows are left to scroll it. An open portrait keeps
-// its own keys, but they come here if nothing in it has the focus.
+// The arrows that have scrolled the page since they last went down.
+var scrolling = Set<Text>()
+
+// While someone is far down the notebook, no key works the microscope. An open portrait keeps its
+// own keys, but they come here if nothing in it has the focus.
 pub fn press(event: KeyEvent) {
-  if notebook.is_open or not eyepiece.is_on_screen { return }
+  if is_left_to_scroll(event) or notebook.is_open or not eyepiece.is_on_screen { return }
   match @listener.press(event, commands) else return {
     :focus(microns) => microscope.turn_focus(microns)
     :slide(pixels) => microscope.step_by(pixels)
@@ -61,6 +65,18 @@ pub fn press(event: KeyEvent) {
     :pause => microscope.toggle_pause()
     :help => show_help()
   }
+}
+
+// An arrow that turned the focus with the eyepiece's middle out of sight could finish a portrait
+// unseen. So could one that's still held from scrolling.
+fn is_left_to_scroll(event: KeyEvent) -> Bool {
+  if event.key is not ("ArrowUp" | "ArrowDown") { return false }
+  if not event.repeat { _ = @scrolling.swap_remove(event.key) }
+
+  // The Focus slider's own arrows are never for scrolling.
+  if document.active_element?.id == "focus" { return false }
+  if not eyepiece.is_middle_in_window() { @scrolling.add(event.key) }
+  @scrolling.has(event.key)
 }
 
 pub fn show_help() { @shows_help = true }
