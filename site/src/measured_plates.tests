@@ -142,3 +142,68 @@ test "the key shows all eight of its lines whole, however wide their labels are"
   spans = key_spans(download_plate(tab))
   expect spans.size == 8 and spans.all(((left, right)) => left >= 38 and 560 < right <= 682)
 }
+
+// How much ink each pixel of a row of the key has, a column at a time, from its first to its last.
+fn key_row(plate: [u32], row: Int) -> List<List<Int>> {
+  columns = List.filled_by(720, x => {
+    List.filled_by(32, y => 242 - Int(plate[(820 + 32 * row + y) * 720 + x] & 0xff))
+  })
+
+  last = columns.find_last_where(column => column.sum() > 100) else panic("the row has ink")
+  columns[40..last + 1].list()
+}
+
+// Whether two rows end in the same writing, which may be a fraction of a pixel further along.
+fn end_alike(one: [List<Int>], other: [List<Int>], width: Int) -> Bool {
+  [(0, 0), (0, 1), (1, 0)].any(((skip, other_skip)) => {
+    var differing = 0, total = 0
+    for back in 1..width {
+      for y, amount in one[one.size - skip - back] {
+        differing += (amount - other[other.size - other_skip - back][y]).abs()
+        total += amount
+      }
+    }
+
+    differing < total / 2
+  })
+}
+
+// No test reads the letters, so each row is compared with one that has a plain label. It has to
+// begin with the same letter, end with the same comma and length, and have a label between.
+fn garbled_labels(tab: BrowserTab, labelings: [List<Text>]) -> List<Text> {
+  bare = download_plate(tab)
+  letters = rows(tab).map(row => row[..1])
+  for letter in letters { tab.type("Label for {letter}", "x") }
+  plain = download_plate(tab)
+
+  var garbled = List<Text>()
+  for labels in labelings {
+    for row, label in labels { tab.type("Label for {letters[row]}", label) }
+    plate = download_plate(tab)
+    for row, label in labels {
+      (written, unlabeled) = (key_row(plate, row), key_row(bare, row))
+      is_right = if label.is_empty() {
+        written == unlabeled
+      } else {
+        written[..20] == unlabeled[..20]
+          and written.size > unlabeled.size + 12
+          and end_alike(written, key_row(plain, row), unlabeled.size - 16)
+      }
+
+      if not is_right { garbled.push(label) }
+    }
+  }
+
+  garbled
+}
+
+test "a label in Hebrew or Arabic, or one that's turned round, leaves its length at the row's end" {
+  set_time_limit(5m)
+  tab = open_fresh_mabel()
+  for (reach, y) in [(95.0, 0.0), (20.0, -2.0), (60.0, 50.0), (30.0, 36.0)] {
+    drag_between(tab, (-reach, y), (reach, y))
+  }
+
+  expect garbled_labels(tab, [["", "2 עיניים", "عين", "\u{202E}abc"]]) == []
+  expect tab.value("Label for D") == "\u{202E}abc"
+}
