@@ -1,4 +1,5 @@
 // The lines and the key on a downloaded plate, which is 720 pixels wide.
+import random
 import test_tabs { BrowserTab, TestColor, css }
 import ./helpers {
   download, drag_between, focus_on, full_sweep, has_line_at, measure_colony, on_screen, open_card,
@@ -206,4 +207,30 @@ test "a label in Hebrew or Arabic, or one that's turned round, leaves its length
 
   expect garbled_labels(tab, [["", "2 עיניים", "عين", "\u{202E}abc"]]) == []
   expect tab.value("Label for D") == "\u{202E}abc"
+}
+
+// Writing that goes either way, digits, very wide signs, and every mark that steers or ends a run.
+const label_parts: List<Text> = [
+  "abc", "עין", "عين", "2", "٣", " ", "(", "-", "‱‱‱‱", "\u{200E}", "\u{200F}", "\u{61C}",
+  "\u{202A}", "\u{202B}", "\u{202C}", "\u{202D}", "\u{202E}", "\u{2066}", "\u{2067}", "\u{2068}",
+  "\u{2069}", "\u{2029}", "\u{1C}",
+]
+
+test "whatever a label holds, its row has the letter, the label, a comma and the length, in order" {
+  set_time_limit(5m)
+  tab = open_fresh_mabel()
+  for index in 0..8 {
+    end = Point.toward(0.39 * F64(index)) * (2.0 + 13.0 * F64(index))
+    drag_between(tab, (-end.x, -end.y), (end.x, end.y))
+  }
+
+  var rng = random.new(1)
+  var labels: List<Text> = ["‱".repeat(24), "\u{2069}\u{202E}עין", "a\u{2029}עין"]
+  while labels.size < 64 {
+    var parts = List.filled_by(1 + rng.below(4), _ => label_parts[rng.below(label_parts.size)])
+    parts.insert(rng.below(parts.size + 1), label_parts[rng.below(3)])
+    labels.push(parts.join(""))
+  }
+
+  expect garbled_labels(tab, labels.chunks(8).map(eight => eight.list())) == []
 }
