@@ -91,6 +91,8 @@ Its message says how many. They have no Undo, and stay gone if you tear out the 
   while a portrait is open.
 - **Show measurements** is on whenever a portrait is opened. While it's off, or in 3D, no line shows
   or can be laid or adjusted. While it's on, Download has the lines, and a key below the plate.
+- From left to right, a row of the key has its letter, its whole label, a comma and its length,
+  whichever way the label is written. A label that's too wide is squeezed.
 - The notebook's **Download measurements** gives a CSV table of every line, in the notebook's order
   and then by letter, with times in UTC. A label that a spreadsheet would run as a formula, such as
   `=1+1`, gets a `'` before it. The file has a byte-order mark if a label isn't all ASCII.
@@ -242,7 +244,6 @@ and the table agree.**
   key's wording and the table's text. A downloaded line is measured against the bar, and each row of
   the key has ink inside the margins. No test reads the letters. A short line's dots are found on
   the page and in a download, and that they don't look like a letter was judged by eye.
-- Known bug: a Hebrew or Arabic label garbles its length in a download's key (REVIEWS.md).
 
 **A reader of a download can tell which length belongs to which line.**
 
@@ -251,6 +252,8 @@ and the table agree.**
   placed one at a time, so in rare tangles one gets a pointer though moving several would make room.
 - Only tested: that letters and a pointer are drawn at those places, on the page and in a download.
   That a pointer is easy to follow was judged by eye.
+- Only tested: the order of a row of the key. With labels that mix Latin, Hebrew, Arabic, digits and
+  direction marks, each row begins and ends with the same ink as it does with a plain label.
 
 **Measuring never changes a portrait's own pixels, or another portrait's measurements.**
 

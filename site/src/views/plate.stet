@@ -82,7 +82,7 @@ pub fn key_height(count: Int) -> Int {
 pub fn draw_key(pen: CanvasRenderingContext2D, lines: [(Letter, Line)]) {
   // Each line has its own row, with its own words.
   claim every at, listed in lines {
-    write_in_key(row: at, text: key_words(listed.0, listed.1)) called
+    write_in_key(row: at, words: key_words(listed.0, listed.1)) called
   }
 
   pen.fill_style = paper
@@ -90,23 +90,34 @@ pub fn draw_key(pen: CanvasRenderingContext2D, lines: [(Letter, Line)]) {
   for row, (letter, line) in lines { write_in_key(pen, row, key_words(letter, line)) }
 }
 
-fn key_words(letter: Letter, line: Line) -> Text {
-  label = if line.label.is_empty() { "" } else { "{line.label}, " }
-  "{letter.capital}: {label}{line.microns()} µm"
+// A row of the key, from left to right.
+data KeyWords { head: Text, label: Text = "", tail: Text = "" }
+
+fn key_words(letter: Letter, line: Line) -> KeyWords {
+  (head, length) = ("{letter.capital}: ", "{line.microns()} µm")
+  if line.label.is_empty() { return KeyWords { head: head + length } }
+  KeyWords { head, label: line.label, tail: ", {length}" }
 }
 
 test "a line of the key has the letter, any label and the length" {
   line = Line { first: Point(0, 0), second: Point(30, 40) }
-  expect key_words(:b, line) == "B: 50 µm"
-  expect key_words(:a, Line { ..line, label: "whole colony" }) == "A: whole colony, 50 µm"
+  expect key_words(:b, line) == KeyWords { head: "B: 50 µm" }
+  expect key_words(:a, Line { ..line, label: "whole colony" })
+    == KeyWords { head: "A: ", label: "whole colony", tail: ", 50 µm" }
 }
 
-// Words that are wider than the picture are squeezed to fit.
-fn write_in_key(pen: CanvasRenderingContext2D, row: Int, text: Str) {
+// The label is written by itself, since one that runs from right to left would draw the length into
+// it. It's squeezed if the row would be wider than the picture.
+fn write_in_key(pen: CanvasRenderingContext2D, row: Int, words: KeyWords) {
   pen.fill_style = ink
   pen.font = "22px {serif}"
   pen.text_align = :left
-  pen.fill_text(text, margin, plate_height + 22 + row * key_row_height, diameter)
+  room = F64(diameter) - pen.measure_text(words.head + words.tail).width
+  var x = F64(margin)
+  for text in [words.head, words.label, words.tail] {
+    pen.fill_text(text, x, plate_height + 22 + row * key_row_height, room)
+    x += min(room, pen.measure_text(text).width)
+  }
 }
 
 fn write(pen: CanvasRenderingContext2D, text: Str, x: Int, y: Int, style: Str) {
