@@ -10,12 +10,6 @@ in it. So you sweep the focus through one while it rests, and its sharp parts ga
 
 It's written in Stet, whose pages are experimental. It has only been tried in Chromium.
 
-## Open question
-
-- **Should a finished portrait replace an unfinished one that you've measured?** Today it doesn't.
-  Replacing has no Undo, and no measurement may be lost without a warning. So a measured one stays
-  until you tear it out, and the message doesn't count it.
-
 ## Using it
 
 - **Drag** the water to slide the stage. **Click** a creature, and the stage follows it.
@@ -65,8 +59,9 @@ A portrait is **finished** if it's 100% sharp. When a sweep files one, it replac
 unfinished portraits of the same creature under the same lens, however and whenever they were filed.
 Its message says how many. They have no Undo, and stay gone if you tear out the finished one.
 
-- An unfinished portrait that has a measurement isn't replaced. If its only lines are in another tab
-  that couldn't save them, that tab keeps it, and its next save brings it back.
+- An unfinished portrait that has a measurement isn't replaced, and the message doesn't count it. If
+  its only lines are in another tab that couldn't save them, that tab keeps it, and its next save
+  brings it back.
 - The old ones go only once the finished one is saved. If it can't be, it replaces nothing, even
   when a later save keeps it.
 - Nothing else replaces a portrait: not an unfinished one, opening the page or undoing a Tear out.
