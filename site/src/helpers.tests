@@ -15,6 +15,12 @@ pub fn open_microscope() -> BrowserTab {
   tab
 }
 
+pub fn open_paused() -> BrowserTab {
+  tab = open_microscope()
+  tab.click("Pause")
+  tab
+}
+
 // How many of the screen's pixels one of the eyepiece's 720 takes up.
 pub fn zoom(tab: BrowserTab) -> F64 { tab.bounding_box(eyepiece).width / 720.0 }
 

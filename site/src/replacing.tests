@@ -2,8 +2,8 @@
 import sim { always }
 import test_tabs { BrowserTab, css, wait }
 import ./helpers {
-  choose, drag_between, focus_on, frame, full_sweep, open_card, open_microscope, rows, take_news,
-  text_of,
+  choose, drag_between, focus_on, frame, full_sweep, open_card, open_microscope, open_paused, rows,
+  take_news, text_of,
 }
 
 with test_tabs
@@ -16,12 +16,6 @@ const plain_news = "Mabel is in your notebook, 100% sharp."
 const replaces_one = "Mabel is in your notebook, 100% sharp. It replaces 1 unfinished portrait."
 const replaces_two = "Mabel is in your notebook, 100% sharp. It replaces 2 unfinished portraits."
 const warning = "Mabel's portrait couldn't be saved. Download it before you leave."
-
-fn open_paused() -> BrowserTab {
-  tab = open_microscope()
-  tab.click("Pause")
-  tab
-}
 
 fn sweep(tab: BrowserTab, depths: [Int]) {
   if tab.is_visible("Take another") { tab.click("Take another") }

@@ -1,7 +1,9 @@
 // The arrows that scroll the page must not turn a focus that can't be seen.
 import random
 import test_tabs { BrowserTab, css, wait }
-import ./helpers { captions, eyepiece, focus_on, frame, open_microscope, take_news, text_of }
+import ./helpers {
+  captions, eyepiece, focus_on, frame, open_microscope, open_paused, take_news, text_of,
+}
 
 with test_tabs
 
@@ -15,8 +17,7 @@ fn eyepiece_middle(tab: BrowserTab) -> F64 {
 
 // Files five rough Mabels, focuses just below her, and goes to the notebook's end.
 fn at_end_of_notebook() -> BrowserTab {
-  tab = open_microscope()
-  tab.click("Pause")
+  tab = open_paused()
   for _ in 0..5 {
     focus_on(tab, [70, 90])
     tab.click("Keep as it is")

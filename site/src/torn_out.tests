@@ -3,18 +3,12 @@
 import random
 import test_tabs { BrowserTab, css, role, wait }
 import ./helpers {
-  choose, drag_between, focus_on, frame, full_sweep, open_card, open_microscope, rows, take_news,
+  choose, drag_between, focus_on, frame, full_sweep, open_card, open_paused, rows, take_news,
 }
 
 with test_tabs
 
 const is_back = "Mabel's portrait is back, since it was measured in another tab."
-
-fn open_paused() -> BrowserTab {
-  tab = open_microscope()
-  tab.click("Pause")
-  tab
-}
 
 fn sweep(tab: BrowserTab, lens: Str, depths: [Int]) {
   tab.click(lens)

@@ -1,7 +1,7 @@
 import random
 import test_tabs { BrowserTab, css }
 import ../helpers {
-  download, drag_between, focus_on, full_sweep, open_card, open_fresh_mabel, open_microscope, rows,
+  download, drag_between, focus_on, full_sweep, open_card, open_fresh_mabel, open_paused, rows,
 }
 import ../png_reader { read_png }
 
@@ -160,8 +160,7 @@ fn colors_at(tab: BrowserTab, plate: [u32], point: Point) -> (u32, u32) {
 
 test "the page and a download have close lines' letters at those spots" with test_tabs {
   set_time_limit(5m)
-  tab = open_microscope()
-  tab.click("Pause")
+  tab = open_paused()
   focus_on(tab, full_sweep)
   open_card(tab, 1)
   for (from, to) in close_pairs { drag_between(tab, (from.x, from.y), (to.x, to.y)) }
