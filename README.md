@@ -104,7 +104,8 @@ as the other saves its first line.
 A Tear out that couldn't be saved gives way if another tab then lays, adjusts or labels a line on
 that portrait. It comes back with that tab's lines, and a message that stays until it's dismissed.
 Only opening it there, or removing a line, doesn't bring it back. If Undo was pressed first, it just
-gets the other tab's lines. Undo is no longer offered once a portrait is back.
+gets the other tab's lines. Undo is no longer offered once a portrait is back, so any unsaved lines
+that were torn out with it stay gone.
 
 ## The rules, and how far they're checked
 
@@ -245,7 +246,7 @@ and the table agree.**
 - Only tested: that letters are on the picture, off each other, and nearest to their own lines. For
   tangles of up to eight lines, that's compared with a search of the picture for room. Letters are
   placed one at a time, so in rare tangles one gets a pointer though moving several would make room.
-- Only tested: that letters and a pointer are drawn at those places, on the page and in a download.
+- Only tested: that letters and a pointer have ink at those places, on the page and in a download.
   That a pointer is easy to follow was judged by eye.
 - Only tested: the order of a row of the key. With labels that mix Latin, Hebrew, Arabic, digits and
   direction marks, each row begins and ends with the same ink as it does with a plain label.
@@ -258,10 +259,12 @@ and the table agree.**
 **No measurement is lost without a warning.**
 
 - Proved: replacing never picks a portrait that has a measurement in this tab.
-- Proved: the rule for a portrait that has an unsaved change here, and is saved by another tab. It
-  never passes over a new or changed line, and never gives up this tab's own unsaved ones. It brings
-  back a removed portrait just if that has such a line. That the page asks this rule, with the right
-  lines, and does as it says, is only tested, with random runs of steps in two tabs.
+- Proved: the rule for when another tab saves a portrait that has an unsaved change here. A line
+  that it laid or changed is taken in or warned of, unless it's here already. Unsaved lines on a
+  portrait that's still in this tab are never given up for it, and only they bring a warning. A
+  removed portrait comes back just if it has such a line.
+- Only tested: that the page asks that rule, with the right lines, and does as it says. Two tabs
+  take random runs of steps. Taking in lines while storage is still full was only tried by hand.
 - Only tested: reloads, Tear out and Undo, each kind of change with storage full, the warnings'
   coming and going, two tabs on one portrait, and finishing a creature whose try has been measured,
   in this tab or another.
@@ -269,11 +272,11 @@ and the table agree.**
 ## The code
 
 In site/src, rules/ has the optics, the creatures, the focus stacking, the sweep, replacing, the
-measurements and sharing them between tabs, with most of the claims. scene/ renders the drop, blurring every dot and line by its
-own distance from the focus. It runs as Wasm, and its pixels go on a 2D canvas. Neither folder has
-vars or views, which are in state/ and views/. The claims about what the page calls are in app.stet,
-scene/scene.stet, state/notebook.stet, state/studio.stet, views/entry_page.stet, views/eyepiece.stet
-and views/plate.stet.
+measurements and sharing them between tabs, with most of the claims. scene/ renders the drop,
+blurring every dot and line by its own distance from the focus. It runs as Wasm, and its pixels go
+on a 2D canvas. Neither folder has vars or views, which are in state/ and views/. The claims about
+what the page calls are in app.stet, scene/scene.stet, state/notebook.stet, state/studio.stet,
+views/entry_page.stet, views/eyepiece.stet and views/plate.stet.
 
 The page uses Stet's look, icons, gestures, dialog, toasts, tabs, tooltips and shortcuts. It leaves
 out extra/zoomable, which enlarges one picture smoothly, since each lens has to render its own. It
