@@ -48,7 +48,7 @@ pub const creatures: List<Creature> = out_of_step([
   // and aren't often passed. drop.tests checks that.
   roaming("Otto", :slipper, 205, Point(-50, 30), range: 480, bearing: 3.2),
   roaming("Dinah", :slipper, 170, Point(330, -580), range: -270, bearing: 0.21),
-  roaming("Felix", :slipper, 225, Point(-40, 20), range: 490, bearing: 4.45),
+  roaming("Felix", :slipper, 225, Point(-20, 40), range: 490, bearing: 4.51),
   roaming("Ruby", :corkscrew, 185, Point(10, 310), range: 570, bearing: 0.35),
   roaming("Jasper", :corkscrew, 210, Point(300, -580), range: -320, bearing: 2.53),
   roaming("Wren", :corkscrew, 160, Point(-240, 90), range: -430, bearing: 1.1),
