@@ -8,8 +8,6 @@ in it. So you sweep the focus through one while it rests, and its sharp parts ga
     stet prove
     stet test --scripts # needs Chromium
 
-It's written in Stet, whose pages are experimental. It has only been tried in Chromium.
-
 ## Using it
 
 - **Drag** the water to slide the stage. **Click** a creature, and the stage follows it.
@@ -45,8 +43,7 @@ A creature is measured by its bright outline, to two pixels and a micron. Its fa
 three microns more.
 
 A reload starts the same drop again, and the browser asks first if a sweep is half done or a
-portrait isn't on disk yet. Hiding the tab doesn't file a sweep, so a phone that closes the tab
-without asking loses it.
+portrait isn't on disk yet.
 
 The page says that a portrait is in your notebook only once it's saved. If it can't be, a warning
 names it, and the portrait stays for this visit, so that you can download it. It's tried again with
@@ -97,15 +94,28 @@ saved earlier stays saved, and there's one warning for that portrait until a lat
 If it's dismissed, the next change that fails brings it back.
 
 Tabs share their lines. But a tab with lines that it couldn't save will replace those that another
-tab lays on the same portrait meanwhile, so it warns of that first. If two tabs save one portrait
-in the same instant, the later wins, with no warning. That includes one tab replacing a portrait just
-as the other saves its first line.
+tab lays on the same portrait meanwhile, so it warns of that first.
 
 A Tear out that couldn't be saved gives way if another tab then lays, adjusts or labels a line on
 that portrait. It comes back with that tab's lines, and a message that stays until it's dismissed.
 Only opening it there, or removing a line, doesn't bring it back. If Undo was pressed first, it just
 gets the other tab's lines. Undo is no longer offered once a portrait is back, so any unsaved lines
 that were torn out with it stay gone.
+
+## Known limits
+
+- The page is written in Stet, whose pages are experimental. It has only been tried in Chromium.
+- The wheel turns the focus over any part of the eyepiece that shows, even its edge.
+- Hiding the tab doesn't file a sweep, so a phone that closes the tab without asking loses it.
+- Typing into a full label drops its end.
+- Letters are placed one at a time, so in rare tangles one gets a pointer though moving several
+  would make room.
+- A warning names the creature, but not which of its portraits.
+- A reload undoes a Tear out that couldn't be saved.
+- Only the tab with unsaved lines warns of a clash.
+- If two tabs save one portrait in the same instant, the later wins, with no warning. That includes
+  one tab replacing a portrait just as the other saves its first line.
+- An Undo in one tab reopens the portrait in another that had it open.
 
 ## The rules, and how far they're checked
 
@@ -244,8 +254,7 @@ and the table agree.**
 **A reader of a download can tell which length belongs to which line.**
 
 - Only tested: that letters are on the picture, off each other, and nearest to their own lines. For
-  tangles of up to eight lines, that's compared with a search of the picture for room. Letters are
-  placed one at a time, so in rare tangles one gets a pointer though moving several would make room.
+  tangles of up to eight lines, that's compared with a search of the picture for room.
 - Only tested: that letters and a pointer have ink at those places, on the page and in a download.
   That a pointer is easy to follow was judged by eye.
 - Only tested: the order of a row of the key. With labels that mix Latin, Hebrew, Arabic, digits and
