@@ -1,6 +1,6 @@
 import codec
 import test_tabs { BrowserTab, TestFile, becomes_true, css, open_blank_tab, wait }
-import ./png_reader { read_png }
+import ./tests/helpers/png_reader { read_png }
 import ./rules/picture { Picture }
 
 pub const eyepiece = css("#eyepiece")

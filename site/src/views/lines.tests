@@ -3,7 +3,7 @@ import test_tabs { BrowserTab, css }
 import ../helpers {
   download, drag_between, focus_on, full_sweep, open_card, open_fresh_mabel, open_paused, rows,
 }
-import ../png_reader { read_png }
+import ../tests/helpers/png_reader { read_png }
 
 fn letters_are_legible(strokes: [Stroke]) -> Bool {
   spots = letter_spots(strokes)

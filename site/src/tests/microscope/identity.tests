@@ -1,10 +1,10 @@
 import test_tabs { BrowserTab, css, wait }
-import ./helpers {
+import ../../helpers {
   captions, choose, focus_on, frame, on_map, open_microscope, text_of,
   wait_for_a_rest_in_clear_water,
 }
-import ./rules/creature { Creature }
-import ./rules/drop { creature_named, creatures }
+import ../../rules/creature { Creature }
+import ../../rules/drop { creature_named, creatures }
 
 with test_tabs
 

@@ -1,5 +1,5 @@
 import test_tabs { css, wait }
-import ./helpers { choose, drag, eyepiece, frame, is_green_at, open_microscope, text_of, zoom }
+import ../../helpers { choose, drag, eyepiece, frame, is_green_at, open_microscope, text_of, zoom }
 
 with test_tabs
 

@@ -1,6 +1,6 @@
 // Moving a line's ends by their handles.
 import test_tabs { BrowserTab, css, wait }
-import ./helpers {
+import ../../helpers {
   drag_between, has_line_at, on_screen, open_card, open_fresh_mabel, point_to, rows, text_of,
 }
 

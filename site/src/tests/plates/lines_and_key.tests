@@ -1,12 +1,12 @@
 // The lines and the key on a downloaded plate, which is 720 pixels wide.
 import random
 import test_tabs { BrowserTab, TestColor, css }
-import ./helpers {
+import ../../helpers {
   download, drag_between, focus_on, full_sweep, has_line_at, measure_colony, on_screen, open_card,
   open_fresh_mabel, open_microscope, rows,
 }
-import ./png_reader { read_png }
-import ./rules/point { Point }
+import ../helpers/png_reader { read_png }
+import ../../rules/point { Point }
 
 with test_tabs
 

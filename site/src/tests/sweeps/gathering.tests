@@ -1,5 +1,5 @@
 import test_tabs { BrowserTab, TestColor, css, wait }
-import ./helpers { drag, eyepiece, focus_on, frame, full_sweep, open_microscope, text_of }
+import ../../helpers { drag, eyepiece, focus_on, frame, full_sweep, open_microscope, text_of }
 
 with test_tabs
 

@@ -1,5 +1,5 @@
 import test_tabs { css, wait }
-import ./helpers { captions, frame, is_green_at, open_microscope, text_of }
+import ../../helpers { captions, frame, is_green_at, open_microscope, text_of }
 
 with test_tabs
 

@@ -1,6 +1,6 @@
 // Laying lines by dragging on a portrait.
 import test_tabs { BrowserTab, css, wait }
-import ./helpers {
+import ../../helpers {
   choose, drag_between, file_and_open, has_line_at, on_screen, open_fresh_mabel, open_microscope,
   point_to, rows, text_of,
 }

@@ -1,5 +1,5 @@
 import test_tabs { BrowserTab, TestColor, becomes_true, css, wait }
-import ./helpers { captions, eyepiece, focus_on, open_microscope, text_of }
+import ../../helpers { captions, eyepiece, focus_on, open_microscope, text_of }
 
 with test_tabs
 

@@ -1,6 +1,6 @@
 // Reads the PNGs that a canvas writes, so that tests can see every pixel of what the page saves. It
 // shares no code with the page, and panics at anything that it doesn't expect.
-import ./rules/picture { Picture }
+import ../../rules/picture { Picture }
 
 pub fn read_png(file: [u8]) -> Picture {
   expect file[1..4] == "PNG".bytes

@@ -1,7 +1,7 @@
 // No measurement is lost without a warning.
 import sim { always }
 import test_tabs { BrowserTab, css, wait }
-import ./helpers {
+import ../../helpers {
   captions, download, drag_between, file_and_open, open_card, open_fresh_mabel, open_microscope,
   point_to, rows,
 }

@@ -1,7 +1,7 @@
 // A finished portrait replaces the unfinished ones of its creature and lens.
 import sim { always }
 import test_tabs { BrowserTab, css, wait }
-import ./helpers {
+import ../../helpers {
   choose, drag_between, focus_on, frame, full_sweep, open_card, open_microscope, open_paused, rows,
   take_news, text_of,
 }

@@ -1,6 +1,6 @@
 // Help says that a sweep goes into the notebook if it's cut short when at least half done.
 import test_tabs { BrowserTab, becomes_true, css, wait }
-import ./helpers { captions, click_at, focus_on, full_sweep, open_microscope, text_of }
+import ../../helpers { captions, click_at, focus_on, full_sweep, open_microscope, text_of }
 
 with test_tabs
 

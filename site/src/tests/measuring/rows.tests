@@ -1,6 +1,6 @@
 // A portrait's rows, and how they're kept.
 import test_tabs { css, wait }
-import ./helpers { captions, open_card, open_fresh_mabel, rows }
+import ../../helpers { captions, open_card, open_fresh_mabel, rows }
 
 with test_tabs
 

@@ -1,10 +1,10 @@
 // Measures the scale bars of pictures of every width that the notebook has, and the plates' words.
 import test_tabs { BrowserTab, becomes_true, css, wait }
-import ./helpers { captions, choose, focus_on, newest_photo, open_microscope }
-import ./png_reader { read_png }
-import ./rules/optics { Lens }
-import ./rules/picture { Picture }
-import ./rules/point { Point }
+import ../../helpers { captions, choose, focus_on, newest_photo, open_microscope }
+import ../helpers/png_reader { read_png }
+import ../../rules/optics { Lens }
+import ../../rules/picture { Picture }
+import ../../rules/point { Point }
 
 with test_tabs
 

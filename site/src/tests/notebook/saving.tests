@@ -1,7 +1,7 @@
 // What the page says of a portrait has to agree with what's in the browser's storage.
 import sim { always }
 import test_tabs { BrowserTab, becomes_true, css, wait }
-import ./helpers { captions, focus_on, full_sweep, open_microscope, take_news }
+import ../../helpers { captions, focus_on, full_sweep, open_microscope, take_news }
 
 with test_tabs
 

@@ -2,7 +2,7 @@
 // so it only fails if it's saved along with something that does.
 import random
 import test_tabs { BrowserTab, css, role, wait }
-import ./helpers {
+import ../../helpers {
   choose, drag_between, focus_on, frame, full_sweep, open_card, open_paused, rows, take_news,
 }
 

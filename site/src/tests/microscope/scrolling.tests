@@ -1,7 +1,7 @@
 // The arrows that scroll the page must not turn a focus that can't be seen.
 import random
 import test_tabs { BrowserTab, css, wait }
-import ./helpers {
+import ../../helpers {
   captions, eyepiece, focus_on, frame, open_microscope, open_paused, take_news, text_of,
 }
 

@@ -1,11 +1,11 @@
 // These follow every pixel from the eyepiece to the portrait, and on into the notebook.
 import test_tabs { BrowserTab, css, wait }
-import ./helpers { captions, eyepiece, focus_on, newest_photo, open_microscope }
-import ./rules/optics { Lens, Scope }
-import ./rules/picture { Picture }
-import ./rules/point { Point }
-import ./rules/sharpness { sharpness_of }
-import ./scene/scene { render }
+import ../../helpers { captions, eyepiece, focus_on, newest_photo, open_microscope }
+import ../../rules/optics { Lens, Scope }
+import ../../rules/picture { Picture }
+import ../../rules/point { Point }
+import ../../rules/sharpness { sharpness_of }
+import ../../scene/scene { render }
 
 with test_tabs
 

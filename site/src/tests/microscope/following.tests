@@ -1,5 +1,7 @@
 import test_tabs { css, wait }
-import ./helpers { click_at, drag, eyepiece, is_green_at, on_map, open_microscope, text_of, zoom }
+import ../../helpers {
+  click_at, drag, eyepiece, is_green_at, on_map, open_microscope, text_of, zoom,
+}
 
 with test_tabs
 

@@ -1,6 +1,6 @@
 // A notebook of several portraits with measurements, and its table.
 import test_tabs { BrowserTab, css, open_blank_tab, wait }
-import ./helpers {
+import ../../helpers {
   captions, choose, download, drag_between, file_and_open, has_line_at, measure_colony, open_card,
   open_fresh_mabel, open_microscope, rows, text_of,
 }

@@ -1,5 +1,5 @@
 import test_tabs { css, wait }
-import ./helpers { captions, focus_on, frame, full_sweep, open_microscope, text_of }
+import ../../helpers { captions, focus_on, frame, full_sweep, open_microscope, text_of }
 
 with test_tabs
 

@@ -1,5 +1,5 @@
 import test_tabs { BrowserTab, css, wait }
-import ./helpers { drag, eyepiece, frame, open_microscope, point_at, text_of, zoom }
+import ../../helpers { drag, eyepiece, frame, open_microscope, point_at, text_of, zoom }
 
 with test_tabs
 
