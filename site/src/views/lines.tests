@@ -1,9 +1,9 @@
 import random
 import test_tabs { BrowserTab, css }
-import ../helpers {
-  download, drag_between, focus_on, full_sweep, open_card, open_fresh_mabel, open_paused, rows,
-}
+import ../tests/helpers/microscope { focus_on, full_sweep, open_paused }
+import ../tests/helpers/notebook { download, open_card, open_fresh_mabel }
 import ../tests/helpers/png_reader { read_png }
+import ../tests/helpers/portrait { drag_on_portrait, rows }
 
 fn letters_are_legible(strokes: [Stroke]) -> Bool {
   spots = letter_spots(strokes)
@@ -163,7 +163,7 @@ test "the page and a download have close lines' letters at those spots" with tes
   tab = open_paused()
   focus_on(tab, full_sweep)
   open_card(tab, 1)
-  for (from, to) in close_pairs { drag_between(tab, (from.x, from.y), (to.x, to.y)) }
+  for (from, to) in close_pairs { drag_on_portrait(tab, from, to) }
   expect rows(tab) == ["A 190 µm", "B 40 µm", "C 120 µm", "D 60 µm"]
   plate = read_png(download(tab, "Download").body).pixels()
   for spot in letter_spots(close_pairs.map(((from, to)) => on_mabel(from, to))) {
@@ -178,7 +178,7 @@ test "a letter with no room stands apart, with a gold pointer to its own line" w
   set_time_limit(5m)
   tab = open_fresh_mabel()
   for (reach, y) in [(60.0, -3.0), (20.0, 0.0), (90.0, 3.0)] {
-    drag_between(tab, (-reach, y), (reach, y))
+    drag_on_portrait(tab, Point(-reach, y), Point(reach, y))
   }
 
   // B's pointer comes down the middle from above, over A, and stops short of C.

@@ -1,19 +1,22 @@
 // Moving a line's ends by their handles.
 import test_tabs { BrowserTab, css, wait }
-import ../../helpers {
-  drag_between, has_line_at, on_screen, open_card, open_fresh_mabel, point_to, rows, text_of,
+import ../helpers/microscope { text_of }
+import ../helpers/notebook { open_card, open_fresh_mabel }
+import ../helpers/portrait {
+  drag_on_portrait, has_line_at, on_screen, point_on_portrait, rows, slide_finger_on_portrait,
 }
+import ../../rules/point { Point }
 
 with test_tabs
 
 // Whether there are handles at just these places.
-fn has_handles_at(tab: BrowserTab, places: [(F64, F64)]) -> Bool {
+fn has_handles_at(tab: BrowserTab, places: [Point]) -> Bool {
   if tab.count(css(".handle")) != places.size { return false }
   plate = tab.bounding_box(css("#plate"))
   for index, place in places {
-    (handle, (x, y)) = (tab.bounding_boxes(css(".handle"))[index], on_screen(tab, place))
-    if not (handle.x + handle.width / 2.0 - plate.x).is_near(x, 0.1) { return false }
-    if not (handle.y + handle.height / 2.0 - plate.y).is_near(y, 0.1) { return false }
+    (handle, shown) = (tab.bounding_boxes(css(".handle"))[index], on_screen(tab, place))
+    if not (handle.x + handle.width / 2.0 - plate.x).is_near(shown.x, 0.1) { return false }
+    if not (handle.y + handle.height / 2.0 - plate.y).is_near(shown.y, 0.1) { return false }
   }
 
   true
@@ -22,36 +25,37 @@ fn has_handles_at(tab: BrowserTab, places: [(F64, F64)]) -> Bool {
 test "dragging a handle moves its end, unless the line would be too short or Escape is pressed" {
   set_time_limit(120s)
   tab = open_fresh_mabel()
-  drag_between(tab, (0, 0), (90, 120))
+  drag_on_portrait(tab, Point(0, 0), Point(90, 120))
   tab.click("Adjust A")
-  drag_between(tab, (67.2, 89.6), (1, 0))
-  expect rows(tab) == ["A 112 µm"] and has_handles_at(tab, [(0, 0), (67.2, 89.6)])
-  drag_between(tab, (67.2, 89.6), (0, -60))
-  expect rows(tab) == ["A 60 µm"] and has_handles_at(tab, [(0, 0), (0, -60)])
+  drag_on_portrait(tab, Point(67.2, 89.6), Point(1, 0))
+  expect rows(tab) == ["A 112 µm"] and has_handles_at(tab, [Point(0, 0), Point(67.2, 89.6)])
+  drag_on_portrait(tab, Point(67.2, 89.6), Point(0, -60))
+  expect rows(tab) == ["A 60 µm"] and has_handles_at(tab, [Point(0, 0), Point(0, -60)])
 
-  point_to(tab, (0, 0))
+  point_on_portrait(tab, Point(0, 0))
   tab.pointer_down()
-  point_to(tab, (80, 0))
-  expect text_of(tab, ".length") == "100 µm" and has_line_at(tab, (40, -30))
-  expect not has_line_at(tab, (0, -30))
+  point_on_portrait(tab, Point(80, 0))
+  expect text_of(tab, ".length") == "100 µm" and has_line_at(tab, Point(40, -30))
+  expect not has_line_at(tab, Point(0, -30))
   tab.press("escape")
   tab.pointer_up()
 
   // Nor does a tap on the edge of a handle move it.
-  drag_between(tab, (0, -64), (0, -64))
-  expect rows(tab) == ["A 60 µm"] and has_handles_at(tab, [(0, 0), (0, -60)])
+  drag_on_portrait(tab, Point(0, -64), Point(0, -64))
+  expect rows(tab) == ["A 60 µm"] and has_handles_at(tab, [Point(0, 0), Point(0, -60)])
 }
 
 test "only the line that's being adjusted has handles, and any other drag lays a new one" {
   set_time_limit(120s)
   tab = open_fresh_mabel()
-  drag_between(tab, (-95, 0), (95, 0))
-  drag_between(tab, (0, 0), (30, 40))
+  drag_on_portrait(tab, Point(-95, 0), Point(95, 0))
+  drag_on_portrait(tab, Point(0, 0), Point(30, 40))
   expect has_handles_at(tab, [])
   tab.click("Adjust A")
   tab.click("Adjust B")
-  drag_between(tab, (95, 0), (95, 20))
-  expect rows(tab) == ["A 190 µm", "B 50 µm", "C 20 µm"] and has_handles_at(tab, [(0, 0), (30, 40)])
+  drag_on_portrait(tab, Point(95, 0), Point(95, 20))
+  expect rows(tab) == ["A 190 µm", "B 50 µm", "C 20 µm"]
+    and has_handles_at(tab, [Point(0, 0), Point(30, 40)])
   for (away, back) in [("3D", "Depth"), ("Show measurements", "Show measurements")] {
     tab.click(away)
     expect has_handles_at(tab, []) and tab.is_disabled("Adjust B")
@@ -62,7 +66,7 @@ test "only the line that's being adjusted has handles, and any other drag lays a
   expect has_handles_at(tab, [])
   tab.click("Adjust B")
   tab.click("Remove B")
-  drag_between(tab, (0, 0), (0, 10))
+  drag_on_portrait(tab, Point(0, 0), Point(0, 10))
   expect rows(tab)[1] == "B 10 µm" and has_handles_at(tab, [])
 }
 
@@ -70,16 +74,14 @@ test "a finger can take either end of a short line, and a handle that hangs over
   set_time_limit(120s)
   tab = open_fresh_mabel()
   tab.resize(390, 740)
-  drag_between(tab, (106, 0), (130, 0))
+  drag_on_portrait(tab, Point(106, 0), Point(130, 0))
   tab.click("Adjust A")
   for (from, to) in [(106.0, -20.0), (116.0, 54.0)] {
-    (start, end) = (on_screen(tab, (from, 0)), on_screen(tab, (to, 0)))
-    tab.finger_down(css("dialog .sheet"), start.0, start.1)
-    tab.finger_move(css("dialog .sheet"), end.0, end.1)
+    slide_finger_on_portrait(tab, Point(from, 0), Point(to, 0))
     tab.finger_up()
   }
 
-  expect rows(tab) == ["A 70 µm"] and has_handles_at(tab, [(-20, 0), (50, 0)])
+  expect rows(tab) == ["A 70 µm"] and has_handles_at(tab, [Point(-20, 0), Point(50, 0)])
 }
 
 fn tab_to(tab: BrowserTab, target: Str) {
@@ -105,12 +107,12 @@ test "a line can be added, adjusted and labeled by keyboard, which leaves the mi
   expect tab.bounding_box(css("#eyepiece")).y > -600.0
   tab_to(tab, "Add measurement")
   tab.press("enter")
-  expect rows(tab) == ["A 50 µm"] and has_handles_at(tab, [(-25, 0), (25, 0)])
+  expect rows(tab) == ["A 50 µm"] and has_handles_at(tab, [Point(-25, 0), Point(25, 0)])
   tab.press("tab")
   for _ in 0..4 { tab.press("shift+down") }
   expect rows(tab) == ["A 64 µm"]
   tab.press("left")
-  expect rows(tab) == ["A 63 µm"] and has_handles_at(tab, [(-25, 0), (24, 40)])
+  expect rows(tab) == ["A 63 µm"] and has_handles_at(tab, [Point(-25, 0), Point(24, 40)])
   for key in ["q", "n", "r"] { tab.press(key) }
   tab_to(tab, "Label for A")
   tab.type("Label for A", "pink speck, near rim")
@@ -127,7 +129,7 @@ test "a line can be added, adjusted and labeled by keyboard, which leaves the mi
 test "arrow keys stop at the rim and at 3 microns, and what they do is saved" {
   set_time_limit(120s)
   tab = open_fresh_mabel()
-  drag_between(tab, (100, 0), (104, 0))
+  drag_on_portrait(tab, Point(100, 0), Point(104, 0))
   tab.click("Adjust A")
   for _ in 0..2 { tab.press("right") }
   expect rows(tab) == ["A 3 µm"]
@@ -138,5 +140,5 @@ test "arrow keys stop at the rim and at 3 microns, and what they do is saved" {
   wait(1s)
   open_card(tab, 1)
   tab.click("Adjust A")
-  expect rows(tab) == ["A 11 µm"] and has_handles_at(tab, [(101, 0), (112, 0)])
+  expect rows(tab) == ["A 11 µm"] and has_handles_at(tab, [Point(101, 0), Point(112, 0)])
 }

@@ -1,16 +1,16 @@
 // Laying lines by dragging on a portrait.
-import test_tabs { BrowserTab, css, wait }
-import ../../helpers {
-  choose, drag_between, file_and_open, has_line_at, on_screen, open_fresh_mabel, open_microscope,
-  point_to, rows, text_of,
+import test_tabs { css, wait }
+import ../helpers/microscope { choose, open_microscope, text_of }
+import ../helpers/notebook { file_and_open, open_fresh_mabel }
+import ../helpers/portrait {
+  drag_on_portrait, has_line_at, lay_line, point_on_portrait, rows, slide_finger_on_portrait,
 }
+import ../../rules/point { Point }
 
 with test_tabs
 
-const sheet = css("dialog .sheet")
-
 const three_drags = [
-  ((-95.0, 0.0), (95.0, 0.0)), ((0.0, 0.0), (30.0, 40.0)), ((0.0, 0.0), (-20.0, 21.0)),
+  (Point(-95, 0), Point(95, 0)), (Point(0, 0), Point(30, 40)), (Point(0, 0), Point(-20, 21)),
 ]
 
 const three_rows: List<Text> = ["A 190 µm", "B 50 µm", "C 29 µm"]
@@ -29,14 +29,8 @@ test "the same drags give the same rows under every lens, in Depth, and in any w
   file_and_open(tab)
   tab.click(look)
   tab.resize(width, height)
-  for (from, to) in three_drags { drag_between(tab, from, to) }
+  for (from, to) in three_drags { drag_on_portrait(tab, from, to) }
   expect rows(tab) == three_rows
-}
-
-fn touch(tab: BrowserTab, from: (F64, F64), to: (F64, F64), finger: Int = 1) {
-  (start, end) = (on_screen(tab, from), on_screen(tab, to))
-  tab.finger_down(sheet, start.0, start.1, finger: finger)
-  tab.finger_move(sheet, end.0, end.1, finger: finger)
 }
 
 test "a finger lays the same lines on a phone, whatever a second finger or an interruption does" {
@@ -44,18 +38,18 @@ test "a finger lays the same lines on a phone, whatever a second finger or an in
   tab = open_fresh_mabel()
   tab.resize(390, 740, pixel_ratio: 3.0)
   for (from, to) in three_drags {
-    touch(tab, from, to)
+    slide_finger_on_portrait(tab, from, to)
     tab.finger_up()
   }
 
   expect rows(tab) == three_rows
-  touch(tab, (0, -80), (0, -20))
-  touch(tab, (50, 50), (80, 50), finger: 2)
+  slide_finger_on_portrait(tab, Point(0, -80), Point(0, -20))
+  slide_finger_on_portrait(tab, Point(50, 50), Point(80, 50), finger: 2)
   tab.finger_up(finger: 2)
   tab.finger_up()
-  touch(tab, (-50, -50), (-50, 50))
+  slide_finger_on_portrait(tab, Point(-50, -50), Point(-50, 50))
   tab.cancel_touch()
-  expect rows(tab) == three_rows + ["D 60 µm"] and not has_line_at(tab, (-50, -25))
+  expect rows(tab) == three_rows + ["D 60 µm"] and not has_line_at(tab, Point(-50, -25))
 }
 
 test "a line across Iris is measured by her own picture's width" {
@@ -66,40 +60,40 @@ test "a line across Iris is measured by her own picture's width" {
   choose(tab, "Iris")
   wait(2s)
   file_and_open(tab)
-  drag_between(tab, (-70, 0), (70, 0), width: 160.0)
+  drag_on_portrait(tab, Point(-70, 0), Point(70, 0), width: 160.0)
   expect rows(tab) == ["A 140 µm"]
 }
 
 test "a drag shows its length as it goes, and stops at the rim" {
   set_time_limit(120s)
   tab = open_fresh_mabel()
-  point_to(tab, (0, 0))
+  point_on_portrait(tab, Point(0, 0))
   tab.pointer_down()
-  point_to(tab, (30, -40))
-  expect text_of(tab, ".length") == "50 µm" and has_line_at(tab, (15, -20)) and rows(tab) == []
-  point_to(tab, (90, 120))
+  point_on_portrait(tab, Point(30, -40))
+  expect text_of(tab, ".length") == "50 µm" and has_line_at(tab, Point(15, -20)) and rows(tab) == []
+  point_on_portrait(tab, Point(90, 120))
   tab.pointer_up()
-  expect rows(tab) == ["A 112 µm"] and not has_line_at(tab, (15, -20))
-  expect has_line_at(tab, (67.2, 89.6)) and not has_line_at(tab, (68.4, 91.2))
+  expect rows(tab) == ["A 112 µm"] and not has_line_at(tab, Point(15, -20))
+  expect has_line_at(tab, Point(67.2, 89.6)) and not has_line_at(tab, Point(68.4, 91.2))
 
   // Letting go outside the portrait's page isn't a click that closes it.
-  drag_between(tab, (12, 0), (-200, 0))
+  drag_on_portrait(tab, Point(12, 0), Point(-200, 0))
   expect rows(tab) == ["A 112 µm", "B 124 µm"]
 }
 
 test "a tap, a short drag, a drag from outside and a canceled drag lay nothing" {
   set_time_limit(120s)
   tab = open_fresh_mabel()
-  drag_between(tab, (0, 0), (0, 0))
-  drag_between(tab, (0, 0), (2, 0))
-  drag_between(tab, (100, 100), (0, 0))
+  drag_on_portrait(tab, Point(0, 0), Point(0, 0))
+  drag_on_portrait(tab, Point(0, 0), Point(2, 0))
+  drag_on_portrait(tab, Point(100, 100), Point(0, 0))
   for x in [60.0, -200.0] {
-    point_to(tab, (0, 0))
+    point_on_portrait(tab, Point(0, 0))
     tab.pointer_down()
-    point_to(tab, (x, 0))
+    point_on_portrait(tab, Point(x, 0))
     tab.press("escape")
-    expect text_of(tab, ".length") == "" and not has_line_at(tab, (0, 0))
-    point_to(tab, (x, 10))
+    expect text_of(tab, ".length") == "" and not has_line_at(tab, Point(0, 0))
+    point_on_portrait(tab, Point(x, 10))
     tab.pointer_up()
   }
 
@@ -111,13 +105,14 @@ test "a tap, a short drag, a drag from outside and a canceled drag lay nothing" 
 test "a ninth drag is refused, but a tap isn't taken for one" {
   set_time_limit(120s)
   tab = open_fresh_mabel()
-  for step in 1..=8 { drag_between(tab, (0, 0), (10.0 * F64(step), 0)) }
-  drag_between(tab, (0, 50), (0, 50))
+  for step in 1..=8 { lay_line(tab, 10.0 * F64(step)) }
+  drag_on_portrait(tab, Point(0, 50), Point(0, 50))
   expect not tab.is_visible("Eight is the most. Remove one first.")
-  drag_between(tab, (0, 50), (40, 50))
-  expect tab.is_visible("Eight is the most. Remove one first.") and not has_line_at(tab, (20, 50))
+  drag_on_portrait(tab, Point(0, 50), Point(40, 50))
+  expect tab.is_visible("Eight is the most. Remove one first.")
+    and not has_line_at(tab, Point(20, 50))
   tab.click("Remove C")
-  drag_between(tab, (0, 50), (33, 50))
+  drag_on_portrait(tab, Point(0, 50), Point(33, 50))
   expect rows(tab).join(", ")
     == "A 10 µm, B 20 µm, C 33 µm, D 40 µm, E 50 µm, F 60 µm, G 70 µm, H 80 µm"
 }
@@ -125,12 +120,12 @@ test "a ninth drag is refused, but a tap isn't taken for one" {
 test "in 3D, or with Show measurements off, no line shows or can be laid until it's opened again" {
   set_time_limit(120s)
   tab = open_fresh_mabel()
-  drag_between(tab, (-95, 0), (95, 0))
+  drag_on_portrait(tab, Point(-95, 0), Point(95, 0))
   tab.click(each("3D", "Show measurements"))
-  drag_between(tab, (0, 0), (30, 40))
+  drag_on_portrait(tab, Point(0, 0), Point(30, 40))
   expect rows(tab) == ["A 190 µm"] and tab.is_disabled("Add measurement")
-  expect not has_line_at(tab, (50, 0))
+  expect not has_line_at(tab, Point(50, 0))
   tab.click("Close")
   tab.click(css(".entry"))
-  expect tab.is_checked("Show measurements") and has_line_at(tab, (50, 0))
+  expect tab.is_checked("Show measurements") and has_line_at(tab, Point(50, 0))
 }

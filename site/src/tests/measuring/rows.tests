@@ -1,6 +1,7 @@
 // A portrait's rows, and how they're kept.
 import test_tabs { css, wait }
-import ../../helpers { captions, open_card, open_fresh_mabel, rows }
+import ../helpers/notebook { captions, open_card, open_fresh_mabel }
+import ../helpers/portrait { rows }
 
 with test_tabs
 

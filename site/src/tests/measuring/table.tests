@@ -1,9 +1,9 @@
 // A notebook of several portraits with measurements, and its table.
 import test_tabs { BrowserTab, css, open_blank_tab, wait }
-import ../../helpers {
-  captions, choose, download, drag_between, file_and_open, has_line_at, measure_colony, open_card,
-  open_fresh_mabel, open_microscope, rows, text_of,
-}
+import ../helpers/microscope { choose, open_microscope, text_of }
+import ../helpers/notebook { captions, download, file_and_open, open_card, open_fresh_mabel }
+import ../helpers/portrait { drag_on_portrait, has_line_at, lay_line, measure_colony, rows }
+import ../../rules/point { Point }
 
 with test_tabs
 
@@ -48,8 +48,10 @@ test "lines stay with their own portrait through a reload, Tear out and Undo, an
   expect reload(tab) == after and not tab.is_disabled("Download measurements")
 
   open_card(tab, 3)
-  expect has_line_at(tab, (-95, 0)) and has_line_at(tab, (95, 0)) and has_line_at(tab, (30, 40))
-  expect not has_line_at(tab, (97, 0)) and text_of(tab, ".notes > .facts") == facts
+  expect has_line_at(tab, Point(-95, 0))
+    and has_line_at(tab, Point(95, 0))
+    and has_line_at(tab, Point(30, 40))
+  expect not has_line_at(tab, Point(97, 0)) and text_of(tab, ".notes > .facts") == facts
   tab.click("Tear out")
   expect tab.is_disabled("Download measurements")
   tab.click("Undo")
@@ -59,7 +61,7 @@ test "lines stay with their own portrait through a reload, Tear out and Undo, an
   tab.click("Close")
 
   open_card(tab, 2)
-  drag_between(tab, (-70, 0), (70, 0), width: 160.0)
+  drag_on_portrait(tab, Point(-70, 0), Point(70, 0), width: 160.0)
   tab.type("Label for A", `rim, "outer"`)
   tab.click("Close")
   file = download(tab, "Download measurements")
@@ -81,12 +83,12 @@ test "lines stay with their own portrait through a reload, Tear out and Undo, an
 test "the table goes by letter, and has lines that couldn't be saved" {
   set_time_limit(120s)
   tab = open_fresh_mabel()
-  for microns in [10.0, 20.0] { drag_between(tab, (0, 0), (microns, 0)) }
+  for microns in [10.0, 20.0] { lay_line(tab, microns) }
   wait(1s)
   tab.set_storage_full(true)
-  drag_between(tab, (0, 0), (30, 0))
+  lay_line(tab, 30)
   tab.click("Remove A")
-  drag_between(tab, (0, 0), (40, 0))
+  lay_line(tab, 40)
   tab.click("Close")
   lines = download(tab, "Download measurements").text().lines()[1..]
   expect lines.map(line => line.cut('Z').1 else "").join("") == ",A,,40,B,,20,C,,30"

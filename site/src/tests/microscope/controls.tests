@@ -1,5 +1,9 @@
 import test_tabs { css, wait }
-import ../../helpers { choose, drag, eyepiece, frame, is_green_at, open_microscope, text_of, zoom }
+import ../helpers/microscope {
+  choose, drag_in_eyepiece, eyepiece, eyepiece_zoom, frame, is_green_in_eyepiece, open_microscope,
+  text_of,
+}
+import ../../rules/point { Point }
 
 with test_tabs
 
@@ -12,21 +16,23 @@ test "each lens draws Mabel and the scale bar to the same scale" {
     tab.click(lens)
     wait(frame)
     expect text_of(tab, ".scale text") == "{bar} µm"
-    drawn = tab.bounding_box(css(".scale rect")).width / zoom(tab)
+    drawn = tab.bounding_box(css(".scale rect")).width / eyepiece_zoom(tab)
     expect drawn.is_near(F64(bar) * pixels_per_micron, 0.1)
 
     // Her radius is 95 microns.
-    expect is_green_at(tab, 360.0 + 80.0 * pixels_per_micron, 360)
-    expect not is_green_at(tab, 360.0 + 104.0 * pixels_per_micron, 360)
+    expect is_green_in_eyepiece(tab, Point(360.0 + 80.0 * pixels_per_micron, 360))
+    expect not is_green_in_eyepiece(tab, Point(360.0 + 104.0 * pixels_per_micron, 360))
   }
 }
 
 test "dragging slides the drop along with the pointer" {
   set_time_limit(120s)
   tab = open_microscope()
-  expect is_green_at(tab, 360, 360) and not is_green_at(tab, 610, 400)
-  drag(tab, (300, 300), (550, 340))
-  expect is_green_at(tab, 610, 400) and not is_green_at(tab, 360, 360)
+  expect is_green_in_eyepiece(tab, Point(360, 360))
+    and not is_green_in_eyepiece(tab, Point(610, 400))
+  drag_in_eyepiece(tab, Point(300, 300), Point(550, 340))
+  expect is_green_in_eyepiece(tab, Point(610, 400))
+    and not is_green_in_eyepiece(tab, Point(360, 360))
 }
 
 test "the wheel turns the focus, adds up small steps, and stops at the glass" {

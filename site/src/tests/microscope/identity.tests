@@ -1,16 +1,17 @@
 import test_tabs { BrowserTab, css, wait }
-import ../../helpers {
-  captions, choose, focus_on, frame, on_map, open_microscope, text_of,
-  wait_for_a_rest_in_clear_water,
+import ../helpers/microscope {
+  choose, focus_on, frame, open_microscope, place_on_map, text_of, wait_for_a_rest_in_clear_water,
 }
+import ../helpers/notebook { captions }
 import ../../rules/creature { Creature }
 import ../../rules/drop { creature_named, creatures }
+import ../../rules/point { Point }
 
 with test_tabs
 
-fn place_of(name: Str, time: Size) -> (Int, Int) {
+fn place_of(name: Str, time: Size) -> Point {
   center = (creature_named(name) else panic("it's in the drop")).pose(time).center
-  (center.x.round().to_int_clamped(), center.y.round().to_int_clamped())
+  Point(center.x.round(), center.y.round())
 }
 
 // Otto swims over Caspar's middle at 35.25 seconds. This runs the drop until 34.
@@ -29,10 +30,10 @@ test "the stage and the name stay with whoever is followed, as one crosses the o
     focus_on(tab, [10 * step])
     place = place_of(name, 34_000 + 250 * step)
     expect text_of(tab, ".name text, .easel h2") == "{name} | {name}"
-    expect on_map(tab, ".field") == place and on_map(tab, ".chosen") == place
+    expect place_on_map(tab, ".field") == place and place_on_map(tab, ".chosen") == place
   }
 
-  expect place_of("Otto", 35_250) == (497, 81) and place_of("Caspar", 35_250) == (507, 79)
+  expect place_of("Otto", 35_250) == Point(497, 81) and place_of("Caspar", 35_250) == Point(507, 79)
 }
 
 test "a swimmer who takes the middle of the field doesn't take over a sweep" {
@@ -61,11 +62,11 @@ test "a swimmer who leaves the view and the focus is the same one when it's foun
   focus_on(tab, [0])
   wait(20s)
   expect tab.count(css(".arrow")) == 1 and text_of(tab, ".name text") == "Otto"
-  expect on_map(tab, ".field") == place_of("Otto", 0)
+  expect place_on_map(tab, ".field") == place_of("Otto", 0)
   tab.click("Follow")
   wait(2s)
   expect text_of(tab, ".easel h2, .kind") == "Otto | Velvet slipper, 205 µm"
-  expect on_map(tab, ".field") == place_of("Otto", 24_000) and tab.count(css(".arrow")) == 0
+  expect place_on_map(tab, ".field") == place_of("Otto", 24_000) and tab.count(css(".arrow")) == 0
 }
 
 test "all 27 are filed under their own names, and each portrait leads back after a reload" {

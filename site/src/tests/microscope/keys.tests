@@ -1,5 +1,7 @@
 import test_tabs { css, wait }
-import ../../helpers { captions, frame, is_green_at, open_microscope, text_of }
+import ../helpers/microscope { frame, is_green_in_eyepiece, open_microscope, text_of }
+import ../helpers/notebook { captions }
+import ../../rules/point { Point }
 
 with test_tabs
 
@@ -35,7 +37,8 @@ test "keys slide the stage, and stop at the last lens" {
   tab = open_microscope()
   for _ in 0..6 { tab.press("d") }
   wait(frame)
-  expect is_green_at(tab, 180, 300) and not is_green_at(tab, 360, 360)
+  expect is_green_in_eyepiece(tab, Point(180, 300))
+    and not is_green_in_eyepiece(tab, Point(360, 360))
   for _ in 0..3 { tab.press("e") }
   expect text_of(tab, ".lens[aria-pressed=true]") == "40×"
 }

@@ -1,5 +1,8 @@
 import test_tabs { BrowserTab, css, wait }
-import ../../helpers { drag, eyepiece, frame, open_microscope, point_at, text_of, zoom }
+import ../helpers/microscope {
+  drag_in_eyepiece, eyepiece, eyepiece_zoom, frame, open_microscope, point_in_eyepiece, text_of,
+}
+import ../../rules/point { Point }
 
 with test_tabs
 
@@ -9,11 +12,8 @@ test "Mabel measures 190 microns under every lens" {
   tab.click("Ruler")
   for (lens, pixels) in [("5×", 59.375), ("10×", 118.75), ("20×", 237.5), ("40×", 475.0)] {
     tab.click(lens)
-    drag(
-      tab,
-      (360.0 - 0.3 * pixels, 360.0 - 0.4 * pixels),
-      (360.0 + 0.3 * pixels, 360.0 + 0.4 * pixels),
-    )
+    half = Point(0.3, 0.4) * pixels
+    drag_in_eyepiece(tab, Point(360, 360) - half, Point(360, 360) + half)
     expect text_of(tab, ".ruler text") == "190 µm"
   }
 }
@@ -22,13 +22,13 @@ test "a ruler that's been let go stays on the slide until it's put away" {
   set_time_limit(120s)
   tab = open_microscope()
   tab.click("Ruler")
-  drag(tab, (300, 360), (425, 360))
-  point_at(tab, 500, 500)
+  drag_in_eyepiece(tab, Point(300, 360), Point(425, 360))
+  point_in_eyepiece(tab, Point(500, 500))
   tab.click("40×")
   wait(frame)
   expect text_of(tab, ".ruler text") == "100 µm"
   ends = tab.bounding_boxes(css(".ruler circle"))
-  expect ((ends[1].x - ends[0].x) / zoom(tab)).is_near(250, 0.5)
+  expect ((ends[1].x - ends[0].x) / eyepiece_zoom(tab)).is_near(250, 0.5)
   tab.click("Ruler")
   expect text_of(tab, ".ruler text") == ""
 }
@@ -38,9 +38,9 @@ test "a touch that's interrupted lets go of the ruler" {
   tab = open_microscope()
   tab.click("Ruler")
   tab.finger_down(eyepiece, 200, 300)
-  tab.finger_move(eyepiece, 200.0 + 125.0 * zoom(tab), 300)
+  tab.finger_move(eyepiece, 200.0 + 125.0 * eyepiece_zoom(tab), 300)
   tab.cancel_touch()
-  point_at(tab, 500, 500)
+  point_in_eyepiece(tab, Point(500, 500))
   expect text_of(tab, ".ruler text") == "100 µm"
 }
 
@@ -76,7 +76,7 @@ test "under every lens, the keys lay the ruler on the same pixels that a pointer
   expect text_of(tab, ".ruler text") == reading
 
   by_keys = tab.bounding_boxes(css(".ruler circle"))
-  drag(tab, (F64(330 - across), F64(360 - down)), (330, 360))
+  drag_in_eyepiece(tab, Point(F64(330 - across), F64(360 - down)), Point(330, 360))
   expect text_of(tab, ".ruler text") == reading
   for index, end in tab.bounding_boxes(css(".ruler circle")) {
     expect end.x.is_near(by_keys[index].x, 0.1) and end.y.is_near(by_keys[index].y, 0.1)

@@ -1,9 +1,8 @@
 // The arrows that scroll the page must not turn a focus that can't be seen.
 import random
 import test_tabs { BrowserTab, css, wait }
-import ../../helpers {
-  captions, eyepiece, focus_on, frame, open_microscope, open_paused, take_news, text_of,
-}
+import ../helpers/microscope { eyepiece, focus_on, frame, open_microscope, open_paused, text_of }
+import ../helpers/notebook { captions, take_news }
 
 with test_tabs
 

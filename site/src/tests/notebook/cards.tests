@@ -1,5 +1,6 @@
 import test_tabs { css, wait }
-import ../../helpers { captions, focus_on, frame, full_sweep, open_microscope, text_of }
+import ../helpers/microscope { focus_on, frame, full_sweep, open_microscope, text_of }
+import ../helpers/notebook { captions }
 
 with test_tabs
 

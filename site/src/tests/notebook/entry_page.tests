@@ -1,5 +1,6 @@
 import test_tabs { BrowserTab, TestColor, becomes_true, css, wait }
-import ../../helpers { captions, eyepiece, focus_on, open_microscope, text_of }
+import ../helpers/microscope { eyepiece, focus_on, open_microscope, text_of }
+import ../helpers/notebook { captions }
 
 with test_tabs
 

@@ -1,10 +1,12 @@
 // A finished portrait replaces the unfinished ones of its creature and lens.
 import sim { always }
 import test_tabs { BrowserTab, css, wait }
-import ../../helpers {
-  choose, drag_between, focus_on, frame, full_sweep, open_card, open_microscope, open_paused, rows,
-  take_news, text_of,
+import ../helpers/microscope {
+  choose, focus_on, frame, full_sweep, open_microscope, open_paused, text_of,
 }
+import ../helpers/notebook { open_card, take_news }
+import ../helpers/portrait { drag_on_portrait, lay_line, rows }
+import ../../rules/point { Point }
 
 with test_tabs
 
@@ -160,7 +162,7 @@ test "a try that couldn't be saved is replaced too, and its warning goes" {
 
 fn measure_newest(tab: BrowserTab) {
   open_card(tab, 1)
-  drag_between(tab, (0, 0), (30, 40))
+  drag_on_portrait(tab, Point(0, 0), Point(30, 40))
   tab.click("Close")
 }
 
@@ -196,7 +198,7 @@ test "a measurement that's laid in another tab during the sweep isn't lost, save
   expect cards(other) == [finished, rough]
   expect other.has_text(css("body"), "measurements couldn't be saved") == not is_saved
   open_card(other, 2)
-  drag_between(other, (0, 0), (10, 0))
+  lay_line(other, 10)
   expect cards(tab) == [finished, rough] and cards_after_reload(tab) == [finished, rough]
   open_card(tab, 2)
   expect rows(tab) == ["A 50 µm", "B 10 µm"]

@@ -1,7 +1,8 @@
 // What the page says of a portrait has to agree with what's in the browser's storage.
 import sim { always }
 import test_tabs { BrowserTab, becomes_true, css, wait }
-import ../../helpers { captions, focus_on, full_sweep, open_microscope, take_news }
+import ../helpers/microscope { focus_on, full_sweep, open_microscope }
+import ../helpers/notebook { captions, take_news }
 
 with test_tabs
 

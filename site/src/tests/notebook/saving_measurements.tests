@@ -1,10 +1,10 @@
 // No measurement is lost without a warning.
 import sim { always }
 import test_tabs { BrowserTab, css, wait }
-import ../../helpers {
-  captions, download, drag_between, file_and_open, open_card, open_fresh_mabel, open_microscope,
-  point_to, rows,
-}
+import ../helpers/microscope { open_microscope }
+import ../helpers/notebook { captions, download, file_and_open, open_card, open_fresh_mabel }
+import ../helpers/portrait { lay_line, point_on_portrait, rows }
+import ../../rules/point { Point }
 
 with test_tabs
 
@@ -17,8 +17,6 @@ fn warnings(tab: BrowserTab) -> List<Text> {
   tab.texts(css(".toast[data-kind=error]")).map(text => text.replace(" ×", ""))
 }
 
-fn lay(tab: BrowserTab, microns: F64) { drag_between(tab, (0, 0), (microns, 0)) }
-
 fn rows_after_reload(tab: BrowserTab, place: Int = 1) -> List<Text> {
   tab.reload()
   wait(1s)
@@ -29,10 +27,10 @@ fn rows_after_reload(tab: BrowserTab, place: Int = 1) -> List<Text> {
 // Mabel is saved with A, and then B and C can't be.
 fn overfill() -> BrowserTab {
   tab = open_fresh_mabel()
-  lay(tab, 10)
+  lay_line(tab, 10)
   expect warnings(tab) == []
   tab.set_storage_full(true)
-  for microns in [20.0, 30.0] { lay(tab, microns) }
+  for microns in [20.0, 30.0] { lay_line(tab, microns) }
   expect warnings(tab) == [warning] and rows(tab) == ["A 10 µm", "B 20 µm", "C 30 µm"]
   tab
 }
@@ -56,7 +54,7 @@ test "once there's room, the next line saves them all, and the warning goes" {
   tab = overfill()
   tab.set_storage_full(false)
   expect warnings(tab) == [warning]
-  lay(tab, 40)
+  lay_line(tab, 40)
   expect warnings(tab) == []
   expect rows_after_reload(tab) == ["A 10 µm", "B 20 µm", "C 30 µm", "D 40 µm"]
 }
@@ -87,7 +85,7 @@ test "each portrait has its own warnings, which all go when a later save has kep
   tab.click("Take another")
   file_and_open(tab, count: 2)
   expect warnings(tab) == [portrait_warning, warning]
-  lay(tab, 50)
+  lay_line(tab, 50)
   expect warnings(tab) == [warning, portrait_warning, warning]
 
   // Neither of those portraits is the one that's saved now.
@@ -140,9 +138,9 @@ test "two tabs that measure one portrait keep each other's lines and labels" {
 
   // Both drags are under way before either is let go.
   for index, tab in tabs {
-    point_to(tab, (0, 0))
+    point_on_portrait(tab, Point(0, 0))
     tab.pointer_down()
-    point_to(tab, (10.0 + F64(index), 0))
+    point_on_portrait(tab, Point(10.0 + F64(index), 0))
   }
 
   for tab in tabs { tab.pointer_up() }
@@ -161,10 +159,10 @@ test "a tab with unsaved lines warns before it replaces those that another tab h
   other = open_in_second_tab()
   tab.store_file("portraits/another", "".bytes)
   expect warnings(tab) == [warning]
-  lay(other, 77)
+  lay_line(other, 77)
   clash = "Mabel was also measured in another tab. "
     + "Download those measurements there, before a save here replaces them."
   expect warnings(tab) == [clash, warning] and rows(other) == ["A 10 µm", "B 77 µm"]
-  lay(tab, 40)
+  lay_line(tab, 40)
   expect warnings(tab) == [clash] and rows(other) == rows(tab)
 }

@@ -1,11 +1,10 @@
 // The lines and the key on a downloaded plate, which is 720 pixels wide.
 import random
 import test_tabs { BrowserTab, TestColor, css }
-import ../../helpers {
-  download, drag_between, focus_on, full_sweep, has_line_at, measure_colony, on_screen, open_card,
-  open_fresh_mabel, open_microscope, rows,
-}
+import ../helpers/microscope { focus_on, full_sweep, open_microscope }
+import ../helpers/notebook { download, open_card, open_fresh_mabel }
 import ../helpers/png_reader { read_png }
+import ../helpers/portrait { drag_on_portrait, has_line_at, measure_colony, on_screen, rows }
 import ../../rules/point { Point }
 
 with test_tabs
@@ -77,13 +76,13 @@ test "a short line has gold dots in place of ticks, on the page and in a downloa
   open_card(tab, 1)
   (from, aside) = (Point(20, -60), Point(along.y, along.x))
   to = from + along * microns
-  drag_between(tab, (from.x, from.y), (to.x, to.y))
+  drag_on_portrait(tab, from, to)
   expect rows(tab) == ["A {microns.to_fixed(0)} µm"]
   plate = download_plate(tab)
 
   for step in 0..=4 {
     place = from + (to - from) * (F64(step) / 4.0)
-    expect has_line_at(tab, (place.x, place.y)) and downloaded_at(plate, place) == white
+    expect has_line_at(tab, place) and downloaded_at(plate, place) == white
   }
 
   // A tick would be white at both of these distances from an end.
@@ -99,8 +98,8 @@ test "a short line has gold dots in place of ticks, on the page and in a downloa
 
 // Places are in microns from the middle of Mabel's picture.
 fn shown_at(tab: BrowserTab, place: Point) -> TestColor {
-  (x, y) = on_screen(tab, (place.x, place.y))
-  tab.color_at(css("#lines"), x, y)
+  shown = on_screen(tab, place)
+  tab.color_at(css("#lines"), shown.x, shown.y)
 }
 
 fn downloaded_at(plate: [u32], place: Point) -> u32 {
@@ -134,7 +133,7 @@ test "the key shows all eight of its lines whole, however wide their labels are"
   tab = open_fresh_mabel()
   for index, letter in "A B C D E F G H".words().list() {
     end = Point.toward(0.39 * F64(index)) * 100.0
-    drag_between(tab, (-end.x, -end.y), (end.x, end.y))
+    drag_on_portrait(tab, -end, end)
     tab.type("Label for {letter}", "W".repeat(25))
     expect tab.value("Label for {letter}") == "W".repeat(24)
   }
@@ -202,7 +201,7 @@ test "a label in Hebrew or Arabic, or one that's turned round, leaves its length
   set_time_limit(5m)
   tab = open_fresh_mabel()
   for (reach, y) in [(95.0, 0.0), (20.0, -2.0), (60.0, 50.0), (30.0, 36.0)] {
-    drag_between(tab, (-reach, y), (reach, y))
+    drag_on_portrait(tab, Point(-reach, y), Point(reach, y))
   }
 
   expect garbled_labels(tab, [["", "2 עיניים", "عين", "\u{202E}abc"]]) == []
@@ -221,7 +220,7 @@ test "whatever a label holds, its row has the letter, the label, a comma and the
   tab = open_fresh_mabel()
   for index in 0..8 {
     end = Point.toward(0.39 * F64(index)) * (2.0 + 13.0 * F64(index))
-    drag_between(tab, (-end.x, -end.y), (end.x, end.y))
+    drag_on_portrait(tab, -end, end)
   }
 
   var rng = random.new(1)

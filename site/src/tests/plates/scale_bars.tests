@@ -1,6 +1,7 @@
 // Measures the scale bars of pictures of every width that the notebook has, and the plates' words.
 import test_tabs { BrowserTab, becomes_true, css, wait }
-import ../../helpers { captions, choose, focus_on, newest_photo, open_microscope }
+import ../helpers/microscope { choose, focus_on, open_microscope }
+import ../helpers/notebook { captions, newest_photo }
 import ../helpers/png_reader { read_png }
 import ../../rules/optics { Lens }
 import ../../rules/picture { Picture }

@@ -1,6 +1,8 @@
 // Help says that a sweep goes into the notebook if it's cut short when at least half done.
 import test_tabs { BrowserTab, becomes_true, css, wait }
-import ../../helpers { captions, click_at, focus_on, full_sweep, open_microscope, text_of }
+import ../helpers/microscope { click_in_eyepiece, focus_on, full_sweep, open_microscope, text_of }
+import ../helpers/notebook { captions }
+import ../../rules/point { Point }
 
 with test_tabs
 
@@ -18,7 +20,7 @@ type Interruption = lens | tap | checklist | waking_behind_a_portrait | reload |
 fn interrupt(tab: BrowserTab, interruption: Interruption) {
   match interruption {
     :lens => tab.click("10×")
-    :tap => click_at(tab, 415, 320)  // That's Iris.
+    :tap => click_in_eyepiece(tab, Point(415, 320))  // That's Iris.
     :checklist => tab.click("Frost star")
     :waking_behind_a_portrait => {
       tab.click(css(".entry"))

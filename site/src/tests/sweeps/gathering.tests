@@ -1,5 +1,8 @@
 import test_tabs { BrowserTab, TestColor, css, wait }
-import ../../helpers { drag, eyepiece, focus_on, frame, full_sweep, open_microscope, text_of }
+import ../helpers/microscope {
+  drag_in_eyepiece, eyepiece, focus_on, frame, full_sweep, open_microscope, text_of,
+}
+import ../../rules/point { Point }
 
 with test_tabs
 
@@ -61,7 +64,7 @@ test "nothing is captured above or below a creature, or while part of it is out 
   expect tab.has_text(css(".advice"), "Mabel is deeper")
   focus_on(tab, [130])
   expect tab.has_text(css(".advice"), "Mabel is shallower")
-  drag(tab, (360, 500), (360, 250))
+  drag_in_eyepiece(tab, Point(360, 500), Point(360, 250))
   focus_on(tab, [70])
   expect tab.has_text(css(".advice"), "Mabel isn't wholly in view")
   expect text_of(tab, ".tally") == "No frames yet"
@@ -84,7 +87,7 @@ test "sliding up to a creature and focusing chooses it, unless another is being 
   tab = open_microscope()
   tab.click("10×")
   focus_on(tab, [70])
-  drag(tab, (465, 285), (360, 360))
+  drag_in_eyepiece(tab, Point(465, 285), Point(360, 360))
   focus_on(tab, [81])
   expect text_of(tab, ".easel h2, .tally") == "Mabel | 28% sharp, from 2 frames"
   tab.click("Start over")

@@ -1,11 +1,11 @@
 // Caspar rests from 25.1 to 42.1 seconds, from 22 to 90 microns deep. Marina is passing him from 26
 // to 27.1, Otto from 32.4 to 38, and Ruby from 38.3 to 39.3.
 import test_tabs { BrowserTab, css, wait }
-import ../../helpers {
-  captions, choose, focus_on, frame, newest_photo, open_microscope, text_of,
-  wait_for_a_rest_in_clear_water,
+import ../helpers/microscope {
+  choose, focus_on, frame, open_microscope, text_of, wait_for_a_rest_in_clear_water,
 }
-import ./pixels { stacked, wrong_pixels }
+import ../helpers/notebook { captions, newest_photo }
+import ../helpers/stacking { stacked, wrong_pixels }
 import ../../rules/drop { creature_named }
 import ../../rules/optics { Scope }
 import ../../rules/picture { Picture }

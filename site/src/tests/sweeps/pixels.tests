@@ -1,10 +1,11 @@
 // These follow every pixel from the eyepiece to the portrait, and on into the notebook.
 import test_tabs { BrowserTab, css, wait }
-import ../../helpers { captions, eyepiece, focus_on, newest_photo, open_microscope }
+import ../helpers/microscope { eyepiece, focus_on, open_microscope }
+import ../helpers/notebook { newest_photo }
+import ../helpers/stacking { stacked, wrong_pixels }
 import ../../rules/optics { Lens, Scope }
 import ../../rules/picture { Picture }
 import ../../rules/point { Point }
-import ../../rules/sharpness { sharpness_of }
 import ../../scene/scene { render }
 
 with test_tabs
@@ -20,28 +21,6 @@ fn middle_of(tab: BrowserTab, canvas: Str, canvas_width: Int, width: u16) -> Pic
   }
 
   Picture { width, bytes }
-}
-
-// For each pixel, the first of the frames that score highest there.
-fn sharpest(frames: [Picture]) -> List<Int> {
-  scores = frames.map(sharpness_of)
-  indexes = List.filled_by(frames.size, index => index)
-  List.filled_by(
-    scores[0].size,
-    at => indexes.min_by(index => -scores[index][at]) else panic("there's a frame"),
-  )
-}
-
-pub fn stacked(frames: [Picture]) -> List<u32> {
-  sources = sharpest(frames)
-  expect Set.of(sources).size == frames.size
-  List.filled_by(sources.size, at => frames[sources[at]].bytes.load_le32(4 * at))
-}
-
-pub fn wrong_pixels(picture: Picture, expected: [u32]) -> Int {
-  pixels = picture.pixels()
-  expect pixels.size == expected.size
-  List.filled_by(pixels.size, at => at).count(at => pixels[at] != expected[at])
 }
 
 test "Iris's portrait and her saved picture are the eyepiece's sharpest pixels, every one" {

@@ -2,9 +2,10 @@
 // so it only fails if it's saved along with something that does.
 import random
 import test_tabs { BrowserTab, css, role, wait }
-import ../../helpers {
-  choose, drag_between, focus_on, frame, full_sweep, open_card, open_paused, rows, take_news,
-}
+import ../helpers/microscope { choose, focus_on, frame, full_sweep, open_paused }
+import ../helpers/notebook { open_card, take_news }
+import ../helpers/portrait { drag_on_portrait, lay_line, rows }
+import ../../rules/point { Point }
 
 with test_tabs
 
@@ -63,7 +64,7 @@ test "after Tear out and Undo with storage full, a try that another tab measures
 
   other = open_paused()
   open_oldest(other)
-  drag_between(other, (0, 0), (77, 0))
+  lay_line(other, 77)
   sweep(tab, "20×", full_sweep)
   expect take_news(tab) == ["Mabel is in your notebook, 100% sharp."]
   expect_everywhere([tab, other], 3, ["A 77 µm"])
@@ -81,7 +82,7 @@ test "a portrait that's torn out with storage full comes back just if another ta
 
   other = open_paused()
   open_oldest(other)
-  if is_measured { drag_between(other, (0, 0), (77, 0)) }
+  if is_measured { lay_line(other, 77) }
   expect take_news(tab)
     == [if is_measured { is_back } else { "Mabel's portrait was torn out. Undo" }]
   file_rough(tab, "40×")
@@ -99,11 +100,11 @@ test "an Undo is withdrawn once another tab's own unsaved line has brought the p
   other = open_paused()
   open_oldest(other)
   other.set_storage_full(true)
-  drag_between(other, (0, 0), (10, 0))
+  lay_line(other, 10)
   other.set_storage_full(false)
   tear_out(tab)
   expect count_cards(tab) == 0 and tab.count(role(:button, "Undo")) == 1
-  drag_between(other, (0, 0), (77, 0))
+  lay_line(other, 77)
   expect count_cards(tab) == 1 and tab.count(role(:button, "Undo")) == 0
   expect_everywhere([tab, other], 1, ["A 10 µm", "B 77 µm"])
 }
@@ -114,7 +115,7 @@ test "a torn-out portrait comes back for a new label, but not for a line that's 
   file_rough(tab, "20×")
   other = open_paused()
   open_oldest(other)
-  for microns in [10.0, 20.0] { drag_between(other, (0, 0), (microns, 0)) }
+  for microns in [10.0, 20.0] { lay_line(other, microns) }
   tab.set_storage_full(true)
   file_rough(tab, "40×")
   tear_out(tab)
@@ -151,9 +152,9 @@ fn take_step(here: BrowserTab, there: BrowserTab, step: Step, number: Int) {
   if is_here and not is_torn_out { open_oldest(here) }
   match step {
     :tear_out_or_undo => press_if_there(here, if is_torn_out { "Undo" } else { "Tear out" })
-    :lay_here => if not is_torn_out { drag_between(here, (-50, 0), (F64(number), 0)) }
+    :lay_here => if not is_torn_out { drag_on_portrait(here, Point(-50, 0), Point(F64(number), 0)) }
     :remove_here => press_if_there(here, "Remove {rows(here).last()?.first_bytes(1) else "A"}")
-    :lay_there => drag_between(there, (-50, 0), (F64(number), 0))
+    :lay_there => drag_on_portrait(there, Point(-50, 0), Point(F64(number), 0))
     :label_there => if not rows(there).is_empty() {
       there.type("Label for {rows(there)[0][..1]}", "{number}")
     }

@@ -1,5 +1,8 @@
 import test_tabs { css, wait }
-import ./helpers { captions, eyepiece, focus_on, open_microscope }
+import ./helpers/microscope { eyepiece, focus_on, open_microscope }
+import ./helpers/notebook { captions }
+import ./helpers/microscope { eyepiece, focus_on, open_microscope }
+import ./helpers/notebook { captions }
 
 with test_tabs
 
