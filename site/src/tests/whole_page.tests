@@ -1,8 +1,6 @@
 import test_tabs { css, wait }
 import ./helpers/microscope { eyepiece, focus_on, open_microscope }
 import ./helpers/notebook { captions }
-import ./helpers/microscope { eyepiece, focus_on, open_microscope }
-import ./helpers/notebook { captions }
 
 with test_tabs
 

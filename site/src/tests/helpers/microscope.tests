@@ -15,8 +15,10 @@ pub fn open_microscope() -> BrowserTab {
   tab
 }
 
-pub fn open_paused() -> BrowserTab {
+// `after` lets the drop run for a while first.
+pub fn open_paused(after: Duration = 0s) -> BrowserTab {
   tab = open_microscope()
+  wait(after)
   tab.click("Pause")
   tab
 }
@@ -66,6 +68,18 @@ pub fn choose(tab: BrowserTab, name: Str) {
   panic("the tour never came to {name}")
 }
 
+// Chooses a creature, and waits for the stage to get there.
+pub fn slide_to(tab: BrowserTab, name: Str) {
+  choose(tab, name)
+  wait(2s)
+}
+
+// Waits for the eyepiece to show it, since a sweep under the last lens ends only then.
+pub fn pick_lens(tab: BrowserTab, lens: Str) {
+  tab.click(lens)
+  wait(frame)
+}
+
 pub fn wait_for_a_rest_in_clear_water(tab: BrowserTab) {
   expect becomes_true(20s, () => {
     text_of(tab, ".activity").starts_with("resting ")
@@ -83,3 +97,12 @@ pub fn focus_on(tab: BrowserTab, depths: [Int]) {
 
 // Mabel starts from 32 to 108 microns deep, and the 20× lens is sharp to within 3.
 pub const full_sweep = [35, 42, 49, 56, 63, 70, 77, 84, 91, 98, 105]
+
+// Two frames, which leave her 18% sharp under that lens.
+pub const rough_sweep = [70, 90]
+
+// Begins another portrait if the last has been filed, and focuses on these depths.
+pub fn sweep(tab: BrowserTab, depths: [Int]) {
+  if tab.is_visible("Take another") { tab.click("Take another") }
+  focus_on(tab, depths)
+}

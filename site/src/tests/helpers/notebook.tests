@@ -1,16 +1,31 @@
-// Filing portraits, and reading the notebook's cards and messages. A card's `position` counts from
-// 1, which is the newest.
+// Filing portraits, and using the notebook's cards. A card's `position` counts from 1, which is the
+// newest.
 import codec
 import test_tabs { BrowserTab, TestFile, becomes_true, css, wait }
-import ./microscope { focus_on, open_paused }
+import ./messages { take_news }
+import ./microscope { frame, open_paused, pick_lens, rough_sweep, sweep }
 import ./png_reader { read_png }
+import ./portrait { rows }
 import ../../rules/picture { Picture }
 
-// Files the chosen creature from two frames, so that the notebook has this many, and opens it.
-pub fn file_and_open(tab: BrowserTab, count: Int = 1) {
-  focus_on(tab, [70, 90])
+// Files an unfinished portrait of the chosen creature, and leaves its message showing.
+pub fn keep_sweep(tab: BrowserTab, depths: [Int]) {
+  sweep(tab, depths)
   tab.click("Keep as it is")
-  _ = captions(tab, count)
+}
+
+// Files a rough one, after any change of lens, and dismisses every message.
+pub fn file_rough(tab: BrowserTab, lens: Str? = none) {
+  if lens is some(label) { pick_lens(tab, label) }
+  keep_sweep(tab, rough_sweep)
+  _ = take_news(tab)
+}
+
+// Files one, and opens it as soon as it has a card.
+pub fn file_and_open(tab: BrowserTab, depths: [Int] = rough_sweep) {
+  count = tab.count(css(".entry"))
+  keep_sweep(tab, depths)
+  _ = captions(tab, count + 1)
   open_card(tab, 1)
 }
 
@@ -23,10 +38,42 @@ pub fn open_fresh_mabel() -> BrowserTab {
 
 pub fn open_card(tab: BrowserTab, position: Int) {
   tab.click(css(".entries li:nth-child({position}) .entry"))
+  wait_for_plate(tab)
+}
+
+// The open portrait is drawn a moment after it's opened, or another look is picked.
+pub fn wait_for_plate(tab: BrowserTab) {
   expect becomes_true(10s, () => tab.color_at(css("#plate"), 5, 5).a == 255)
 }
 
-// Waits until the notebook has this many portraits, and returns their captions.
+pub fn tear_out(tab: BrowserTab, position: Int) {
+  open_card(tab, position)
+  tab.click("Tear out")
+}
+
+// Lets any save end, and returns each card's name and summary.
+pub fn cards(tab: BrowserTab) -> List<Text> {
+  wait(1s)
+  tab.texts(css(".entry strong, .entry em + small")).chunks(2).map(card => card.join(" "))
+}
+
+// The tab is left paused.
+pub fn cards_after_reload(tab: BrowserTab) -> List<Text> {
+  tab.reload()
+  wait(2 * frame)
+  tab.click("Pause")
+  cards(tab)
+}
+
+// That portrait is left open.
+pub fn rows_after_reload(tab: BrowserTab, position: Int = 1) -> List<Text> {
+  tab.reload()
+  wait(1s)
+  open_card(tab, position)
+  rows(tab)
+}
+
+// Waits until the notebook has this many portraits, and returns the whole of their captions.
 pub fn captions(tab: BrowserTab, count: Int) -> List<Text> {
   expect becomes_true(10s, () => tab.count(css(".entry")) == count)
   tab.texts(css(".entry"))
@@ -38,14 +85,6 @@ pub fn newest_photo(tab: BrowserTab, count: Int) -> Picture {
   address = tab.attribute(css(".entries li:first-child img"), "src") else ""
   encoded = address.strip_prefix("data:image/png;base64,") else panic("it has a PNG")
   read_png(codec.from_base64(encoded) else panic("that's in base64"))
-}
-
-// Reads the toasts that have come, and dismisses them.
-pub fn take_news(tab: BrowserTab) -> List<Text> {
-  wait(1s)
-  news = tab.texts(css(".toast")).map(text => text.replace(" ×", ""))
-  for _ in news { tab.click(css(".toast:first-child button", text: "×")) }
-  news
 }
 
 // Presses a button, and returns the file that it gives.

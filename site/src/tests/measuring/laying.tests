@@ -1,6 +1,6 @@
 // Laying lines by dragging on a portrait.
-import test_tabs { css, wait }
-import ../helpers/microscope { choose, open_microscope, text_of }
+import test_tabs { css }
+import ../helpers/microscope { open_microscope, open_paused, slide_to, text_of }
 import ../helpers/notebook { file_and_open, open_fresh_mabel }
 import ../helpers/portrait {
   drag_on_portrait, has_line_at, lay_line, point_on_portrait, rows, slide_finger_on_portrait,
@@ -54,11 +54,8 @@ test "a finger lays the same lines on a phone, whatever a second finger or an in
 
 test "a line across Iris is measured by her own picture's width" {
   set_time_limit(120s)
-  tab = open_microscope()
-  wait(4s)
-  tab.click("Pause")
-  choose(tab, "Iris")
-  wait(2s)
+  tab = open_paused(after: 4s)
+  slide_to(tab, "Iris")
   file_and_open(tab)
   drag_on_portrait(tab, Point(-70, 0), Point(70, 0), width: 160.0)
   expect rows(tab) == ["A 140 µm"]

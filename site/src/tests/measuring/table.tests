@@ -1,6 +1,6 @@
 // A notebook of several portraits with measurements, and its table.
 import test_tabs { BrowserTab, css, open_blank_tab, wait }
-import ../helpers/microscope { choose, open_microscope, text_of }
+import ../helpers/microscope { open_microscope, slide_to, text_of }
 import ../helpers/notebook { captions, download, file_and_open, open_card, open_fresh_mabel }
 import ../helpers/portrait { drag_on_portrait, has_line_at, lay_line, measure_colony, rows }
 import ../../rules/point { Point }
@@ -18,9 +18,8 @@ fn file_three() -> (BrowserTab, List<Text>) {
   tab.click("Pause")
   var minutes = List<Text>()
   for index, name in ["Mabel", "Iris", "Mabel"] {
-    choose(tab, name)
-    wait(2s)
-    file_and_open(tab, count: index + 1)
+    slide_to(tab, name)
+    file_and_open(tab)
     expect tab.has_text(css("dialog"), "Mar 1, 2027, 6:0{index}")
     minutes.push("2027-03-01T09:0{index}:")
     tab.click("Close")
@@ -30,7 +29,7 @@ fn file_three() -> (BrowserTab, List<Text>) {
   (tab, minutes)
 }
 
-fn reload(tab: BrowserTab) -> List<Text> {
+fn captions_after_reload(tab: BrowserTab) -> List<Text> {
   wait(1s)
   tab.reload()
   captions(tab, 3)
@@ -45,7 +44,7 @@ test "lines stay with their own portrait through a reload, Tear out and Undo, an
   facts = text_of(tab, ".notes > .facts")
   measure_colony(tab)
   after = before[..2] + ["{before[2]} 2 measurements"]
-  expect reload(tab) == after and not tab.is_disabled("Download measurements")
+  expect captions_after_reload(tab) == after and not tab.is_disabled("Download measurements")
 
   open_card(tab, 3)
   expect has_line_at(tab, Point(-95, 0))
@@ -55,7 +54,7 @@ test "lines stay with their own portrait through a reload, Tear out and Undo, an
   tab.click("Tear out")
   expect tab.is_disabled("Download measurements")
   tab.click("Undo")
-  expect reload(tab) == after
+  expect captions_after_reload(tab) == after
   open_card(tab, 3)
   expect rows(tab) == ["A 190 µm", "B 50 µm"] and tab.value("Label for A") == "whole colony"
   tab.click("Close")

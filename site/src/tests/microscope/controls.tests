@@ -1,7 +1,7 @@
 import test_tabs { css, wait }
 import ../helpers/microscope {
-  choose, drag_in_eyepiece, eyepiece, eyepiece_zoom, frame, is_green_in_eyepiece, open_microscope,
-  text_of,
+  choose, drag_in_eyepiece, eyepiece, eyepiece_zoom, is_green_in_eyepiece, open_microscope,
+  open_paused, pick_lens, text_of,
 }
 import ../../rules/point { Point }
 
@@ -13,8 +13,7 @@ test "each lens draws Mabel and the scale bar to the same scale" {
   for (lens, bar, pixels_per_micron) in [
     ("40×", 50, 2.5), ("20×", 100, 1.25), ("10×", 200, 0.625), ("5×", 500, 0.3125),
   ] {
-    tab.click(lens)
-    wait(frame)
+    pick_lens(tab, lens)
     expect text_of(tab, ".scale text") == "{bar} µm"
     drawn = tab.bounding_box(css(".scale rect")).width / eyepiece_zoom(tab)
     expect drawn.is_near(F64(bar) * pixels_per_micron, 0.1)
@@ -81,8 +80,7 @@ test "a pinch changes the lens, and an interrupted one leaves no finger behind" 
 
 test "the map's field of view ends at the drop's rim, and isn't cut flat by the map's edge" {
   set_time_limit(120s)
-  tab = open_microscope()
-  tab.click("Pause")
+  tab = open_paused()
   choose(tab, "Hugo")
   tab.click("10×")
   wait(2s)

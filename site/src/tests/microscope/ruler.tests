@@ -1,6 +1,6 @@
-import test_tabs { BrowserTab, css, wait }
+import test_tabs { BrowserTab, css }
 import ../helpers/microscope {
-  drag_in_eyepiece, eyepiece, eyepiece_zoom, frame, open_microscope, point_in_eyepiece, text_of,
+  drag_in_eyepiece, eyepiece, eyepiece_zoom, open_microscope, pick_lens, point_in_eyepiece, text_of,
 }
 import ../../rules/point { Point }
 
@@ -24,8 +24,7 @@ test "a ruler that's been let go stays on the slide until it's put away" {
   tab.click("Ruler")
   drag_in_eyepiece(tab, Point(300, 360), Point(425, 360))
   point_in_eyepiece(tab, Point(500, 500))
-  tab.click("40×")
-  wait(frame)
+  pick_lens(tab, "40×")
   expect text_of(tab, ".ruler text") == "100 µm"
   ends = tab.bounding_boxes(css(".ruler circle"))
   expect ((ends[1].x - ends[0].x) / eyepiece_zoom(tab)).is_near(250, 0.5)

@@ -1,8 +1,8 @@
 // The arrows that scroll the page must not turn a focus that can't be seen.
 import random
 import test_tabs { BrowserTab, css, wait }
-import ../helpers/microscope { eyepiece, focus_on, frame, open_microscope, open_paused, text_of }
-import ../helpers/notebook { captions, take_news }
+import ../helpers/microscope { eyepiece, frame, open_microscope, open_paused, sweep, text_of }
+import ../helpers/notebook { captions, file_rough }
 
 with test_tabs
 
@@ -17,14 +17,8 @@ fn eyepiece_middle(tab: BrowserTab) -> F64 {
 // Files five rough Mabels, focuses just below her, and goes to the notebook's end.
 fn at_end_of_notebook() -> BrowserTab {
   tab = open_paused()
-  for _ in 0..5 {
-    focus_on(tab, [70, 90])
-    tab.click("Keep as it is")
-    _ = take_news(tab)
-    tab.click("Take another")
-  }
-
-  focus_on(tab, [120])
+  for _ in 0..5 { file_rough(tab) }
+  sweep(tab, [120])
   tab.click(css(".totals"))
   tab.press("end")
   wait(1s)

@@ -1,6 +1,6 @@
 import test_tabs { css, wait }
-import ../helpers/microscope { focus_on, frame, full_sweep, open_microscope, text_of }
-import ../helpers/notebook { captions }
+import ../helpers/microscope { focus_on, frame, full_sweep, open_microscope, pick_lens, text_of }
+import ../helpers/notebook { captions, keep_sweep, tear_out }
 
 with test_tabs
 
@@ -23,8 +23,7 @@ test "every lens gives the same length and the same scale bar, and the newest co
   tab = open_microscope()
   for index, lens in ["5×", "10×", "20×", "40×"] {
     tab.click(lens)
-    focus_on(tab, [70 + index])
-    tab.click("Keep as it is")
+    keep_sweep(tab, [70 + index])
     expect captions(tab, index + 1)[0]
       .starts_with("20 µm Mabel Lantern globe, 190 µm {lens} · 1 frame ·")
   }
@@ -42,8 +41,7 @@ test "a sweep that's cut short is kept only if it's half done" {
   set_time_limit(120s)
   tab = open_microscope()
   focus_on(tab, full_sweep[..5])
-  tab.click("10×")
-  wait(frame)
+  pick_lens(tab, "10×")
   expect text_of(tab, ".tally") == "No frames yet"
   focus_on(tab, [37, 48, 59, 65])
   tab.click("Next creature")
@@ -88,8 +86,7 @@ test "a portrait that's been torn out isn't said to be in the notebook" {
   set_time_limit(120s)
   tab = open_microscope()
   focus_on(tab, full_sweep)
-  tab.click(css(".entry"))
-  tab.click("Tear out")
+  tear_out(tab, 1)
   expect text_of(tab, ".totals") == "0 portraits, 0 of 9 species"
   expect not tab.has_text(css(".easel"), "notebook")
 }
@@ -112,8 +109,7 @@ test "the advice for a filed portrait holds however it then leaves the notebook,
   wait(1s)
   if fate.starts_with("torn") {
     tearer = if fate == "torn out here" { tab } else { open_microscope() }
-    tearer.click(css(".entry"))
-    tearer.click("Tear out")
+    tear_out(tearer, 1)
     wait(1s)
   }
 
@@ -141,8 +137,7 @@ test "every saved portrait is either shown or owned up to, and a bad one is left
   expect text_of(tab, ".notebook .alert")
     == "{["1 saved portrait", "2 saved portraits"][bad_count - 1]} couldn't be read."
 
-  focus_on(tab, [70])
-  tab.click("Keep as it is")
+  keep_sweep(tab, [70])
   _ = captions(tab, good_count + 1)
   expect tab.stored_file("portraits/bad-0")?.text() == bad
 }

@@ -1,21 +1,10 @@
 import test_tabs { BrowserTab, TestColor, becomes_true, css, wait }
 import ../helpers/microscope { eyepiece, focus_on, open_microscope, text_of }
-import ../helpers/notebook { captions }
+import ../helpers/notebook { captions, file_and_open, wait_for_plate }
 
 with test_tabs
 
 const plate = css("#plate")
-
-fn open_portrait(depths: [Int], lens: Str = "20×") -> BrowserTab {
-  tab = open_microscope()
-  tab.click(lens)
-  focus_on(tab, depths)
-  tab.click("Keep as it is")
-  _ = captions(tab, 1)
-  tab.click(css(".entry"))
-  expect becomes_true(10s, () => on_plate(tab, 5, 5).a == 255)
-  tab
-}
 
 fn on_plate(tab: BrowserTab, x: F64, y: F64) -> TestColor {
   zoom = tab.bounding_box(plate).width / 720.0
@@ -24,7 +13,9 @@ fn on_plate(tab: BrowserTab, x: F64, y: F64) -> TestColor {
 
 test "on a plate, Mabel is nine and a half scale bars wide under any lens" {
   set_time_limit(120s)
-  tab = open_portrait([70], lens: each("10×", "40×"))
+  tab = open_microscope()
+  tab.click(each("10×", "40×"))
+  file_and_open(tab, depths: [70])
 
   // The picture has 640 pixels for 224 microns, so 20 microns are 57 pixels, and 190 are 543.
   for side in [-1.0, 1.0] {
@@ -38,7 +29,8 @@ test "on a plate, Mabel is nine and a half scale bars wide under any lens" {
 
 test "Download saves the plate as a PNG" {
   set_time_limit(120s)
-  tab = open_portrait([70])
+  tab = open_microscope()
+  file_and_open(tab, depths: [70])
   tab.click("Download")
   expect becomes_true(10s, () => tab.downloads().size == 1)
   file = tab.downloads()[0]
@@ -48,7 +40,8 @@ test "Download saves the plate as a PNG" {
 
 test "a portrait that's torn out can be put back" {
   set_time_limit(120s)
-  tab = open_portrait([70])
+  tab = open_microscope()
+  file_and_open(tab, depths: [70])
   before = captions(tab, 1)
   tab.click("Tear out")
   expect text_of(tab, ".totals") == "0 portraits, 0 of 9 species"
@@ -58,7 +51,8 @@ test "a portrait that's torn out can be put back" {
 
 test "a portrait leads back to the creature that sat for it" {
   set_time_limit(120s)
-  tab = open_portrait([70])
+  tab = open_microscope()
+  file_and_open(tab, depths: [70])
   tab.click("Close")
   tab.click("Next creature")
   tab.click(css(".entry"))
@@ -71,17 +65,19 @@ test "a portrait leads back to the creature that sat for it" {
 test "Depth colors a portrait by the focus that it was captured at" {
   set_time_limit(120s)
   depth = each(33, 107)
-  tab = open_portrait([depth])
+  tab = open_microscope()
+  file_and_open(tab, depths: [depth])
   tab.click("Depth")
   expect text_of(tab, ".legend span") == "32 µm | 108 µm"
-  expect becomes_true(10s, () => on_plate(tab, 5, 5).a == 255)
+  wait_for_plate(tab)
   color = on_plate(tab, 360, 360)
   expect if depth == 33 { color.r > 3 * color.b } else { color.b > 3 * color.r }
 }
 
 test "3D rocks a portrait, and the eyepiece goes on once it's closed" {
   set_time_limit(120s)
-  tab = open_portrait([33])
+  tab = open_microscope()
+  file_and_open(tab, depths: [33])
   tab.click("3D")
 
   // This point is just outside Mabel when she's seen from straight above.

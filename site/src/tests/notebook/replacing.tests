@@ -1,10 +1,14 @@
 // A finished portrait replaces the unfinished ones of its creature and lens.
 import sim { always }
 import test_tabs { BrowserTab, css, wait }
+import ../helpers/messages { finished_news, portrait_warning, take_news }
 import ../helpers/microscope {
-  choose, focus_on, frame, full_sweep, open_microscope, open_paused, text_of,
+  focus_on, full_sweep, open_microscope, open_paused, pick_lens, rough_sweep, slide_to, sweep,
+  text_of,
 }
-import ../helpers/notebook { open_card, take_news }
+import ../helpers/notebook {
+  cards, cards_after_reload, file_rough, keep_sweep, open_card, tear_out,
+}
 import ../helpers/portrait { drag_on_portrait, lay_line, rows }
 import ../../rules/point { Point }
 
@@ -14,50 +18,12 @@ const finished = "Mabel 20× · 11 frames · 100% sharp"
 const rough = "Mabel 20× · 2 frames · 18% sharp"
 const rough_hugo = "Hugo 20× · 2 frames · 18% sharp"
 
-const plain_news = "Mabel is in your notebook, 100% sharp."
 const replaces_one = "Mabel is in your notebook, 100% sharp. It replaces 1 unfinished portrait."
 const replaces_two = "Mabel is in your notebook, 100% sharp. It replaces 2 unfinished portraits."
-const warning = "Mabel's portrait couldn't be saved. Download it before you leave."
-
-fn sweep(tab: BrowserTab, depths: [Int]) {
-  if tab.is_visible("Take another") { tab.click("Take another") }
-  focus_on(tab, depths)
-}
 
 fn finish(tab: BrowserTab) -> List<Text> {
   sweep(tab, full_sweep)
   take_news(tab)
-}
-
-fn file_rough(tab: BrowserTab, name: Str = "Mabel") {
-  slide_to(tab, name)
-  sweep(tab, [70, 90])
-  tab.click("Keep as it is")
-  _ = take_news(tab)
-}
-
-fn slide_to(tab: BrowserTab, name: Str) {
-  if text_of(tab, ".easel h2") == name { return }
-  choose(tab, name)
-  wait(2s)
-}
-
-fn tear_out(tab: BrowserTab, place: Int) {
-  tab.click(css(".entries li:nth-child({place}) .entry"))
-  tab.click("Tear out")
-}
-
-// Each card's name and summary, in order.
-fn cards(tab: BrowserTab) -> List<Text> {
-  wait(1s)
-  tab.texts(css(".entry strong, .entry em + small")).chunks(2).map(card => card.join(" "))
-}
-
-fn cards_after_reload(tab: BrowserTab) -> List<Text> {
-  tab.reload()
-  wait(500ms)
-  tab.click("Pause")
-  cards(tab)
 }
 
 test "a finished portrait replaces a kept try and one that was cut short, for good" {
@@ -65,8 +31,7 @@ test "a finished portrait replaces a kept try and one that was cut short, for go
   tab = open_paused()
   file_rough(tab)
   sweep(tab, full_sweep[..6])
-  tab.click("10×")
-  wait(frame)
+  pick_lens(tab, "10×")
   tab.click("20×")
   expect take_news(tab) == ["Mabel is in your notebook, 54% sharp."]
   expect cards(tab) == ["Mabel 20× · 6 frames · 54% sharp", rough]
@@ -82,10 +47,13 @@ test "a finished portrait replaces a kept try and one that was cut short, for go
 test "it replaces a try from an earlier visit, but not another creature's or another lens's" {
   set_time_limit(120s)
   tab = open_paused()
-  tab.click("10×")
-  file_rough(tab)
+  file_rough(tab, lens: "10×")
   tab.click("20×")
-  for name in ["Hugo", "Mabel"] { file_rough(tab, name: name) }
+  for name in ["Hugo", "Mabel"] {
+    slide_to(tab, name)
+    file_rough(tab)
+  }
+
   others: List<Text> = [rough_hugo, "Mabel 10× · 2 frames · 28% sharp"]
   expect cards_after_reload(tab) == [rough] + others
   expect finish(tab) == [replaces_one] and cards(tab) == [finished] + others
@@ -94,7 +62,7 @@ test "it replaces a try from an earlier visit, but not another creature's or ano
 test "finished portraits stay, and neither a reload nor undoing their Tear out replaces a try" {
   set_time_limit(120s)
   tab = open_paused()
-  for _ in 0..2 { expect finish(tab) == [plain_news] }
+  for _ in 0..2 { expect finish(tab) == [finished_news] }
   file_rough(tab)
   expect cards_after_reload(tab) == [rough, finished, finished]
   tear_out(tab, 2)
@@ -107,8 +75,7 @@ test "a portrait that's 98% sharp replaces nothing, and is replaced" {
   set_time_limit(120s)
   tab = open_paused()
   file_rough(tab)
-  sweep(tab, full_sweep[..10] + [104])
-  tab.click("Keep as it is")
+  keep_sweep(tab, full_sweep[..10] + [104])
   expect take_news(tab) == ["Mabel is in your notebook, 98% sharp."]
   expect cards(tab) == ["Mabel 20× · 11 frames · 98% sharp", rough]
   expect finish(tab) == [replaces_two] and cards(tab) == [finished]
@@ -123,13 +90,14 @@ test "a finished portrait that can't be saved replaces nothing, even when a late
   always(
     () => tab.has_text(css(".entries"), "18% sharp") and not tab.has_text(css("body"), "replace"),
     () => {
-      expect finish(tab) == [warning] and cards(tab) == [finished, rough]
+      expect finish(tab) == [portrait_warning] and cards(tab) == [finished, rough]
     },
   )
 
   if makes_room {
     tab.set_storage_full(false)
-    file_rough(tab, name: "Hugo")
+    slide_to(tab, "Hugo")
+    file_rough(tab)
     expect cards(tab) == [rough_hugo, finished, rough]
   }
 
@@ -144,7 +112,7 @@ test "a try that's torn out isn't counted, and Undo brings it back" {
   tear_out(tab, 1)
   focus_on(tab, [105])
   expect cards(tab) == [finished]
-  expect text_of(tab, ".toast[data-kind=success]") == "{plain_news} ×"
+  expect text_of(tab, ".toast[data-kind=success]") == "{finished_news} ×"
   tab.click("Undo")
   expect cards(tab) == [finished, rough] and cards_after_reload(tab) == [finished, rough]
 }
@@ -153,9 +121,8 @@ test "a try that couldn't be saved is replaced too, and its warning goes" {
   set_time_limit(120s)
   tab = open_paused()
   tab.set_storage_full(true)
-  sweep(tab, [70, 90])
-  tab.click("Keep as it is")
-  expect cards(tab) == [rough] and tab.is_visible(warning)
+  keep_sweep(tab, rough_sweep)
+  expect cards(tab) == [rough] and tab.is_visible(portrait_warning)
   tab.set_storage_full(false)
   expect finish(tab) == [replaces_one] and cards_after_reload(tab) == [finished]
 }
@@ -194,7 +161,7 @@ test "a measurement that's laid in another tab during the sweep isn't lost, save
 
   // This tab can't know of a line that's only in the other, which keeps its own copy of the try.
   focus_on(tab, [105])
-  expect take_news(tab) == [if is_saved { plain_news } else { replaces_one }]
+  expect take_news(tab) == [if is_saved { finished_news } else { replaces_one }]
   expect cards(other) == [finished, rough]
   expect other.has_text(css("body"), "measurements couldn't be saved") == not is_saved
   open_card(other, 2)

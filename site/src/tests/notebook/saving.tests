@@ -1,12 +1,11 @@
 // What the page says of a portrait has to agree with what's in the browser's storage.
 import sim { always }
 import test_tabs { BrowserTab, becomes_true, css, wait }
-import ../helpers/microscope { focus_on, full_sweep, open_microscope }
-import ../helpers/notebook { captions, take_news }
+import ../helpers/messages { finished_news, portrait_warning, take_news }
+import ../helpers/microscope { focus_on, full_sweep, open_microscope, open_paused }
+import ../helpers/notebook { captions, keep_sweep, tear_out }
 
 with test_tabs
-
-const warning = "Mabel's portrait couldn't be saved. Download it before you leave."
 
 test "with storage full, Mabel isn't said to be in the notebook, and can still be downloaded" {
   set_time_limit(120s)
@@ -17,7 +16,7 @@ test "with storage full, Mabel isn't said to be in the notebook, and can still b
     () => {
       focus_on(tab, full_sweep)
       wait(1s)
-      expect tab.is_visible(warning)
+      expect tab.is_visible(portrait_warning)
       tab.click(css(".entry"))
       tab.click("Download")
       expect becomes_true(10s, () => tab.downloads().size == 1)
@@ -32,19 +31,18 @@ test "with room in storage, Mabel is said to be in the notebook" {
   tab = open_microscope()
   focus_on(tab, full_sweep)
   wait(1s)
-  expect tab.texts(css(".toast")) == ["Mabel is in your notebook, 100% sharp. ×"]
+  expect tab.texts(css(".toast")) == ["{finished_news} ×"]
 }
 
 test "the warning stays, and the notice about storage doesn't cover it in a window of any size" {
   set_time_limit(120s)
-  tab = open_microscope()
-  tab.click("Pause")
+  tab = open_paused()
   tab.set_storage_full(true)
-  file(tab, :kept)
+  keep_sweep(tab, [70])
   wait(15s)
   for (width, height) in [(340, 640), (390, 800), (844, 390), (1280, 800)] {
     tab.resize(width, height)
-    toast = tab.bounding_box(css(".toast", showing: warning))
+    toast = tab.bounding_box(css(".toast", showing: portrait_warning))
     notice = tab.bounding_box(css("#notices", showing: "Your changes couldn't be saved"))
     expect not toast.overlaps(notice) and toast.x >= 0.0 and toast.y >= 0.0
   }
@@ -59,10 +57,7 @@ table Filing | percent: Int {
 
 fn file(tab: BrowserTab, filing: Filing) {
   match filing {
-    :kept => {
-      focus_on(tab, [70])
-      tab.click("Keep as it is")
-    }
+    :kept => keep_sweep(tab, [70])
     :complete => focus_on(tab, [41, 60, 79, 98, 99])
     :cut_short => {
       focus_on(tab, [41, 60, 61])
@@ -89,7 +84,7 @@ test "as storage fills and empties, a portrait is said to be kept just when anot
       count += 1
     }
 
-    expect take_news(tab) == [if has_room { success } else { warning }]
+    expect take_news(tab) == [if has_room { success } else { portrait_warning }]
     expect witness.has_text(css(".entries"), " {filing.percent}% sharp") == has_room
 
     // Saved or not, it's there for this visit.
@@ -101,13 +96,12 @@ test "a portrait that's put back by Undo is warned of too, if it couldn't be sav
   set_time_limit(120s)
   has_room = each(true, false)
   tab = open_microscope()
-  file(tab, :kept)
+  keep_sweep(tab, [70])
   _ = take_news(tab)
-  tab.click(css(".entry"))
-  tab.click("Tear out")
+  tear_out(tab, 1)
   wait(1s)
   tab.set_storage_full(not has_room)
   tab.click("Undo")
-  expect take_news(tab) == if has_room { [] } else { [warning] }
+  expect take_news(tab) == if has_room { [] } else { [portrait_warning] }
   _ = captions(tab, 1)
 }

@@ -1,28 +1,15 @@
 // No measurement is lost without a warning.
 import sim { always }
 import test_tabs { BrowserTab, css, wait }
-import ../helpers/microscope { open_microscope }
-import ../helpers/notebook { captions, download, file_and_open, open_card, open_fresh_mabel }
+import ../helpers/messages { measurements_warning, portrait_warning, warnings }
+import ../helpers/microscope { open_paused }
+import ../helpers/notebook {
+  captions, download, file_and_open, open_card, open_fresh_mabel, rows_after_reload,
+}
 import ../helpers/portrait { lay_line, point_on_portrait, rows }
 import ../../rules/point { Point }
 
 with test_tabs
-
-const warning = "Mabel's measurements couldn't be saved. Download them before you leave."
-const portrait_warning = "Mabel's portrait couldn't be saved. Download it before you leave."
-
-// The newest is first.
-fn warnings(tab: BrowserTab) -> List<Text> {
-  wait(1s)
-  tab.texts(css(".toast[data-kind=error]")).map(text => text.replace(" ×", ""))
-}
-
-fn rows_after_reload(tab: BrowserTab, place: Int = 1) -> List<Text> {
-  tab.reload()
-  wait(1s)
-  open_card(tab, place)
-  rows(tab)
-}
 
 // Mabel is saved with A, and then B and C can't be.
 fn overfill() -> BrowserTab {
@@ -31,7 +18,7 @@ fn overfill() -> BrowserTab {
   expect warnings(tab) == []
   tab.set_storage_full(true)
   for microns in [20.0, 30.0] { lay_line(tab, microns) }
-  expect warnings(tab) == [warning] and rows(tab) == ["A 10 µm", "B 20 µm", "C 30 µm"]
+  expect warnings(tab) == [measurements_warning] and rows(tab) == ["A 10 µm", "B 20 µm", "C 30 µm"]
   tab
 }
 
@@ -39,7 +26,7 @@ test "with storage full, lines stay for this visit with one warning, and what wa
   set_time_limit(120s)
   tab = overfill()
   wait(15s)
-  expect warnings(tab) == [warning]
+  expect warnings(tab) == [measurements_warning]
 
   // Even on a phone the warning doesn't cover Download, whose key has three rows and a margin.
   tab.resize(390, 740)
@@ -53,7 +40,7 @@ test "once there's room, the next line saves them all, and the warning goes" {
   set_time_limit(120s)
   tab = overfill()
   tab.set_storage_full(false)
-  expect warnings(tab) == [warning]
+  expect warnings(tab) == [measurements_warning]
   lay_line(tab, 40)
   expect warnings(tab) == []
   expect rows_after_reload(tab) == ["A 10 µm", "B 20 µm", "C 30 µm", "D 40 µm"]
@@ -74,7 +61,7 @@ test "every kind of change is warned of, even after a warning has been dismissed
       else => tab.click("Remove A")
     }
 
-    expect warnings(tab) == [warning]
+    expect warnings(tab) == [measurements_warning]
   }
 }
 
@@ -82,19 +69,18 @@ test "each portrait has its own warnings, which all go when a later save has kep
   set_time_limit(120s)
   tab = overfill()
   tab.click("Close")
-  tab.click("Take another")
-  file_and_open(tab, count: 2)
-  expect warnings(tab) == [portrait_warning, warning]
+  file_and_open(tab)
+  expect warnings(tab) == [portrait_warning, measurements_warning]
   lay_line(tab, 50)
-  expect warnings(tab) == [warning, portrait_warning, warning]
+  expect warnings(tab) == [measurements_warning, portrait_warning, measurements_warning]
 
   // Neither of those portraits is the one that's saved now.
   tab.click("Close")
   tab.set_storage_full(false)
   tab.press_in("Take another", "enter")
-  file_and_open(tab, count: 3)
+  file_and_open(tab)
   expect warnings(tab) == []
-  expect rows_after_reload(tab, place: 2) == ["A 50 µm"]
+  expect rows_after_reload(tab, position: 2) == ["A 50 µm"]
   expect captions(tab, 3)[2].ends_with("3 measurements")
 }
 
@@ -104,7 +90,7 @@ test "the warning goes with a portrait that's torn out, and is back if Undo can'
   tab.click("Tear out")
   expect warnings(tab) == []
   tab.click("Undo")
-  expect warnings(tab).count(text => text == warning) == 1
+  expect warnings(tab).count(text => text == measurements_warning) == 1
   expect captions(tab, 1)[0].ends_with("3 measurements")
 }
 
@@ -125,8 +111,7 @@ test "quick changes that are saved bring no warning, even just after a failure" 
 }
 
 fn open_in_second_tab() -> BrowserTab {
-  tab = open_microscope()
-  tab.click("Pause")
+  tab = open_paused()
   _ = captions(tab, 1)
   open_card(tab, 1)
   tab
@@ -158,11 +143,11 @@ test "a tab with unsaved lines warns before it replaces those that another tab h
   tab.set_storage_full(false)
   other = open_in_second_tab()
   tab.store_file("portraits/another", "".bytes)
-  expect warnings(tab) == [warning]
+  expect warnings(tab) == [measurements_warning]
   lay_line(other, 77)
   clash = "Mabel was also measured in another tab. "
     + "Download those measurements there, before a save here replaces them."
-  expect warnings(tab) == [clash, warning] and rows(other) == ["A 10 µm", "B 77 µm"]
+  expect warnings(tab) == [clash, measurements_warning] and rows(other) == ["A 10 µm", "B 77 µm"]
   lay_line(tab, 40)
   expect warnings(tab) == [clash] and rows(other) == rows(tab)
 }

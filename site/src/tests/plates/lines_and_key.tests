@@ -1,7 +1,7 @@
 // The lines and the key on a downloaded plate, which is 720 pixels wide.
 import random
 import test_tabs { BrowserTab, TestColor, css }
-import ../helpers/microscope { focus_on, full_sweep, open_microscope }
+import ../helpers/microscope { focus_on, full_sweep, open_paused }
 import ../helpers/notebook { download, open_card, open_fresh_mabel }
 import ../helpers/png_reader { read_png }
 import ../helpers/portrait { drag_on_portrait, has_line_at, measure_colony, on_screen, rows }
@@ -70,8 +70,7 @@ test "a short line has gold dots in place of ticks, on the page and in a downloa
 
   // With ticks, the level one would be an H, and the upright one an I.
   (along, microns) = each((Point(1, 0), 4.0), (Point(0, 1), 7.0))
-  tab = open_microscope()
-  tab.click("Pause")
+  tab = open_paused()
   focus_on(tab, full_sweep)
   open_card(tab, 1)
   (from, aside) = (Point(20, -60), Point(along.y, along.x))

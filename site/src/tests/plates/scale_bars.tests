@@ -1,7 +1,7 @@
 // Measures the scale bars of pictures of every width that the notebook has, and the plates' words.
 import test_tabs { BrowserTab, becomes_true, css, wait }
-import ../helpers/microscope { choose, focus_on, open_microscope }
-import ../helpers/notebook { captions, newest_photo }
+import ../helpers/microscope { open_paused, slide_to }
+import ../helpers/notebook { captions, file_rough, newest_photo, wait_for_plate }
 import ../helpers/png_reader { read_png }
 import ../../rules/optics { Lens }
 import ../../rules/picture { Picture }
@@ -19,25 +19,15 @@ table Sitter | called: Str | width: Int | bar: Int | lens: Lens {
   caspar     | "Caspar"    | 256        | 50       | :high
 }
 
-fn open_paused() -> BrowserTab {
-  tab = open_microscope()
-  wait(4s)
-  tab.click("Pause")
-  tab
-}
-
-fn file_portrait(tab: BrowserTab, sitter: Sitter, lens: Lens? = none) {
-  choose(tab, sitter.called)
-  tab.click("{(lens else sitter.lens).power}×")
-  wait(2s)
-  focus_on(tab, [70, 90])
-  tab.click("Keep as it is")
+fn turn_to(tab: BrowserTab, sitter: Sitter) {
+  tab.click("{sitter.lens.power}×")
+  slide_to(tab, sitter.called)
 }
 
 fn open_newest(tab: BrowserTab, look: Str) {
   tab.click(css(".entries li:first-child .entry"))
   tab.click(look)
-  expect becomes_true(10s, () => tab.color_at(css("#plate"), 5, 5).a == 255)
+  wait_for_plate(tab)
 }
 
 // Downloads the newest portrait's plate, which is 720 pixels wide.
@@ -74,8 +64,9 @@ fn is_enlargement(plate: [u32], photo: Picture) -> Bool {
 
 test "a card's scale bar is as long as it says, by its own picture's pixels" {
   set_time_limit(5m)
-  (tab, sitter) = (open_paused(), each(Sitter.all))
-  file_portrait(tab, sitter)
+  (tab, sitter) = (open_paused(after: 4s), each(Sitter.all))
+  turn_to(tab, sitter)
+  file_rough(tab)
   expect captions(tab, 1)[0].starts_with("{sitter.bar} µm {sitter.called} ")
   expect 16 * Int(newest_photo(tab, 1).width) == sitter.width * sitter.lens.power
   for window in [1280, 340] {
@@ -87,10 +78,11 @@ test "a card's scale bar is as long as it says, by its own picture's pixels" {
 
 test "a downloaded plate has its picture and its scale bar at the same scale" {
   set_time_limit(5m)
-  tab = open_paused()
+  tab = open_paused(after: 4s)
   var labels = List<(Int, List<u32>)>()
   for index, sitter in Sitter.all {
-    file_portrait(tab, sitter)
+    turn_to(tab, sitter)
+    file_rough(tab)
     photo = newest_photo(tab, index + 1)
     plate = download_plate(tab)
     expect bar_on(plate).is_near(640.0 * F64(sitter.bar) / F64(sitter.width), 0.1)
@@ -125,8 +117,9 @@ test "a plate has ink for its name, for its species and length, and for its bar'
   set_time_limit(5m)
   (sitter, kind) =
     each((Sitter.mabel, "Laterna filiarum, 190 µm"), (Sitter.ulysses, "Remigula succina, 225 µm"))
-  tab = open_paused()
-  file_portrait(tab, sitter, lens: Lens.medium)
+  tab = open_paused(after: 4s)
+  slide_to(tab, sitter.called)
+  file_rough(tab)
   for look in ["Portrait", "Depth"] {
     plate = download_plate(tab, look: look)
     expect has_words(plate, sitter.called, 360, 748, 44)
@@ -137,8 +130,9 @@ test "a plate has ink for its name, for its species and length, and for its bar'
 
 test "Caspar's picture at 40× just fills a plate, which has its pixels unchanged after a reload" {
   set_time_limit(5m)
-  tab = open_paused()
-  file_portrait(tab, :caspar)
+  tab = open_paused(after: 4s)
+  turn_to(tab, :caspar)
+  file_rough(tab)
   photo = newest_photo(tab, 1).pixels()
   wait(1s)
   tab.reload()
@@ -155,8 +149,9 @@ test "Caspar's picture at 40× just fills a plate, which has its pixels unchange
 // A download is drawn afresh, so the tests above don't speak for the page without this one.
 test "the plate that's on show is the one that's downloaded, and 3D keeps its name and species" {
   set_time_limit(5m)
-  tab = open_paused()
-  file_portrait(tab, :mabel)
+  tab = open_paused(after: 4s)
+  turn_to(tab, :mabel)
+  file_rough(tab)
   for look in ["Portrait", "Depth", "3D"] {
     plate = download_plate(tab, look: look)
     open_newest(tab, look)
@@ -177,7 +172,7 @@ test "the plate that's on show is the one that's downloaded, and 3D keeps its na
 
 // Whether the plate that's on show has ink across the middle of the bar, and of its label.
 fn shows_bar_and_label(tab: BrowserTab) -> List<Bool> {
-  expect becomes_true(10s, () => tab.color_at(css("#plate"), 5, 5).a == 255)
+  wait_for_plate(tab)
   scale = tab.bounding_box(css("#plate")).width / 720.0
   [662.5, 686.5].map(y => {
     List
@@ -188,8 +183,9 @@ fn shows_bar_and_label(tab: BrowserTab) -> List<Bool> {
 
 test "3D has no scale bar, says that it isn't to scale, and downloads as Portrait does" {
   set_time_limit(5m)
-  tab = open_paused()
-  file_portrait(tab, :iris)
+  tab = open_paused(after: 4s)
+  turn_to(tab, :iris)
+  file_rough(tab)
   _ = captions(tab, 1)
   tab.click(css(".entry"))
   tab.click("3D")

@@ -1,7 +1,7 @@
 // Help says that a sweep goes into the notebook if it's cut short when at least half done.
 import test_tabs { BrowserTab, becomes_true, css, wait }
 import ../helpers/microscope { click_in_eyepiece, focus_on, full_sweep, open_microscope, text_of }
-import ../helpers/notebook { captions }
+import ../helpers/notebook { captions, keep_sweep }
 import ../../rules/point { Point }
 
 with test_tabs
@@ -35,8 +35,7 @@ test "whatever cuts a half-done sweep short, it's filed or you're asked, and les
   set_time_limit(10m)
   (interruption, is_half_done) = (each(Interruption.all), each(true, false))
   tab = open_microscope()
-  focus_on(tab, [70])
-  tab.click("Keep as it is")
+  keep_sweep(tab, [70])
 
   // These have seen 39 or 38 of Mabel's 77 microns.
   tab.click("5×")

@@ -1,6 +1,6 @@
 import test_tabs { BrowserTab, TestColor, css, wait }
 import ../helpers/microscope {
-  drag_in_eyepiece, eyepiece, focus_on, frame, full_sweep, open_microscope, text_of,
+  drag_in_eyepiece, eyepiece, focus_on, frame, full_sweep, open_microscope, open_paused, text_of,
 }
 import ../../rules/point { Point }
 
@@ -18,8 +18,7 @@ fn cross_section(tab: BrowserTab, canvas: Str, width: F64) -> List<TestColor> {
 
 test "every pixel of a portrait is one that the eyepiece showed" {
   set_time_limit(120s)
-  tab = open_microscope()
-  tab.click("Pause")
+  tab = open_paused()
   var frames = List<List<TestColor>>()
   for depth in [36, 70, 100] {
     focus_on(tab, [depth])

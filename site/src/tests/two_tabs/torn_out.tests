@@ -2,8 +2,9 @@
 // so it only fails if it's saved along with something that does.
 import random
 import test_tabs { BrowserTab, css, role, wait }
-import ../helpers/microscope { choose, focus_on, frame, full_sweep, open_paused }
-import ../helpers/notebook { open_card, take_news }
+import ../helpers/messages { finished_news, take_news }
+import ../helpers/microscope { full_sweep, open_paused, pick_lens, slide_to, sweep }
+import ../helpers/notebook { cards, file_rough, open_card, tear_out }
 import ../helpers/portrait { drag_on_portrait, lay_line, rows }
 import ../../rules/point { Point }
 
@@ -11,40 +12,16 @@ with test_tabs
 
 const is_back = "Mabel's portrait is back, since it was measured in another tab."
 
-fn sweep(tab: BrowserTab, lens: Str, depths: [Int]) {
-  tab.click(lens)
-  wait(frame)
-  if tab.is_visible("Take another") { tab.click("Take another") }
-  focus_on(tab, depths)
-}
-
-fn file_rough(tab: BrowserTab, lens: Str) {
-  sweep(tab, lens, [70, 90])
-  tab.click("Keep as it is")
-  _ = take_news(tab)
-}
-
-fn count_cards(tab: BrowserTab) -> Int {
-  wait(1s)
-  tab.count(css(".entry"))
-}
-
 // The oldest portrait is the one that these tests tear out.
 fn open_oldest(tab: BrowserTab) {
-  if tab.count(css("dialog")) == 0 { open_card(tab, count_cards(tab)) }
+  if tab.count(css("dialog")) == 0 { open_card(tab, cards(tab).size) }
 }
 
-fn tear_out(tab: BrowserTab) {
-  open_oldest(tab)
-  tab.click("Tear out")
-  wait(1s)
-}
-
-fn expect_everywhere(tabs: [BrowserTab], cards: Int, oldest_rows: [Text]) {
+fn expect_everywhere(tabs: [BrowserTab], card_count: Int, oldest_rows: [Text]) {
   for is_reloaded in [false, true] {
     for tab in tabs {
       if is_reloaded { tab.reload() }
-      expect count_cards(tab) == cards
+      expect cards(tab).size == card_count
       open_oldest(tab)
       expect rows(tab) == oldest_rows
     }
@@ -54,10 +31,11 @@ fn expect_everywhere(tabs: [BrowserTab], cards: Int, oldest_rows: [Text]) {
 test "after Tear out and Undo with storage full, a try that another tab measures isn't replaced" {
   set_time_limit(5m)
   tab = open_paused()
-  file_rough(tab, "20×")
+  file_rough(tab)
   tab.set_storage_full(true)
-  file_rough(tab, "40×")
-  tear_out(tab)
+  file_rough(tab, lens: "40×")
+  tear_out(tab, 2)
+  wait(1s)
   tab.click("Undo")
   wait(1s)
   tab.set_storage_full(false)
@@ -65,8 +43,9 @@ test "after Tear out and Undo with storage full, a try that another tab measures
   other = open_paused()
   open_oldest(other)
   lay_line(other, 77)
-  sweep(tab, "20×", full_sweep)
-  expect take_news(tab) == ["Mabel is in your notebook, 100% sharp."]
+  pick_lens(tab, "20×")
+  sweep(tab, full_sweep)
+  expect take_news(tab) == [finished_news]
   expect_everywhere([tab, other], 3, ["A 77 µm"])
 }
 
@@ -74,10 +53,11 @@ test "a portrait that's torn out with storage full comes back just if another ta
   set_time_limit(5m)
   is_measured = each(true, false)
   tab = open_paused()
-  file_rough(tab, "20×")
+  file_rough(tab)
   tab.set_storage_full(true)
-  for _ in 0..2 { file_rough(tab, "40×") }
-  tear_out(tab)
+  for _ in 0..2 { file_rough(tab, lens: "40×") }
+  tear_out(tab, 3)
+  wait(1s)
   tab.set_storage_full(false)
 
   other = open_paused()
@@ -85,7 +65,7 @@ test "a portrait that's torn out with storage full comes back just if another ta
   if is_measured { lay_line(other, 77) }
   expect take_news(tab)
     == [if is_measured { is_back } else { "Mabel's portrait was torn out. Undo" }]
-  file_rough(tab, "40×")
+  file_rough(tab, lens: "40×")
   if is_measured {
     expect_everywhere([tab, other], 4, ["A 77 µm"])
   } else {
@@ -96,32 +76,33 @@ test "a portrait that's torn out with storage full comes back just if another ta
 test "an Undo is withdrawn once another tab's own unsaved line has brought the portrait back" {
   set_time_limit(5m)
   tab = open_paused()
-  file_rough(tab, "20×")
+  file_rough(tab)
   other = open_paused()
   open_oldest(other)
   other.set_storage_full(true)
   lay_line(other, 10)
   other.set_storage_full(false)
-  tear_out(tab)
-  expect count_cards(tab) == 0 and tab.count(role(:button, "Undo")) == 1
+  tear_out(tab, 1)
+  expect cards(tab).size == 0 and tab.count(role(:button, "Undo")) == 1
   lay_line(other, 77)
-  expect count_cards(tab) == 1 and tab.count(role(:button, "Undo")) == 0
+  expect cards(tab).size == 1 and tab.count(role(:button, "Undo")) == 0
   expect_everywhere([tab, other], 1, ["A 10 µm", "B 77 µm"])
 }
 
 test "a torn-out portrait comes back for a new label, but not for a line that's removed" {
   set_time_limit(5m)
   tab = open_paused()
-  file_rough(tab, "20×")
+  file_rough(tab)
   other = open_paused()
   open_oldest(other)
   for microns in [10.0, 20.0] { lay_line(other, microns) }
   tab.set_storage_full(true)
-  file_rough(tab, "40×")
-  tear_out(tab)
+  file_rough(tab, lens: "40×")
+  tear_out(tab, 2)
+  wait(1s)
   tab.set_storage_full(false)
   other.click("Remove B")
-  expect count_cards(tab) == 1
+  expect cards(tab).size == 1
   other.type("Label for A", "x")
 
   // The message waits for whoever was in the other tab.
@@ -177,10 +158,9 @@ test "whatever a tab couldn't save, it keeps what another then measures, or has 
   set_time_limit(10m)
   var rng = random.new(each(1, 2))
   here = open_paused()
-  file_rough(here, "5×")
-  choose(here, "Hugo")
-  wait(2s)
-  file_rough(here, "5×")
+  file_rough(here, lens: "5×")
+  slide_to(here, "Hugo")
+  file_rough(here)
   there = open_paused()
   open_oldest(there)
 
