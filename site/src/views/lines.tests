@@ -1,8 +1,8 @@
 import random
-import test_tabs { BrowserTab, css }
+import test_tabs { BrowserTab, TestColor }
 import ../tests/helpers/microscope { focus_on, full_sweep, open_paused }
-import ../tests/helpers/notebook { download, open_card, open_fresh_mabel }
-import ../tests/helpers/png_reader { read_png }
+import ../tests/helpers/notebook { open_card, open_fresh_mabel }
+import ../tests/helpers/plate_reader { Plate, download_plate, plate_pixel, shown_at, white }
 import ../tests/helpers/portrait { drag_on_portrait, rows }
 
 fn letters_are_legible(strokes: [Stroke]) -> Bool {
@@ -32,7 +32,7 @@ test "a letter is beside its own line, and keeps off another" {
 
 // A line on Mabel's portrait, from its ends in microns.
 fn on_mabel(from: Point, to: Point) -> Stroke {
-  Stroke { from: from * (640.0 / 224.0) + 360.0, to: to * (640.0 / 224.0) + 360.0 }
+  Stroke { from: plate_pixel(from), to: plate_pixel(to) }
 }
 
 // Two pairs of level lines, one of them 2 microns apart and the other 14.
@@ -144,18 +144,9 @@ test "however lines are laid, a letter is nearest to its own unless there's no r
   for own in strays(strokes) { expect room_for(own, strokes, letter_spots(strokes)) == none }
 }
 
-const white: u32 = 0xff_ff_ff_ff
-const gold_pixel: u32 = 0xff_3f_b9_f3
-
 // The color at one of the plate's pixels, on the page and in a download.
-fn colors_at(tab: BrowserTab, plate: [u32], point: Point) -> (u32, u32) {
-  scale = tab.bounding_box(css("#lines")).width / 720.0
-  (x, y) = (point.x.floor(), point.y.floor())
-  shown = tab.color_at(css("#lines"), (x + 0.5) * scale, (y + 0.5) * scale)
-  (
-    u32((shown.a << 24) | (shown.b << 16) | (shown.g << 8) | shown.r),
-    plate[(y * 720.0 + x).to_int_clamped()],
-  )
+fn colors_at(tab: BrowserTab, plate: Plate, pixel: Point) -> (TestColor, TestColor) {
+  (shown_at(tab, :lines, pixel), plate.at(pixel))
 }
 
 test "the page and a download have close lines' letters at those spots" with test_tabs {
@@ -165,13 +156,13 @@ test "the page and a download have close lines' letters at those spots" with tes
   open_card(tab, 1)
   for (from, to) in close_pairs { drag_on_portrait(tab, from, to) }
   expect rows(tab) == ["A 190 µm", "B 40 µm", "C 120 µm", "D 60 µm"]
-  plate = read_png(download(tab, "Download").body).pixels()
+  plate = download_plate(tab)
   for spot in letter_spots(close_pairs.map(((from, to)) => on_mabel(from, to))) {
     across = List.filled_by(17, step => colors_at(tab, plate, spot + Point(F64(step - 8), 0)))
     expect across.has((white, white))
   }
 
-  expect not plate.has(gold_pixel)
+  expect not plate.area(Point(0, 0), 720, plate.height()).has(plate_reader.gold)
 }
 
 test "a letter with no room stands apart, with a gold pointer to its own line" with test_tabs {
@@ -182,8 +173,8 @@ test "a letter with no room stands apart, with a gold pointer to its own line" w
   }
 
   // B's pointer comes down the middle from above, over A, and stops short of C.
-  plate = read_png(download(tab, "Download").body).pixels()
+  plate = download_plate(tab)
   column = List.filled_by(50, step => colors_at(tab, plate, Point(360, 322.0 + F64(step))))
-  expect column[..38].all(colors => colors == (gold_pixel, gold_pixel))
+  expect column[..38].all(colors => colors == (plate_reader.gold, plate_reader.gold))
   expect column[46] == (white, white)
 }

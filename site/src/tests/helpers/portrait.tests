@@ -1,6 +1,7 @@
 // Measuring an open portrait. A place on it is in microns from the middle of its picture, which is
 // Mabel's unless it's given another `width`.
 import test_tabs { BrowserTab, css }
+import ./plate_reader { mabel_width, plate_pixel, plate_zoom, shown_at }
 import ../../rules/point { Point }
 
 pub const sheet = css("dialog .sheet")
@@ -8,18 +9,17 @@ pub const sheet = css("dialog .sheet")
 // Each of its rows, as the letter and the length.
 pub fn rows(tab: BrowserTab) -> List<Text> { tab.texts(css(".measurement .reading")) }
 
-// Where a place is, in the screen's pixels from the plate's corner. The picture takes up 640 of the
-// plate's 720 pixels.
-pub fn on_screen(tab: BrowserTab, place: Point, width: F64 = 224.0) -> Point {
-  (place * 640.0 / width + 360.0) * (tab.bounding_box(css("#plate")).width / 720.0)
+// Where a place is, in the screen's pixels from the plate's corner.
+pub fn on_screen(tab: BrowserTab, place: Point, width: F64 = mabel_width) -> Point {
+  plate_pixel(place, width: width) * plate_zoom(tab)
 }
 
-pub fn point_on_portrait(tab: BrowserTab, place: Point, width: F64 = 224.0) {
+pub fn point_on_portrait(tab: BrowserTab, place: Point, width: F64 = mabel_width) {
   shown = on_screen(tab, place, width: width)
   tab.point_at(sheet, shown.x, shown.y)
 }
 
-pub fn drag_on_portrait(tab: BrowserTab, from: Point, to: Point, width: F64 = 224.0) {
+pub fn drag_on_portrait(tab: BrowserTab, from: Point, to: Point, width: F64 = mabel_width) {
   point_on_portrait(tab, from, width: width)
   tab.pointer_down()
   point_on_portrait(tab, to, width: width)
@@ -47,6 +47,5 @@ pub fn measure_colony(tab: BrowserTab) {
 
 // Whether the white of a line is at this place.
 pub fn has_line_at(tab: BrowserTab, place: Point) -> Bool {
-  shown = on_screen(tab, place)
-  tab.count(css("#lines")) == 1 and tab.color_at(css("#lines"), shown.x, shown.y).b > 240
+  tab.count(css("#lines")) == 1 and shown_at(tab, :lines, plate_pixel(place)).b > 240
 }

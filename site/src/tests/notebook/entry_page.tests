@@ -1,15 +1,10 @@
-import test_tabs { BrowserTab, TestColor, becomes_true, css, wait }
+import test_tabs { becomes_true, css, wait }
 import ../helpers/microscope { eyepiece, focus_on, open_microscope, text_of }
-import ../helpers/notebook { captions, file_and_open, wait_for_plate }
+import ../helpers/notebook { captions, download, file_and_open, wait_for_plate }
+import ../helpers/plate_reader { bar_row, shown_at }
+import ../../rules/point { Point }
 
 with test_tabs
-
-const plate = css("#plate")
-
-fn on_plate(tab: BrowserTab, x: F64, y: F64) -> TestColor {
-  zoom = tab.bounding_box(plate).width / 720.0
-  tab.color_at(plate, x * zoom, y * zoom)
-}
 
 test "on a plate, Mabel is nine and a half scale bars wide under any lens" {
   set_time_limit(120s)
@@ -19,10 +14,10 @@ test "on a plate, Mabel is nine and a half scale bars wide under any lens" {
 
   // The picture has 640 pixels for 224 microns, so 20 microns are 57 pixels, and 190 are 543.
   for side in [-1.0, 1.0] {
-    expect on_plate(tab, 610.0 + side * 27.5, 662).r < 60
-    expect on_plate(tab, 610.0 + side * 29.5, 662).r > 230
+    expect shown_at(tab, :plate, Point(610.0 + side * 27.5, bar_row)).r < 60
+    expect shown_at(tab, :plate, Point(610.0 + side * 29.5, bar_row)).r > 230
     var radius = 285.0
-    while on_plate(tab, 360.0 + side * radius, 360).g < 70 { radius -= 1.0 }
+    while shown_at(tab, :plate, Point(360.0 + side * radius, 360)).g < 70 { radius -= 1.0 }
     expect radius.is_near(271.5, 4.6)  // That's one pixel of the 10× lens.
   }
 }
@@ -31,9 +26,8 @@ test "Download saves the plate as a PNG" {
   set_time_limit(120s)
   tab = open_microscope()
   file_and_open(tab, depths: [70])
-  tab.click("Download")
-  expect becomes_true(10s, () => tab.downloads().size == 1)
-  file = tab.downloads()[0]
+  file = download(tab, "Download")
+  expect tab.downloads().size == 1
   expect file.name == "Mabel at 20x.png" and file.body[1..4] == "PNG".bytes
   expect file.body.be32(16) == 720 and file.body.be32(20) == 820
 }
@@ -46,7 +40,7 @@ test "a portrait that's torn out can be put back" {
   tab.click("Tear out")
   expect text_of(tab, ".totals") == "0 portraits, 0 of 9 species"
   tab.click("Undo")
-  expect captions(tab, 1) == before and tab.count(plate) == 0
+  expect captions(tab, 1) == before and tab.count(css("#plate")) == 0
 }
 
 test "a portrait leads back to the creature that sat for it" {
@@ -58,7 +52,7 @@ test "a portrait leads back to the creature that sat for it" {
   tab.click(css(".entry"))
   tab.click("Find Mabel")
   wait(1s)
-  expect text_of(tab, ".easel h2") == "Mabel" and tab.count(plate) == 0
+  expect text_of(tab, ".easel h2") == "Mabel" and tab.count(css("#plate")) == 0
   expect tab.bounding_box(eyepiece).y >= 0.0
 }
 
@@ -70,7 +64,7 @@ test "Depth colors a portrait by the focus that it was captured at" {
   tab.click("Depth")
   expect text_of(tab, ".legend span") == "32 µm | 108 µm"
   wait_for_plate(tab)
-  color = on_plate(tab, 360, 360)
+  color = shown_at(tab, :plate, Point(360, 360))
   expect if depth == 33 { color.r > 3 * color.b } else { color.b > 3 * color.r }
 }
 
@@ -81,8 +75,8 @@ test "3D rocks a portrait, and the eyepiece goes on once it's closed" {
   tab.click("3D")
 
   // This point is just outside Mabel when she's seen from straight above.
-  expect becomes_true(10s, () => on_plate(tab, 645, 360).g > 75)
-  expect becomes_true(10s, () => on_plate(tab, 645, 360).g < 40)
+  expect becomes_true(10s, () => shown_at(tab, :plate, Point(645, 360)).g > 75)
+  expect becomes_true(10s, () => shown_at(tab, :plate, Point(645, 360)).g < 40)
   tab.press("escape")
   tab.click("Take another")
   focus_on(tab, [80])

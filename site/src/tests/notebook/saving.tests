@@ -1,9 +1,9 @@
 // What the page says of a portrait has to agree with what's in the browser's storage.
 import sim { always }
-import test_tabs { BrowserTab, becomes_true, css, wait }
+import test_tabs { BrowserTab, css, wait }
 import ../helpers/messages { finished_news, portrait_warning, take_news }
 import ../helpers/microscope { focus_on, full_sweep, open_microscope, open_paused }
-import ../helpers/notebook { captions, keep_sweep, tear_out }
+import ../helpers/notebook { captions, download, keep_sweep, tear_out }
 
 with test_tabs
 
@@ -18,12 +18,11 @@ test "with storage full, Mabel isn't said to be in the notebook, and can still b
       wait(1s)
       expect tab.is_visible(portrait_warning)
       tab.click(css(".entry"))
-      tab.click("Download")
-      expect becomes_true(10s, () => tab.downloads().size == 1)
+      _ = download(tab, "Download")
     },
   )
 
-  expect tab.downloads()[0].name == "Mabel at 20x.png"
+  expect tab.downloads().map(file => file.name) == ["Mabel at 20x.png"]
 }
 
 test "with room in storage, Mabel is said to be in the notebook" {

@@ -1,28 +1,23 @@
-// The lines and the key on a downloaded plate, which is 720 pixels wide.
+// The lines and the key on a downloaded plate.
 import random
-import test_tabs { BrowserTab, TestColor, css }
+import test_tabs { BrowserTab }
 import ../helpers/microscope { focus_on, full_sweep, open_paused }
 import ../helpers/notebook { download, open_card, open_fresh_mabel }
-import ../helpers/png_reader { read_png }
-import ../helpers/portrait { drag_on_portrait, has_line_at, measure_colony, on_screen, rows }
+import ../helpers/plate_reader {
+  Plate, download_plate, gold, ink, paper, pixels_in, plate_height, plate_pixel, shown_at, white,
+}
+import ../helpers/portrait { drag_on_portrait, has_line_at, measure_colony, rows }
 import ../../rules/point { Point }
 
 with test_tabs
 
-const white: u32 = 0xff_ff_ff_ff
-const ink: u32 = 0xff_18_26_2c
-const gold: u32 = 0xff_3f_b9_f3
-
-fn download_plate(tab: BrowserTab) -> List<u32> {
-  read_png(download(tab, "Download").body).pixels()
-}
-
-// The first and last columns that have ink, for each line of writing below the plate's 820 rows.
-fn key_spans(plate: [u32]) -> List<(Int, Int)> {
+// The first and last columns that have ink, for each line of writing below the plate.
+fn key_spans(plate: Plate) -> List<(Int, Int)> {
   var spans = List<(Int, Int)>(), is_in_line = false
-  for row in plate[820 * 720..].chunks(720) {
-    left = row.find_where(pixel => pixel & 0xff < 200)
-    right = row.find_last_where(pixel => pixel & 0xff < 200)
+  for y in plate_height..plate.height() {
+    row = plate.row(y)
+    left = row.find_where(color => color.r < 200)
+    right = row.find_last_where(color => color.r < 200)
     if left is some(first) and right is some(last) {
       (low, high) = if is_in_line { spans.pop() else panic("it has begun") } else { (first, last) }
       spans.push((min(low, first), max(high, last)))
@@ -44,20 +39,20 @@ test "a download has the lines at the bar's scale, and a key, over the plate tha
   measured = download_plate(tab)
 
   // Five pixels below A, the only white that's far from the middle is in the ticks at its ends.
-  ticks = measured[365 * 720..366 * 720]
-  (left, right) = (ticks.find(white) else 0, ticks.find_last_where(pixel => pixel == white) else 0)
-  bar = measured[662 * 720 + 500..663 * 720].sum(pixel => (242.0 - F64(pixel & 0xff)) / 198.0)
-  expect F64(right - left - 1).is_near(9.5 * bar, 1.0) and left + right == 719
+  ticks = measured.row(365)
+  (left, right) = (ticks.find(white) else 0, ticks.find_last_where(color => color == white) else 0)
+  expect F64(right - left - 1).is_near(9.5 * measured.bar_length(), 1.0) and left + right == 719
 
   // B ends at (30, 40). A line has a dark edge, and a letter has both white and dark. A's is a
   // quarter of the way along, since B begins at its middle.
-  expect measured[474 * 720 + 445] == white and measured[357 * 720 + 200] == ink
-  letter = List.filled_by(32 * 32, at => measured[(320 + at / 32) * 720 + 208 + at % 32])
-  expect letter.count(pixel => pixel == white) > 50 and letter.count(pixel => pixel == ink) > 50
+  expect measured.at(Point(445, 474)) == white and measured.at(Point(200, 357)) == ink
+  letter = measured.area(Point(208, 320), 32, 32)
+  expect letter.count(color => color == white) > 50 and letter.count(color => color == ink) > 50
 
   // Away from the lines and their letters, no pixel has changed.
-  for at, pixel in plain {
-    if not (315 < at / 720 < 490 and 80 < at % 720 < 640) { expect measured[at] == pixel }
+  for pixel in pixels_in(Point(0, 0), 720, plain.height()) {
+    if 315.0 < pixel.y < 490.0 and 80.0 < pixel.x < 640.0 { continue }
+    expect measured.at(pixel) == plain.at(pixel)
   }
 
   // No test reads the letters. Fonts differ, but "A: whole colony, 190 µm" is much the longer.
@@ -81,29 +76,17 @@ test "a short line has gold dots in place of ticks, on the page and in a downloa
 
   for step in 0..=4 {
     place = from + (to - from) * (F64(step) / 4.0)
-    expect has_line_at(tab, place) and downloaded_at(plate, place) == white
+    expect has_line_at(tab, place) and plate.at(plate_pixel(place)) == white
   }
 
   // A tick would be white at both of these distances from an end.
   for end in [from, to] {
     for side in [aside, aside * -1.0] {
-      (near, far) = (end + side * 1.15, end + side * 2.1)
-      expect shown_at(tab, near) == TestColor { r: 243, g: 185, b: 63, a: 255 }
-      expect downloaded_at(plate, near) == gold
-      expect shown_at(tab, far).b < 100 and (downloaded_at(plate, far) >> 16) & 0xff < 100
+      (near, far) = (plate_pixel(end + side * 1.15), plate_pixel(end + side * 2.1))
+      expect shown_at(tab, :lines, near) == gold and plate.at(near) == gold
+      expect shown_at(tab, :lines, far).b < 100 and plate.at(far).b < 100
     }
   }
-}
-
-// Places are in microns from the middle of Mabel's picture.
-fn shown_at(tab: BrowserTab, place: Point) -> TestColor {
-  shown = on_screen(tab, place)
-  tab.color_at(css("#lines"), shown.x, shown.y)
-}
-
-fn downloaded_at(plate: [u32], place: Point) -> u32 {
-  pixel = place * (640.0 / 224.0) + 360.0
-  plate[pixel.y.floor().to_int_clamped() * 720 + pixel.x.floor().to_int_clamped()]
 }
 
 test "a download has no handles, is the same from 3D, and is as before if the lines are off or gone" {
@@ -143,9 +126,9 @@ test "the key shows all eight of its lines whole, however wide their labels are"
 }
 
 // How much ink each pixel of a row of the key has, a column at a time, from its first to its last.
-fn key_row(plate: [u32], row: Int) -> List<List<Int>> {
+fn key_row(plate: Plate, row: Int) -> List<List<Int>> {
   columns = List.filled_by(720, x => {
-    List.filled_by(32, y => 242 - Int(plate[(820 + 32 * row + y) * 720 + x] & 0xff))
+    plate.area(Point(F64(x), F64(plate_height + 32 * row)), 1, 32).map(color => paper.r - color.r)
   })
 
   last = columns.find_last_where(column => column.sum() > 100) else panic("the row has ink")

@@ -1,8 +1,8 @@
 // Measures the scale bars of pictures of every width that the notebook has, and the plates' words.
-import test_tabs { BrowserTab, becomes_true, css, wait }
+import test_tabs { BrowserTab, TestColor, css, wait }
 import ../helpers/microscope { open_paused, slide_to }
 import ../helpers/notebook { captions, file_rough, newest_photo, wait_for_plate }
-import ../helpers/png_reader { read_png }
+import ../helpers/plate_reader { Plate, bar_row, color_in, download_plate, pixels_in, shown_at }
 import ../../rules/optics { Lens }
 import ../../rules/picture { Picture }
 import ../../rules/point { Point }
@@ -30,33 +30,26 @@ fn open_newest(tab: BrowserTab, look: Str) {
   wait_for_plate(tab)
 }
 
-// Downloads the newest portrait's plate, which is 720 pixels wide.
-fn download_plate(tab: BrowserTab, look: Str = "Portrait") -> List<u32> {
+// The portrait is closed again afterward.
+fn download_newest(tab: BrowserTab, look: Str = "Portrait") -> Plate {
   open_newest(tab, look)
-  count = tab.downloads().size
-  tab.click("Download")
-  expect becomes_true(10s, () => tab.downloads().size > count)
+  plate = download_plate(tab)
   tab.click("Close")
-  read_png(tab.downloads()[count].body).pixels()
-}
-
-// In pixels. The paper's red is 242 and the ink's is 44, so a pixel at an end counts in part.
-fn bar_on(plate: [u32]) -> F64 {
-  plate[662 * 720 + 500..663 * 720].sum(pixel => (242.0 - F64(pixel & 0xff)) / 198.0)
+  plate
 }
 
 // Whether the photo is spread over just the plate's 640 pixels. If it is, each of those lies
 // between four of the photo's, and so does its green.
-fn is_enlargement(plate: [u32], photo: Picture) -> Bool {
+fn is_enlargement(plate: Plate, photo: Picture) -> Bool {
   width = Int(photo.width)
   for at in 0..720 * 720 by 7 {
-    offset = Point(F64(at % 720), F64(at / 720)) - 359.5
+    pixel = Point(F64(at % 720), F64(at / 720))
+    offset = pixel - 359.5
     if offset.length() > 310.0 { continue }
     place = (offset / 640.0 + 0.5) * F64(width) - 0.5
     corner = place.y.to_int_clamped() * width + place.x.to_int_clamped()
-    greens =
-      [0, 1, width, width + 1].map(step => Int(photo.bytes[4 * (corner + step) + 1])).sorted()
-    if not (greens[0] - 1 <= Int((plate[at] >> 8) & 0xff) <= greens[3] + 1) { return false }
+    greens = [0, 1, width, width + 1].map(step => color_in(photo, corner + step).g).sorted()
+    if not (greens[0] - 1 <= plate.at(pixel).g <= greens[3] + 1) { return false }
   }
 
   true
@@ -79,17 +72,17 @@ test "a card's scale bar is as long as it says, by its own picture's pixels" {
 test "a downloaded plate has its picture and its scale bar at the same scale" {
   set_time_limit(5m)
   tab = open_paused(after: 4s)
-  var labels = List<(Int, List<u32>)>()
+  var labels = List<(Int, List<TestColor>)>()
   for index, sitter in Sitter.all {
     turn_to(tab, sitter)
     file_rough(tab)
     photo = newest_photo(tab, index + 1)
-    plate = download_plate(tab)
-    expect bar_on(plate).is_near(640.0 * F64(sitter.bar) / F64(sitter.width), 0.1)
+    plate = download_newest(tab)
+    expect plate.bar_length().is_near(640.0 * F64(sitter.bar) / F64(sitter.width), 0.1)
     expect is_enlargement(plate, photo)
 
     // A test can't read the label, but it has to be the same just when the bar is.
-    label = List.filled_by(120 * 30, at => plate[(670 + at / 120) * 720 + 550 + at % 120])
+    label = plate.area(Point(550, 670), 120, 30)
     for (bar, earlier) in labels { expect (label == earlier) == (bar == sitter.bar) }
     labels.push((sitter.bar, label))
   }
@@ -97,11 +90,11 @@ test "a downloaded plate has its picture and its scale bar at the same scale" {
 
 // Whether these words could be what's written from `middle` on a baseline, in letters of this size.
 // Fonts differ, so it goes by how wide the ink is, whether it's centered and how much there is.
-fn has_words(plate: [u32], words: Str, middle: Int, baseline: Int, size: Int) -> Bool {
+fn has_words(plate: Plate, words: Str, middle: Int, baseline: Int, size: Int) -> Bool {
   var columns = List<Int>()
   for y in baseline - size / 2..baseline {
-    for x in max(0, 2 * middle - 720)..720 {
-      if plate[y * 720 + x] & 0xff < 140 { columns.push(x) }
+    for x, color in plate.row(y) {
+      if x >= 2 * middle - 720 and color.r < 140 { columns.push(x) }
     }
   }
 
@@ -121,7 +114,7 @@ test "a plate has ink for its name, for its species and length, and for its bar'
   slide_to(tab, sitter.called)
   file_rough(tab)
   for look in ["Portrait", "Depth"] {
-    plate = download_plate(tab, look: look)
+    plate = download_newest(tab, look: look)
     expect has_words(plate, sitter.called, 360, 748, 44)
     expect has_words(plate, kind, 360, 784, 25)
     expect has_words(plate, "{sitter.bar} µm", 610, 692, 22)
@@ -133,16 +126,14 @@ test "Caspar's picture at 40× just fills a plate, which has its pixels unchange
   tab = open_paused(after: 4s)
   turn_to(tab, :caspar)
   file_rough(tab)
-  photo = newest_photo(tab, 1).pixels()
+  photo = newest_photo(tab, 1)
   wait(1s)
   tab.reload()
   _ = captions(tab, 1)
-  plate = download_plate(tab)
-  for at, pixel in photo {
-    (x, y) = (at % 640, at / 640)
-    if (Point(F64(x), F64(y)) - 319.5).length() < 318.0 {
-      expect plate[(40 + y) * 720 + 40 + x] == pixel
-    }
+  plate = download_newest(tab)
+  expect photo.width == 640
+  for at, pixel in pixels_in(Point(40, 40), 640, 640) {
+    if (pixel - 359.5).length() < 318.0 { expect plate.at(pixel) == color_in(photo, at) }
   }
 }
 
@@ -153,16 +144,15 @@ test "the plate that's on show is the one that's downloaded, and 3D keeps its na
   turn_to(tab, :mabel)
   file_rough(tab)
   for look in ["Portrait", "Depth", "3D"] {
-    plate = download_plate(tab, look: look)
+    plate = download_newest(tab, look: look)
     open_newest(tab, look)
-    scale = tab.bounding_box(css("#plate")).width / 720.0
 
     // These go through the name, the species, the picture, the bar and its label.
-    rows: List<Int> = if look == "3D" { [740, 778] } else { [740, 778, 360, 662, 686] }
+    rows: List<Int> = if look == "3D" { [740, 778] } else { [740, 778, 360, bar_row, 686] }
     for y in rows {
       for x in 200..680 by 5 {
-        color = tab.color_at(css("#plate"), (F64(x) + 0.5) * scale, (F64(y) + 0.5) * scale)
-        expect color.r == Int(plate[y * 720 + x] & 0xff)
+        pixel = Point(F64(x), F64(y))
+        expect shown_at(tab, :plate, pixel).r == plate.at(pixel).r
       }
     }
 
@@ -173,11 +163,8 @@ test "the plate that's on show is the one that's downloaded, and 3D keeps its na
 // Whether the plate that's on show has ink across the middle of the bar, and of its label.
 fn shows_bar_and_label(tab: BrowserTab) -> List<Bool> {
   wait_for_plate(tab)
-  scale = tab.bounding_box(css("#plate")).width / 720.0
-  [662.5, 686.5].map(y => {
-    List
-      .filled_by(40, step => 590.5 + F64(step))
-      .any(x => tab.color_at(css("#plate"), x * scale, y * scale).r < 200)
+  [bar_row, 686].map(y => {
+    pixels_in(Point(590, F64(y)), 40, 1).any(pixel => shown_at(tab, :plate, pixel).r < 200)
   })
 }
 
@@ -205,7 +192,7 @@ test "3D has no scale bar, says that it isn't to scale, and downloads as Portrai
 
   expect tab.name_of(css("#plate")) == "Iris, with a scale bar"
   tab.click("Close")
-  plate = download_plate(tab, look: "3D")
-  expect bar_on(plate).is_near(80.0, 0.1) and has_words(plate, "20 µm", 610, 692, 22)
-  expect plate == download_plate(tab) and plate != download_plate(tab, look: "Depth")
+  plate = download_newest(tab, look: "3D")
+  expect plate.bar_length().is_near(80.0, 0.1) and has_words(plate, "20 µm", 610, 692, 22)
+  expect plate == download_newest(tab) and plate != download_newest(tab, look: "Depth")
 }

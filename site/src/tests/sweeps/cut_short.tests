@@ -1,7 +1,7 @@
 // Help says that a sweep goes into the notebook if it's cut short when at least half done.
-import test_tabs { BrowserTab, becomes_true, css, wait }
+import test_tabs { BrowserTab, css, wait }
 import ../helpers/microscope { click_in_eyepiece, focus_on, full_sweep, open_microscope, text_of }
-import ../helpers/notebook { captions, keep_sweep }
+import ../helpers/notebook { captions, download, keep_sweep }
 import ../../rules/point { Point }
 
 with test_tabs
@@ -68,8 +68,8 @@ test "going to the notebook and downloading a portrait isn't leaving" {
   focus_on(tab, full_sweep[..10])
   tab.click(css("#notebook h2 a"))
   tab.click(css(".entry"))
-  tab.click("Download")
-  expect becomes_true(10s, () => tab.downloads().size == 1)
+  _ = download(tab, "Download")
+  expect tab.downloads().size == 1
   expect tab.browser_messages().is_empty() and text_of(tab, ".tally") == "90% sharp, from 10 frames"
 }
 
