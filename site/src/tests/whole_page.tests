@@ -1,3 +1,4 @@
+// The page as a whole, in windows of any size and under any use.
 import test_tabs { css, wait }
 import ./helpers/microscope { eyepiece, focus_on, open_microscope }
 import ./helpers/notebook { captions }

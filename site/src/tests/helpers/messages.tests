@@ -2,6 +2,9 @@
 import test_tabs { BrowserTab, css, wait }
 
 pub const finished_news = "Mabel is in your notebook, 100% sharp."
+pub const replaces_one = "{finished_news} It replaces 1 unfinished portrait."
+pub const replaces_two = "{finished_news} It replaces 2 unfinished portraits."
+
 pub const portrait_warning = "Mabel's portrait couldn't be saved. Download it before you leave."
 
 pub const measurements_warning =

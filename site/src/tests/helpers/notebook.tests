@@ -2,11 +2,16 @@
 // newest.
 import codec
 import test_tabs { BrowserTab, TestFile, becomes_true, css, wait }
-import ./messages { take_news }
+import ./messages { measurements_warning, take_news, warnings }
 import ./microscope { frame, open_paused, pick_lens, rough_sweep, sweep }
 import ./png_reader { read_png }
-import ./portrait { rows }
+import ./portrait { drag_on_portrait, lay_line, rows }
 import ../../rules/picture { Picture }
+import ../../rules/point { Point }
+
+// Mabel's cards at 20×, as `cards` gives them.
+pub const finished_card = "Mabel 20× · 11 frames · 100% sharp"
+pub const rough_card = "Mabel 20× · 2 frames · 18% sharp"
 
 // Files an unfinished portrait of the chosen creature, and leaves its message showing.
 pub fn keep_sweep(tab: BrowserTab, depths: [Int]) {
@@ -34,6 +39,24 @@ pub fn open_fresh_mabel() -> BrowserTab {
   tab = open_paused()
   file_and_open(tab)
   tab
+}
+
+// The same, but she's saved with A, and then storage is too full for B and C.
+pub fn open_with_unsaved_lines() -> BrowserTab {
+  tab = open_fresh_mabel()
+  lay_line(tab, 10)
+  expect warnings(tab) == []
+  tab.set_storage_full(true)
+  for microns in [20.0, 30.0] { lay_line(tab, microns) }
+  expect warnings(tab) == [measurements_warning] and rows(tab) == ["A 10 µm", "B 20 µm", "C 30 µm"]
+  tab
+}
+
+// Lays a line of 50 microns on the newest portrait, and closes it again.
+pub fn measure_newest(tab: BrowserTab) {
+  open_card(tab, 1)
+  drag_on_portrait(tab, Point(0, 0), Point(30, 40))
+  tab.click("Close")
 }
 
 pub fn open_card(tab: BrowserTab, position: Int) {

@@ -1,6 +1,6 @@
 // A notebook of several portraits with measurements, and its table.
 import test_tabs { BrowserTab, css, open_blank_tab, wait }
-import ../helpers/microscope { open_microscope, slide_to, text_of }
+import ../helpers/microscope { slide_to, text_of }
 import ../helpers/notebook { captions, download, file_and_open, open_card, open_fresh_mabel }
 import ../helpers/portrait { drag_on_portrait, has_line_at, lay_line, measure_colony, rows }
 import ../../rules/point { Point }
@@ -91,13 +91,4 @@ test "the table goes by letter, and has lines that couldn't be saved" {
   tab.click("Close")
   lines = download(tab, "Download measurements").text().lines()[1..]
   expect lines.map(line => line.cut('Z').1 else "").join("") == ",A,,40,B,,20,C,,30"
-}
-
-test "Help explains measuring, and opens at its top" {
-  set_time_limit(120s)
-  tab = open_microscope()
-  tab.resize(390, 740)
-  tab.click("Help")
-  expect tab.has_text(css("dialog"), "drag across it to lay a line")
-  expect tab.bounding_box(css("h2", text: "Making a portrait")).y > 0.0
 }

@@ -1,3 +1,4 @@
+// The lenses, the stage, the focus and the map, by mouse and finger.
 import test_tabs { css, wait }
 import ../helpers/microscope {
   choose, drag_in_eyepiece, eyepiece, eyepiece_zoom, is_green_in_eyepiece, open_microscope,

@@ -1,3 +1,4 @@
+// Choosing a creature, and following it with the stage.
 import test_tabs { css, wait }
 import ../helpers/microscope {
   click_in_eyepiece, drag_in_eyepiece, eyepiece, eyepiece_zoom, is_green_in_eyepiece,

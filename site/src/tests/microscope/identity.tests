@@ -1,3 +1,4 @@
+// Creatures keep their identities when they cross, or are out of view or out of focus.
 import test_tabs { BrowserTab, css, wait }
 import ../helpers/microscope {
   choose, focus_on, frame, open_microscope, place_on_map, text_of, wait_for_a_rest_in_clear_water,

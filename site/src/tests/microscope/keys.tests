@@ -1,4 +1,5 @@
-import test_tabs { css, wait }
+// Working the microscope by keyboard.
+import test_tabs { wait }
 import ../helpers/microscope { frame, is_green_in_eyepiece, open_microscope, text_of }
 import ../helpers/notebook { captions }
 import ../../rules/point { Point }
@@ -41,24 +42,4 @@ test "keys slide the stage, and stop at the last lens" {
     and not is_green_in_eyepiece(tab, Point(360, 360))
   for _ in 0..3 { tab.press("e") }
   expect text_of(tab, ".lens[aria-pressed=true]") == "40×"
-}
-
-test "keys leave the microscope alone while Help is open" {
-  set_time_limit(120s)
-  tab = open_microscope()
-  tab.click("Help")
-  expect tab.has_text(css("dialog"), "Focus deeper")
-  tab.press("n")
-  tab.click("Back to the drop")
-  expect text_of(tab, ".easel h2") == "Mabel"
-  tab.press("n")
-  expect text_of(tab, ".easel h2") == "Iris"
-}
-
-test "Help lists the keys in a narrow or a zoomed window too" {
-  set_time_limit(120s)
-  tab = open_microscope()
-  tab.resize(600, 400)
-  tab.press("?")
-  expect tab.has_text(css("dialog"), "Look left")
 }

@@ -1,3 +1,4 @@
+// The ruler, by pointer and by keyboard.
 import test_tabs { BrowserTab, css }
 import ../helpers/microscope {
   drag_in_eyepiece, eyepiece, eyepiece_zoom, open_microscope, pick_lens, point_in_eyepiece, text_of,

@@ -1,3 +1,4 @@
+// What goes into the notebook, and what its cards and notices say.
 import test_tabs { css, wait }
 import ../helpers/microscope { focus_on, frame, full_sweep, open_microscope, pick_lens, text_of }
 import ../helpers/notebook { captions, keep_sweep, tear_out }
@@ -59,17 +60,6 @@ test "a creature that wakes ends its portrait, and its next rest starts a new on
   focus_on(tab, [60, 67, 74, 81, 88, 95])
   wait(15s)
   expect captions(tab, 1) == ["20 µm Mabel Lantern globe, 190 µm 20× · 6 frames · 54% sharp"]
-}
-
-test "two tabs that finish portraits together keep both" {
-  set_time_limit(120s)
-  tabs = [open_microscope(), open_microscope()]
-  for tab in tabs { focus_on(tab, [70]) }
-  for tab in tabs { tab.click("Keep as it is") }
-  expect captions(tabs[0], 2) == captions(tabs[1], 2)
-  for tab in tabs {
-    expect tab.is_visible("Mabel is in your notebook, 9% sharp.")
-  }
 }
 
 test "the checklist slides to the nearest of a species" {

@@ -1,3 +1,4 @@
+// A portrait at full size, with its looks and its buttons.
 import test_tabs { becomes_true, css, wait }
 import ../helpers/microscope { eyepiece, focus_on, open_microscope, text_of }
 import ../helpers/notebook { captions, download, file_and_open, wait_for_plate }

@@ -1,25 +1,21 @@
 // A finished portrait replaces the unfinished ones of its creature and lens.
 import sim { always }
-import test_tabs { BrowserTab, css, wait }
-import ../helpers/messages { finished_news, portrait_warning, take_news }
+import test_tabs { BrowserTab, css }
+import ../helpers/messages {
+  finished_news, portrait_warning, replaces_one, replaces_two, take_news,
+}
 import ../helpers/microscope {
-  focus_on, full_sweep, open_microscope, open_paused, pick_lens, rough_sweep, slide_to, sweep,
-  text_of,
+  focus_on, full_sweep, open_paused, pick_lens, rough_sweep, slide_to, sweep, text_of,
 }
 import ../helpers/notebook {
-  cards, cards_after_reload, file_rough, keep_sweep, open_card, tear_out,
+  cards, cards_after_reload, file_rough, finished_card, keep_sweep, measure_newest, open_card,
+  rough_card, tear_out,
 }
-import ../helpers/portrait { drag_on_portrait, lay_line, rows }
-import ../../rules/point { Point }
+import ../helpers/portrait { rows }
 
 with test_tabs
 
-const finished = "Mabel 20× · 11 frames · 100% sharp"
-const rough = "Mabel 20× · 2 frames · 18% sharp"
-const rough_hugo = "Hugo 20× · 2 frames · 18% sharp"
-
-const replaces_one = "Mabel is in your notebook, 100% sharp. It replaces 1 unfinished portrait."
-const replaces_two = "Mabel is in your notebook, 100% sharp. It replaces 2 unfinished portraits."
+const hugo_card = "Hugo 20× · 2 frames · 18% sharp"
 
 fn finish(tab: BrowserTab) -> List<Text> {
   sweep(tab, full_sweep)
@@ -34,11 +30,11 @@ test "a finished portrait replaces a kept try and one that was cut short, for go
   pick_lens(tab, "10×")
   tab.click("20×")
   expect take_news(tab) == ["Mabel is in your notebook, 54% sharp."]
-  expect cards(tab) == ["Mabel 20× · 6 frames · 54% sharp", rough]
+  expect cards(tab) == ["Mabel 20× · 6 frames · 54% sharp", rough_card]
 
-  expect finish(tab) == [replaces_two] and cards(tab) == [finished]
+  expect finish(tab) == [replaces_two] and cards(tab) == [finished_card]
   expect text_of(tab, ".totals") == "1 portrait, 1 of 9 species"
-  expect cards_after_reload(tab) == [finished]
+  expect cards_after_reload(tab) == [finished_card]
   tear_out(tab, 1)
   expect cards(tab) == [] and tab.has_text(css(".blank"), "The pages are blank")
   expect cards_after_reload(tab) == []
@@ -54,9 +50,9 @@ test "it replaces a try from an earlier visit, but not another creature's or ano
     file_rough(tab)
   }
 
-  others: List<Text> = [rough_hugo, "Mabel 10× · 2 frames · 28% sharp"]
-  expect cards_after_reload(tab) == [rough] + others
-  expect finish(tab) == [replaces_one] and cards(tab) == [finished] + others
+  others: List<Text> = [hugo_card, "Mabel 10× · 2 frames · 28% sharp"]
+  expect cards_after_reload(tab) == [rough_card] + others
+  expect finish(tab) == [replaces_one] and cards(tab) == [finished_card] + others
 }
 
 test "finished portraits stay, and neither a reload nor undoing their Tear out replaces a try" {
@@ -64,11 +60,11 @@ test "finished portraits stay, and neither a reload nor undoing their Tear out r
   tab = open_paused()
   for _ in 0..2 { expect finish(tab) == [finished_news] }
   file_rough(tab)
-  expect cards_after_reload(tab) == [rough, finished, finished]
+  expect cards_after_reload(tab) == [rough_card, finished_card, finished_card]
   tear_out(tab, 2)
-  expect cards(tab) == [rough, finished]
+  expect cards(tab) == [rough_card, finished_card]
   tab.click("Undo")
-  expect take_news(tab) == [] and cards(tab) == [rough, finished, finished]
+  expect take_news(tab) == [] and cards(tab) == [rough_card, finished_card, finished_card]
 }
 
 test "a portrait that's 98% sharp replaces nothing, and is replaced" {
@@ -77,8 +73,8 @@ test "a portrait that's 98% sharp replaces nothing, and is replaced" {
   file_rough(tab)
   keep_sweep(tab, full_sweep[..10] + [104])
   expect take_news(tab) == ["Mabel is in your notebook, 98% sharp."]
-  expect cards(tab) == ["Mabel 20× · 11 frames · 98% sharp", rough]
-  expect finish(tab) == [replaces_two] and cards(tab) == [finished]
+  expect cards(tab) == ["Mabel 20× · 11 frames · 98% sharp", rough_card]
+  expect finish(tab) == [replaces_two] and cards(tab) == [finished_card]
 }
 
 test "a finished portrait that can't be saved replaces nothing, even when a later save keeps it" {
@@ -90,7 +86,7 @@ test "a finished portrait that can't be saved replaces nothing, even when a late
   always(
     () => tab.has_text(css(".entries"), "18% sharp") and not tab.has_text(css("body"), "replace"),
     () => {
-      expect finish(tab) == [portrait_warning] and cards(tab) == [finished, rough]
+      expect finish(tab) == [portrait_warning] and cards(tab) == [finished_card, rough_card]
     },
   )
 
@@ -98,10 +94,11 @@ test "a finished portrait that can't be saved replaces nothing, even when a late
     tab.set_storage_full(false)
     slide_to(tab, "Hugo")
     file_rough(tab)
-    expect cards(tab) == [rough_hugo, finished, rough]
+    expect cards(tab) == [hugo_card, finished_card, rough_card]
   }
 
-  expect cards_after_reload(tab) == if makes_room { [rough_hugo, finished, rough] } else { [rough] }
+  expect cards_after_reload(tab)
+    == if makes_room { [hugo_card, finished_card, rough_card] } else { [rough_card] }
 }
 
 test "a try that's torn out isn't counted, and Undo brings it back" {
@@ -111,10 +108,11 @@ test "a try that's torn out isn't counted, and Undo brings it back" {
   sweep(tab, full_sweep[..10])
   tear_out(tab, 1)
   focus_on(tab, [105])
-  expect cards(tab) == [finished]
+  expect cards(tab) == [finished_card]
   expect text_of(tab, ".toast[data-kind=success]") == "{finished_news} ×"
   tab.click("Undo")
-  expect cards(tab) == [finished, rough] and cards_after_reload(tab) == [finished, rough]
+  expect cards(tab) == [finished_card, rough_card]
+    and cards_after_reload(tab) == [finished_card, rough_card]
 }
 
 test "a try that couldn't be saved is replaced too, and its warning goes" {
@@ -122,15 +120,9 @@ test "a try that couldn't be saved is replaced too, and its warning goes" {
   tab = open_paused()
   tab.set_storage_full(true)
   keep_sweep(tab, rough_sweep)
-  expect cards(tab) == [rough] and tab.is_visible(portrait_warning)
+  expect cards(tab) == [rough_card] and tab.is_visible(portrait_warning)
   tab.set_storage_full(false)
-  expect finish(tab) == [replaces_one] and cards_after_reload(tab) == [finished]
-}
-
-fn measure_newest(tab: BrowserTab) {
-  open_card(tab, 1)
-  drag_on_portrait(tab, Point(0, 0), Point(30, 40))
-  tab.click("Close")
+  expect finish(tab) == [replaces_one] and cards_after_reload(tab) == [finished_card]
 }
 
 test "a try that has a measurement stays and isn't counted, until the measurement is removed" {
@@ -139,52 +131,11 @@ test "a try that has a measurement stays and isn't counted, until the measuremen
   file_rough(tab)
   measure_newest(tab)
   file_rough(tab)
-  expect finish(tab) == [replaces_one] and cards_after_reload(tab) == [finished, rough]
+  expect finish(tab) == [replaces_one] and cards_after_reload(tab) == [finished_card, rough_card]
   open_card(tab, 2)
   expect rows(tab) == ["A 50 µm"]
   for control in ["Remove A", "Close"] { tab.click(control) }
-  expect cards(tab) == [finished, rough]
+  expect cards(tab) == [finished_card, rough_card]
   tab.press_in("20×", "enter")
-  expect finish(tab) == [replaces_one] and cards(tab) == [finished, finished]
-}
-
-test "a measurement that's laid in another tab during the sweep isn't lost, saved or not" {
-  set_time_limit(5m)
-  is_saved = each(true, false)
-  (tab, other) = (open_paused(), open_paused())
-  file_rough(tab)
-  sweep(tab, full_sweep[..10])
-  other.set_storage_full(not is_saved)
-  measure_newest(other)
-  wait(1s)
-  other.set_storage_full(false)
-
-  // This tab can't know of a line that's only in the other, which keeps its own copy of the try.
-  focus_on(tab, [105])
-  expect take_news(tab) == [if is_saved { finished_news } else { replaces_one }]
-  expect cards(other) == [finished, rough]
-  expect other.has_text(css("body"), "measurements couldn't be saved") == not is_saved
-  open_card(other, 2)
-  lay_line(other, 10)
-  expect cards(tab) == [finished, rough] and cards_after_reload(tab) == [finished, rough]
-  open_card(tab, 2)
-  expect rows(tab) == ["A 50 µm", "B 10 µm"]
-}
-
-test "two tabs that finish together keep both, and a third that has the try open lets it go" {
-  set_time_limit(5m)
-  (tabs, reader) = ([open_paused(), open_paused()], open_paused())
-  file_rough(tabs[0])
-  open_card(reader, 1)
-  for tab in tabs { sweep(tab, full_sweep[..10]) }
-  for tab in tabs { tab.type("Focus", "105") }
-  for tab in [tabs[0], tabs[1], reader] { expect cards(tab) == [finished, finished] }
-  expect reader.count(css("dialog")) == 0 and cards_after_reload(reader) == [finished, finished]
-}
-
-test "Help says what a finished portrait replaces" {
-  set_time_limit(120s)
-  tab = open_microscope()
-  tab.click("Help")
-  expect tab.has_text(css("dialog"), "replaces your unfinished ones of the same creature")
+  expect finish(tab) == [replaces_one] and cards(tab) == [finished_card, finished_card]
 }

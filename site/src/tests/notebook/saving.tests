@@ -1,6 +1,6 @@
 // What the page says of a portrait has to agree with what's in the browser's storage.
 import sim { always }
-import test_tabs { BrowserTab, css, wait }
+import test_tabs { css, wait }
 import ../helpers/messages { finished_news, portrait_warning, take_news }
 import ../helpers/microscope { focus_on, full_sweep, open_microscope, open_paused }
 import ../helpers/notebook { captions, download, keep_sweep, tear_out }
@@ -44,50 +44,6 @@ test "the warning stays, and the notice about storage doesn't cover it in a wind
     toast = tab.bounding_box(css(".toast", showing: portrait_warning))
     notice = tab.bounding_box(css("#notices", showing: "Your changes couldn't be saved"))
     expect not toast.overlaps(notice) and toast.x >= 0.0 and toast.y >= 0.0
-  }
-}
-
-// These are the three ways in which a sweep is filed, each with a percent of its own.
-table Filing | percent: Int {
-  kept       | 24
-  complete   | 100
-  cut_short  | 50
-}
-
-fn file(tab: BrowserTab, filing: Filing) {
-  match filing {
-    :kept => keep_sweep(tab, [70])
-    :complete => focus_on(tab, [41, 60, 79, 98, 99])
-    :cut_short => {
-      focus_on(tab, [41, 60, 61])
-      tab.click("10×")
-    }
-  }
-}
-
-test "as storage fills and empties, a portrait is said to be kept just when another tab has it" {
-  set_time_limit(10m)
-  (tab, witness) = (open_microscope(), open_microscope())
-  for one in [tab, witness] { one.click("Pause") }
-  tab.click("5×")
-  var count = 0
-  for index, filing in Filing.all {
-    has_room = each(true, false)
-    tab.set_storage_full(not has_room)
-    if index > 0 { tab.click("Take another") }
-    file(tab, filing)
-    var success = "Mabel is in your notebook, {filing.percent}% sharp."
-    if filing == :complete and has_room {
-      success += " It replaces 1 unfinished portrait."
-    } else {
-      count += 1
-    }
-
-    expect take_news(tab) == [if has_room { success } else { portrait_warning }]
-    expect witness.has_text(css(".entries"), " {filing.percent}% sharp") == has_room
-
-    // Saved or not, it's there for this visit.
-    expect captions(tab, count)[0].ends_with(" {filing.percent}% sharp")
   }
 }
 

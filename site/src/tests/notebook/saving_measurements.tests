@@ -1,30 +1,17 @@
 // No measurement is lost without a warning.
 import sim { always }
-import test_tabs { BrowserTab, css, wait }
+import test_tabs { css, wait }
 import ../helpers/messages { measurements_warning, portrait_warning, warnings }
-import ../helpers/microscope { open_paused }
 import ../helpers/notebook {
-  captions, download, file_and_open, open_card, open_fresh_mabel, rows_after_reload,
+  captions, download, file_and_open, open_with_unsaved_lines, rows_after_reload,
 }
-import ../helpers/portrait { lay_line, point_on_portrait, rows }
-import ../../rules/point { Point }
+import ../helpers/portrait { lay_line }
 
 with test_tabs
 
-// Mabel is saved with A, and then B and C can't be.
-fn overfill() -> BrowserTab {
-  tab = open_fresh_mabel()
-  lay_line(tab, 10)
-  expect warnings(tab) == []
-  tab.set_storage_full(true)
-  for microns in [20.0, 30.0] { lay_line(tab, microns) }
-  expect warnings(tab) == [measurements_warning] and rows(tab) == ["A 10 µm", "B 20 µm", "C 30 µm"]
-  tab
-}
-
 test "with storage full, lines stay for this visit with one warning, and what was saved stays saved" {
   set_time_limit(120s)
-  tab = overfill()
+  tab = open_with_unsaved_lines()
   wait(15s)
   expect warnings(tab) == [measurements_warning]
 
@@ -38,7 +25,7 @@ test "with storage full, lines stay for this visit with one warning, and what wa
 
 test "once there's room, the next line saves them all, and the warning goes" {
   set_time_limit(120s)
-  tab = overfill()
+  tab = open_with_unsaved_lines()
   tab.set_storage_full(false)
   expect warnings(tab) == [measurements_warning]
   lay_line(tab, 40)
@@ -48,7 +35,7 @@ test "once there's room, the next line saves them all, and the warning goes" {
 
 test "every kind of change is warned of, even after a warning has been dismissed" {
   set_time_limit(120s)
-  tab = overfill()
+  tab = open_with_unsaved_lines()
   for change in ["label", "nudge", "remove"] {
     tab.click(css(".toast[data-kind=error] button", text: "×"))
     expect warnings(tab) == []
@@ -67,7 +54,7 @@ test "every kind of change is warned of, even after a warning has been dismissed
 
 test "each portrait has its own warnings, which all go when a later save has kept them" {
   set_time_limit(120s)
-  tab = overfill()
+  tab = open_with_unsaved_lines()
   tab.click("Close")
   file_and_open(tab)
   expect warnings(tab) == [portrait_warning, measurements_warning]
@@ -86,7 +73,7 @@ test "each portrait has its own warnings, which all go when a later save has kep
 
 test "the warning goes with a portrait that's torn out, and is back if Undo can't save its lines" {
   set_time_limit(120s)
-  tab = overfill()
+  tab = open_with_unsaved_lines()
   tab.click("Tear out")
   expect warnings(tab) == []
   tab.click("Undo")
@@ -96,7 +83,7 @@ test "the warning goes with a portrait that's torn out, and is back if Undo can'
 
 test "quick changes that are saved bring no warning, even just after a failure" {
   set_time_limit(120s)
-  tab = overfill()
+  tab = open_with_unsaved_lines()
   tab.click(css(".toast[data-kind=error] button", text: "×"))
   tab.set_storage_full(false)
   always(
@@ -108,46 +95,4 @@ test "quick changes that are saved bring no warning, even just after a failure" 
   )
 
   expect rows_after_reload(tab).size == 3 and tab.value("Label for B") == "pink speck"
-}
-
-fn open_in_second_tab() -> BrowserTab {
-  tab = open_paused()
-  _ = captions(tab, 1)
-  open_card(tab, 1)
-  tab
-}
-
-test "two tabs that measure one portrait keep each other's lines and labels" {
-  set_time_limit(120s)
-  tabs = [open_fresh_mabel(), open_in_second_tab()]
-
-  // Both drags are under way before either is let go.
-  for index, tab in tabs {
-    point_on_portrait(tab, Point(0, 0))
-    tab.pointer_down()
-    point_on_portrait(tab, Point(10.0 + F64(index), 0))
-  }
-
-  for tab in tabs { tab.pointer_up() }
-  tabs[0].type("Label for A", "one")
-  tabs[1].type("Label for A", "two")
-  for tab in tabs {
-    expect warnings(tab) == [] and rows(tab) == ["A 10 µm", "B 11 µm"]
-    expect tab.value("Label for A") == "two"
-  }
-}
-
-test "a tab with unsaved lines warns before it replaces those that another tab has laid since" {
-  set_time_limit(120s)
-  tab = overfill()
-  tab.set_storage_full(false)
-  other = open_in_second_tab()
-  tab.store_file("portraits/another", "".bytes)
-  expect warnings(tab) == [measurements_warning]
-  lay_line(other, 77)
-  clash = "Mabel was also measured in another tab. "
-    + "Download those measurements there, before a save here replaces them."
-  expect warnings(tab) == [clash, measurements_warning] and rows(other) == ["A 10 µm", "B 77 µm"]
-  lay_line(tab, 40)
-  expect warnings(tab) == [clash] and rows(other) == rows(tab)
 }

@@ -1,4 +1,4 @@
-// Help says that a sweep goes into the notebook if it's cut short when at least half done.
+// A sweep goes into the notebook if it's cut short when at least half done.
 import test_tabs { BrowserTab, css, wait }
 import ../helpers/microscope { click_in_eyepiece, focus_on, full_sweep, open_microscope, text_of }
 import ../helpers/notebook { captions, download, keep_sweep }

@@ -1,3 +1,4 @@
+// What a sweep captures, and what the page shows of it as it goes.
 import test_tabs { BrowserTab, TestColor, css, wait }
 import ../helpers/microscope {
   drag_in_eyepiece, eyepiece, focus_on, frame, full_sweep, open_microscope, open_paused, text_of,

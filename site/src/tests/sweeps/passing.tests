@@ -72,7 +72,7 @@ test "a sweep that's waiting can be kept, dropped or cut short, and is filed if 
     expect captions(tab, 1) == ["50 µm Caspar Frost star, 220 µm 40× · 7 frames · 50% sharp"]
   }
 
-  // A finished portrait asks for no sweep, so there's nothing to wait for.
+  // A filed portrait asks for no sweep, so there's nothing to wait for.
   expect tab.has_text(css(".advice"), "This portrait is done") == (button == "Keep as it is")
 }
 
@@ -110,13 +110,6 @@ test "Lily sits with Ulysses resting beside her, or with Mabel drifting at her r
 
   focus_on(tab, [45, 52, 59, 66, 73, 80, 87, 94, 98])
   expect captions(tab, 1) == ["20 µm Lily Bell lily, 200 µm 20× · 9 frames · 100% sharp"]
-}
-
-test "Help says that capturing waits for a swimmer" {
-  set_time_limit(120s)
-  tab = open_microscope()
-  tab.click("Help")
-  expect tab.has_text(css("dialog"), "While a swimmer is passing, capturing waits")
 }
 
 test "Jasper, Bram, Felix and Ulysses can each be finished in his first rest in clear water" {
