@@ -1,6 +1,7 @@
 // A portrait's rows, and how they're kept.
 import test_tabs { css, wait }
-import ../helpers/notebook { captions, open_card, open_fresh_mabel }
+import ../helpers/microscope { open_paused }
+import ../helpers/notebook { captions, file_rough, open_card, open_fresh_mabel, rows_after_reload }
 import ../helpers/portrait { rows }
 
 with test_tabs
@@ -38,6 +39,29 @@ test "a ninth line is refused, a removed line's letter is used again, and a labe
   expect rows(tab) == all_eight[..2] + all_eight[3..]
   tab.click("Add measurement")
   expect rows(tab) == all_eight and tab.value("Label for C") == ""
+}
+
+test "a card and a handle have names, Ctrl and Alt move no end, and a full label drops its end" {
+  set_time_limit(120s)
+  tab = open_paused()
+  file_rough(tab)
+  card = "Open Mabel, 20× · 2 frames · 18% sharp"
+  expect tab.name_of(css(".entry")) == card
+  open_card(tab, 1)
+  tab.click("Add measurement")
+  for key in ["ctrl+left", "alt+down"] { tab.press(key) }
+  expect rows(tab) == ["A 50 µm"]
+  tab.press("left")
+  expect rows(tab) == ["A 51 µm"] and tab.name_of(css(".handle:focus")) == "A's first end, 51 µm"
+
+  tab.type("Label for A", "daughter colony, upper 2")
+  for key in ["home", "b", "i", "g", "space"] { tab.press(key) }
+  expect tab.value("Label for A") == "big daughter colony, upp"
+  wait(1s)
+  expect rows_after_reload(tab) == ["A 51 µm"]
+  expect tab.value("Label for A") == "big daughter colony, upp"
+  tab.click("Close")
+  expect tab.name_of(css(".entry")) == "{card}, 1 measurement"
 }
 
 test "rows come and go without moving the picture, and fit a window of any size" {

@@ -1,6 +1,6 @@
 // Working the microscope by keyboard.
 import test_tabs { wait }
-import ../helpers/microscope { frame, is_green_in_eyepiece, open_microscope, text_of }
+import ../helpers/microscope { focus_on, frame, is_green_in_eyepiece, open_microscope, text_of }
 import ../helpers/notebook { captions }
 import ../../rules/point { Point }
 
@@ -42,4 +42,25 @@ test "keys slide the stage, and stop at the last lens" {
     and not is_green_in_eyepiece(tab, Point(360, 360))
   for _ in 0..3 { tab.press("e") }
   expect text_of(tab, ".lens[aria-pressed=true]") == "40×"
+}
+
+test "P pauses, F turns Follow off and on, and N slides to the next creature" {
+  set_time_limit(120s)
+  tab = open_microscope()
+  tab.press("p")
+  wait(3s)
+  expect tab.attribute("Pause", "aria-pressed") == "true"
+  expect text_of(tab, ".easel h2, .activity") == "Mabel | resting 17 s"
+  for is_following in ["false", "true"] {
+    tab.press("f")
+    expect tab.attribute("Follow", "aria-pressed") == is_following
+  }
+
+  focus_on(tab, [70])
+  expect text_of(tab, ".advice") == "Keep sweeping, both ways, until the whole band is gold."
+  tab.click("40×")
+  tab.press("n")
+  expect text_of(tab, ".advice") == "Sliding over to Iris…"
+  wait(2s)
+  expect text_of(tab, ".advice") == "Iris was paused on the move. Unpause, and wait for a rest."
 }

@@ -114,3 +114,16 @@ test "the slider's own arrows still focus with only the eyepiece's edge showing"
   tab.press("up")
   expect focus_of(tab) == "60 µm"
 }
+
+test "the wheel turns the focus over the eyepiece's edge too, and doesn't scroll" {
+  set_time_limit(120s)
+  tab = open_paused()
+  tab.resize(1280, 400)
+  tab.scroll_by(css(".left header"), 0, eyepiece_middle(tab) + 60.0)
+  wait(frame)
+  (top, box) = (page_top(tab), tab.bounding_box(eyepiece))
+  expect eyepiece_middle(tab) < 0.0 < box.y + box.height and focus_of(tab) == "62 µm"
+  tab.scroll_by(eyepiece, 0, 100)
+  wait(frame)
+  expect focus_of(tab) == "66 µm" and page_top(tab) == top
+}

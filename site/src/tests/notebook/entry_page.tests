@@ -1,7 +1,10 @@
 // A portrait at full size, with its looks and its buttons.
-import test_tabs { becomes_true, css, wait }
-import ../helpers/microscope { eyepiece, focus_on, open_microscope, text_of }
-import ../helpers/notebook { captions, download, file_and_open, wait_for_plate }
+import test_tabs { becomes_true, css, role, wait }
+import ../helpers/microscope { eyepiece, focus_on, open_microscope, open_paused, text_of }
+import ../helpers/notebook {
+  captions, cards, download, file_and_open, file_rough, measure_newest, rough_card,
+  rows_after_reload, tear_out, wait_for_plate,
+}
 import ../helpers/plate_reader { bar_row, shown_at }
 import ../../rules/point { Point }
 
@@ -42,6 +45,19 @@ test "a portrait that's torn out can be put back" {
   expect text_of(tab, ".totals") == "0 portraits, 0 of 9 species"
   tab.click("Undo")
   expect captions(tab, 1) == before and tab.count(css("#plate")) == 0
+}
+
+test "each torn-out portrait has its own Undo, which puts back just that one with its lines" {
+  set_time_limit(120s)
+  tab = open_paused()
+  file_rough(tab)
+  measure_newest(tab)
+  file_rough(tab, lens: "40×")
+  for position in [2, 1] { tear_out(tab, position) }
+  expect cards(tab) == [] and tab.count(role(:button, "Undo")) == 2
+  tab.click(css(".toast:last-child button", text: "Undo"))
+  expect cards(tab) == [rough_card] and tab.count(role(:button, "Undo")) == 1
+  expect rows_after_reload(tab) == ["A 50 µm"] and cards(tab) == [rough_card]
 }
 
 test "a portrait leads back to the creature that sat for it" {

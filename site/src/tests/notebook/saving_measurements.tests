@@ -3,7 +3,7 @@ import sim { always }
 import test_tabs { css, wait }
 import ../helpers/messages { measurements_warning, portrait_warning, warnings }
 import ../helpers/notebook {
-  captions, download, file_and_open, open_with_unsaved_lines, rows_after_reload,
+  captions, download, file_and_open, open_fresh_mabel, open_with_unsaved_lines, rows_after_reload,
 }
 import ../helpers/portrait { lay_line }
 
@@ -79,6 +79,17 @@ test "the warning goes with a portrait that's torn out, and is back if Undo can'
   tab.click("Undo")
   expect warnings(tab).count(text => text == measurements_warning) == 1
   expect captions(tab, 1)[0].ends_with("3 measurements")
+}
+
+test "an Undo that can't be saved warns of the portrait, and then of its lines" {
+  set_time_limit(120s)
+  tab = open_fresh_mabel()
+  lay_line(tab, 10)
+  tab.click("Tear out")
+  expect warnings(tab) == []
+  tab.set_storage_full(true)
+  tab.click("Undo")
+  expect warnings(tab) == [measurements_warning, portrait_warning]
 }
 
 test "quick changes that are saved bring no warning, even just after a failure" {

@@ -55,6 +55,25 @@ test "a tab with unsaved lines warns before it replaces those that another tab h
   expect warnings(tab) == [clash] and rows(other) == rows(tab)
 }
 
+test "another tab that removes the last saved line brings no clash, and unsaved lines outlast it" {
+  set_time_limit(120s)
+  tab = open_fresh_mabel()
+  lay_line(tab, 10)
+  expect warnings(tab) == []
+  tab.set_storage_full(true)
+  lay_line(tab, 20)
+  expect warnings(tab) == [measurements_warning]
+  tab.set_storage_full(false)
+
+  other = open_in_second_tab()
+  other.click("Remove A")
+  expect warnings(tab) == [measurements_warning] and rows(tab) == ["A 10 µm", "B 20 µm"]
+  expect rows(other) == [] and not tab.has_text(css("body"), "another tab")
+  lay_line(tab, 40)
+  expect warnings(tab) == []
+  for one in [tab, other] { expect rows(one) == ["A 10 µm", "B 20 µm", "C 40 µm"] }
+}
+
 test "a measurement that's laid in another tab during the sweep isn't lost, saved or not" {
   set_time_limit(5m)
   is_saved = each(true, false)

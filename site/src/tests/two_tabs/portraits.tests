@@ -4,6 +4,7 @@ import ../helpers/messages { portrait_warning, take_news }
 import ../helpers/microscope { focus_on, full_sweep, open_microscope, open_paused, sweep }
 import ../helpers/notebook {
   captions, cards, cards_after_reload, file_rough, finished_card, keep_sweep, open_card,
+  open_fresh_mabel, rough_card,
 }
 
 with test_tabs
@@ -29,6 +30,17 @@ test "two tabs that finish together keep both, and a third that has the try open
   for tab in [tabs[0], tabs[1], reader] { expect cards(tab) == [finished_card, finished_card] }
   expect reader.count(css("dialog")) == 0
     and cards_after_reload(reader) == [finished_card, finished_card]
+}
+
+test "a Tear out closes the portrait in another tab, and Undo opens it again only there" {
+  set_time_limit(120s)
+  (tab, other) = (open_fresh_mabel(), open_paused())
+  open_card(other, 1)
+  tab.click("Tear out")
+  expect cards(other) == [] and other.count(css("dialog")) == 0
+  tab.click("Undo")
+  expect cards(other) == [rough_card] and other.name_of(css("dialog")) == "Portrait of Mabel"
+  expect cards(tab) == [rough_card] and tab.count(css("dialog")) == 0
 }
 
 // These are the three ways in which a sweep is filed, each with a percent of its own.
