@@ -4,6 +4,9 @@ import widgets/tooltips
 import ./rules/sitting { Sitting }
 import ./rules/sweep { Sweep }
 import ./state/notebook as notebook_state
+import ./state/records
+import ./state/replacing
+import ./state/saving
 import ./views/notebook { Notebook }
 import ./views/controls { Lenses, Tools }
 import ./views/easel { Easel }
@@ -28,11 +31,13 @@ claim never uses Sitting.capture except [Sweep.see]
 claim never uses plate.draw_scale_bar except [plate.draw_plate]
 claim never uses plate.draw_plate except [entry_page.paint]
 
-// A portrait goes only if it's torn out, or by way of the report whose claims say what's replaced.
-claim never uses notebook_state.remove except [
-  notebook_state.tear_out,
-  notebook_state.report_on_saving,
-]
+// A portrait goes only if it's torn out, or by way of the action whose claims say what's replaced.
+claim never uses records.remove except [saving.remove]
+claim never uses saving.remove except [notebook_state.tear_out, replacing.announce_and_replace]
+
+// Only a new portrait replaces any, and only a Tear out's Undo puts one back.
+claim never uses replacing.announce_and_replace except [notebook_state.add]
+claim never uses saving.put_back except [notebook_state.tear_out]
 
 view Page() {
   <main class="dark" on.keydown={keys.press(event)}>

@@ -6,6 +6,7 @@ import ../rules/sitting { Sight }
 import ../rules/sweep { Ending, Sweep }
 import ./microscope
 import ./notebook
+import ./saving
 
 var sweep = Sweep()
 var last_focus: Depth? = none
@@ -66,7 +67,7 @@ fn settle(ending: Ending?) {
   claim notebook.add.calls.size == if ending is some(:filed(_)) { 1 } else { 0 }
 
   // It's handed to the browser's storage now, and not after a wait in which the page may be closed.
-  claim notebook.save.calls.size == if ending is some(:filed(_)) { 1 } else { 0 }
+  claim saving.put_new.calls.size == if ending is some(:filed(_)) { 1 } else { 0 }
 
   match ending else return {
     :filed(finished) => notebook.add(finished)

@@ -9,6 +9,7 @@ import ../rules/entry { Entry }
 import ../rules/measurements { Letter }
 import ../rules/species { field_note }
 import ../state/notebook
+import ../state/warnings
 import ../scene/relief { tilted, tinted_by_depth }
 import ./lines { draw_lines }
 import ./measuring
@@ -56,7 +57,7 @@ pub view EntryPage(id: Str, entry: Entry, on.find) {
         ></canvas>
         if @can_measure { <Overlay id={id} entry={entry} adjusted={@adjusted}/> }
       </div>
-      <div class="notes" class.warned={not notebook.warnings.is_empty()}>
+      <div class="notes" class.warned={not warnings.showing.is_empty()}>
         <button class="icon ghost close" aria-label="Close" on.click={notebook.close()}>
           <Icon name={icons.x}/>
         </button>

@@ -11,13 +11,15 @@ import ../rules/species { Species }
 import ../rules/spreadsheet { table_of }
 import ../state/microscope
 import ../state/notebook
+import ../state/records
+import ../state/warnings
 
 pub view Notebook() {
   <section class="notebook light" id="notebook" tabindex="-1" aria-label="Notebook">
     <header>
       <h2><a href="#notebook">"Notebook"</a></h2>
       <p class="totals">
-        "{notebook.entries.size.with_noun("portrait", "portraits")}, "
+        "{records.entries.size.with_noun("portrait", "portraits")}, "
         "{notebook.species_found.size} of {Species.all.size} species"
       </p>
       <button class="small" disabled={not notebook.has_measurements} on.click={download_table()}>
@@ -25,28 +27,28 @@ pub view Notebook() {
       </button>
     </header>
     <Checklist/>
-    if notebook.is_unavailable {
+    if records.is_unavailable {
       <p class="alert warning">"This browser wouldn't open your saved portraits."</p>
-    } else if notebook.unreadable_count > 0 {
+    } else if records.unreadable_count > 0 {
       <p class="alert warning">
-        "{notebook.unreadable_count.with_noun("saved portrait", "saved portraits")} couldn't be read."
+        "{records.unreadable_count.with_noun("saved portrait", "saved portraits")} couldn't be read."
       </p>
-    } else if notebook.entries.size == 0 and not notebook.is_loading {
+    } else if records.entries.size == 0 and not records.is_loading {
       <p class="blank">
         "The pages are blank. Sweep the focus all the way through a resting creature, and its portrait comes here."
       </p>
     }
     <ul class="entries">
       for id in notebook.newest_first {
-        entry = notebook.entries.get(id) else continue
+        entry = records.entries.get(id) else continue
         <li><Card entry={entry} on.open={notebook.open(id)}/></li>
       }
     </ul>
-    if notebook.opened is some(id) and notebook.entries.get(id) is some(entry) {
+    if notebook.opened is some(id) and records.entries.get(id) is some(entry) {
       <EntryPage id={id} entry={entry} on.find={find(creature_named(entry.name) else return)}/>
     }
-    for unsaved, text in notebook.warnings key unsaved {
-      <Warning text={text} on.dismiss={notebook.dismiss(unsaved)}/>
+    for unsaved, text in warnings.showing key unsaved {
+      <Warning text={text} on.dismiss={warnings.dismiss(unsaved)}/>
     }
   </section>
 }
@@ -61,7 +63,7 @@ view Warning(text: Str, on.dismiss) {
 }
 
 fn download_table() {
-  text = table_of(notebook.newest_first.map(id => notebook.entries[id]))
+  text = table_of(notebook.newest_first.map(id => records.entries[id]))
   Files.download(File([text], "Pond measurements.csv", type: "text/csv"))
 }
 
