@@ -7,6 +7,7 @@ import widgets/toasts
 import ../canvas { from_png }
 import ../rules/entry { Entry }
 import ../rules/measurements { Letter }
+import ../rules/plate_layout { plate_height, plate_width }
 import ../rules/species { field_note }
 import ../state/notebook
 import ../state/warnings
@@ -14,9 +15,7 @@ import ../scene/relief { tilted, tinted_by_depth }
 import ./lines { draw_lines }
 import ./measuring
 import ./overlay { Overlay }
-import ./plate {
-  draw_key, draw_plate, draw_plate_without_bar, key_height, plate_height, plate_width,
-}
+import ./plate { draw_key, draw_plate, draw_plate_without_bar, key_height }
 
 // A portrait knows only one depth for each pixel, so it tears if it's rocked much further.
 const steepest_tilt = 0.26

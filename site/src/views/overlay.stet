@@ -3,11 +3,11 @@
 import browser
 import ../rules/entry { Entry }
 import ../rules/measurements { End, Letter, Line }
+import ../rules/plate_layout { diameter, margin, plate_height, plate_width }
 import ../rules/point { Point }
 import ../state/notebook
 import ./lines { draw_lines }
 import ./measuring
-import ./plate { diameter, margin, plate_height, plate_width }
 
 // `line` is as it would be if the pointer let go of its `end` now, and a new one has no `letter`.
 // `grip` leads from the pointer to that end, so that a handle doesn't jump when it's pressed.

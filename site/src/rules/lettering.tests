@@ -1,9 +1,10 @@
+import math { tau }
 import random
-import test_tabs { BrowserTab, TestColor }
-import ../tests/helpers/microscope { focus_on, full_sweep, open_paused }
-import ../tests/helpers/notebook { open_card, open_fresh_mabel }
-import ../tests/helpers/plate_reader { Plate, download_plate, plate_pixel, shown_at, white }
-import ../tests/helpers/portrait { drag_on_portrait, rows }
+import ../tests/helpers/plate_reader { plate_pixel }
+
+fn letter_spots(strokes: [Stroke]) -> List<Point> {
+  place_letters(strokes).map(placement => placement.spot)
+}
 
 fn letters_are_legible(strokes: [Stroke]) -> Bool {
   spots = letter_spots(strokes)
@@ -31,12 +32,12 @@ test "a letter is beside its own line, and keeps off another" {
 }
 
 // A line on Mabel's portrait, from its ends in microns.
-fn on_mabel(from: Point, to: Point) -> Stroke {
+pub fn on_mabel(from: Point, to: Point) -> Stroke {
   Stroke { from: plate_pixel(from), to: plate_pixel(to) }
 }
 
 // Two pairs of level lines, one of them 2 microns apart and the other 14.
-const close_pairs: List<(Point, Point)> = [
+pub const close_pairs: List<(Point, Point)> = [
   (Point(-95, 0), Point(95, 0)),
   (Point(-20, -2), Point(20, -2)),
   (Point(-60, 50), Point(60, 50)),
@@ -96,6 +97,17 @@ test "a letter leaves a later one the only room that it has" {
   expect strays(strokes) == [] and letters_are_legible(strokes)
 }
 
+test "a letter that finds no room, but is moved in from the rim to its line, has no pointer" {
+  strokes = [
+    Stroke { from: Point(354, 57), to: Point(332, 42) },
+    Stroke { from: Point(379, 42), to: Point(355, 156) },
+    Stroke { from: Point(361, 98), to: Point(281, 51) },
+  ]
+
+  expect spots_beside(strokes).has(none) and strays(strokes) == []
+  expect place_letters(strokes).all(placement => placement.pointer_tip is none)
+}
+
 // Two to eight lines, most of which lie along an earlier one or cross it. Some end at the rim.
 fn tangle(seed: u32) -> List<Stroke> {
   var rng = random.new(seed), strokes = List<Stroke>()
@@ -144,37 +156,14 @@ test "however lines are laid, a letter is nearest to its own unless there's no r
   for own in strays(strokes) { expect room_for(own, strokes, letter_spots(strokes)) == none }
 }
 
-// The color at one of the plate's pixels, on the page and in a download.
-fn colors_at(tab: BrowserTab, plate: Plate, pixel: Point) -> (TestColor, TestColor) {
-  (shown_at(tab, :lines, pixel), plate.at(pixel))
-}
-
-test "the page and a download have close lines' letters at those spots" with test_tabs {
-  set_time_limit(5m)
-  tab = open_paused()
-  focus_on(tab, full_sweep)
-  open_card(tab, 1)
-  for (from, to) in close_pairs { drag_on_portrait(tab, from, to) }
-  expect rows(tab) == ["A 190 µm", "B 40 µm", "C 120 µm", "D 60 µm"]
-  plate = download_plate(tab)
-  for spot in letter_spots(close_pairs.map(((from, to)) => on_mabel(from, to))) {
-    across = List.filled_by(17, step => colors_at(tab, plate, spot + Point(F64(step - 8), 0)))
-    expect across.has((white, white))
+test "a letter has a pointer to its own line, or else is plainly beside it" (seed: u32) {
+  set_time_limit(120s)
+  strokes = tangle(seed)
+  for own, placement in place_letters(strokes) {
+    if placement.pointer_tip is some(tip) {
+      expect gap(tip, strokes[own]) < 0.001
+    } else {
+      expect gap(placement.spot, strokes[own]) < 25.001 and is_nearest(placement.spot, own, strokes)
+    }
   }
-
-  expect not plate.area(Point(0, 0), 720, plate.height()).has(plate_reader.gold)
-}
-
-test "a letter with no room stands apart, with a gold pointer to its own line" with test_tabs {
-  set_time_limit(5m)
-  tab = open_fresh_mabel()
-  for (reach, y) in [(60.0, -3.0), (20.0, 0.0), (90.0, 3.0)] {
-    drag_on_portrait(tab, Point(-reach, y), Point(reach, y))
-  }
-
-  // B's pointer comes down the middle from above, over A, and stops short of C.
-  plate = download_plate(tab)
-  column = List.filled_by(50, step => colors_at(tab, plate, Point(360, 322.0 + F64(step))))
-  expect column[..38].all(colors => colors == (plate_reader.gold, plate_reader.gold))
-  expect column[46] == (white, white)
 }
