@@ -10,6 +10,7 @@ import ./state/saving
 import ./views/notebook { Notebook }
 import ./views/controls { Lenses, Tools }
 import ./views/easel { Easel }
+import ./views/help { Help }
 import ./views/keys
 import ./views/map { DropMap }
 import ./views/entry_page
@@ -59,7 +60,7 @@ view Page() {
       <Easel/>
     </div>
     <Notebook/>
-    <keys.Help/>
+    <Help><keys.KeyList/></Help>
     <toasts.ToastList/>
     <tooltips.Tooltips/>
   </main>

@@ -12,7 +12,7 @@ var sweep = Sweep()
 var last_focus: Depth? = none
 
 pub live sitting = @sweep.sitting
-pub live is_finished = @sweep.is_filed
+pub live is_filed = @sweep.is_filed
 pub live is_gathering = @sweep.is_gathering()
 
 // Whether the sitter is still in the same rest, under the same lens.
@@ -47,8 +47,8 @@ pub fn end_if_interrupted() {
   settle(@sweep.end_if_interrupted(microscope.chosen, microscope.lens, microscope.time))
 }
 
-// Puts the portrait in the notebook as it stands.
-pub fn finish() {
+// Puts the portrait in the notebook as it stands, however sharp it is.
+pub fn keep() {
   claim after Sweep.keep returned ending { is_settled(ending) }
 
   settle(@sweep.keep())
@@ -70,7 +70,7 @@ fn settle(ending: Ending?) {
   claim saving.put_new.calls.size == if ending is some(:filed(_)) { 1 } else { 0 }
 
   match ending else return {
-    :filed(finished) => notebook.add(finished)
+    :filed(filed) => notebook.add(filed)
     :spoiled => toasts.show("{microscope.chosen.name} moved before the portrait was half done.")
     :abandoned => {}
   }

@@ -11,7 +11,7 @@ pub live next_step = {
     some(:moving) if microscope.is_paused =>
       "{name} was paused on the move. Unpause, and wait for a rest."
     some(:moving) => "{name} won't hold still. Wait for the next rest, and then sweep."
-    _ if studio.is_current and studio.is_finished =>
+    _ if studio.is_current and studio.is_filed =>
       "This portrait is done. Take another, or try a new lens or creature."
     some(:passing(swimmer)) if microscope.is_paused =>
       "{swimmer.name} was paused swimming past. Unpause, and wait for clear water."

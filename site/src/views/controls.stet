@@ -2,7 +2,7 @@ import icons { Icon }
 import ../rules/optics { Lens }
 import ../state/microscope
 import ../state/ruler
-import ./keys
+import ./help
 
 pub view Lenses() {
   <div class="lenses" role="group" aria-label="Lenses">
@@ -30,6 +30,6 @@ pub view Tools() {
     >
       <Icon name={icons.pause}/>"Pause"
     </button>
-    <button class="ghost small" on.click={keys.show_help()}><Icon name={icons.info}/>"Help"</button>
+    <button class="ghost small" on.click={help.open()}><Icon name={icons.info}/>"Help"</button>
   </div>
 }

@@ -80,9 +80,9 @@ view Portrait() {
 view Actions() {
   <div class="actions">
     <button class="small" disabled={studio.sitting is none} on.click={studio.start_over()}>
-      if studio.is_finished { "Take another" } else { "Start over" }
+      if studio.is_filed { "Take another" } else { "Start over" }
     </button>
-    <button class="small" disabled={not studio.is_gathering} on.click={studio.finish()}>
+    <button class="small" disabled={not studio.is_gathering} on.click={studio.keep()}>
       "Keep as it is"
     </button>
   </div>

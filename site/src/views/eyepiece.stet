@@ -26,7 +26,9 @@ const pinch_per_lens = 1.6
 
 var pointers = gestures.Pointers.new()
 var pinched = 1.0
-pub var is_on_screen = true
+
+// While none of it shows, nothing is rendered or captured, and no key works the microscope.
+pub var is_any_part_in_window = true
 
 pub view Eyepiece() {
   <div class="eyepiece">
@@ -48,6 +50,8 @@ pub view Eyepiece() {
   </div>
 }
 
+// The arrows ask for more than an edge, since they're also for scrolling. They turn the focus only
+// while the middle shows, where the creature is.
 pub fn is_middle_in_window() -> Bool {
   box = document.element("canvas#eyepiece").get_bounding_client_rect()
   (width, height) = Window.size()
@@ -71,7 +75,7 @@ fn keep_showing(canvas: HTMLCanvasElement) {
   }
 
   IntersectionObserver(changes => {
-    for change in changes { @is_on_screen = change.is_intersecting }
+    for change in changes { @is_any_part_in_window = change.is_intersecting }
   }).observe(canvas)
 
   var last_frame = await Window.next_frame()
@@ -84,7 +88,7 @@ fn keep_showing(canvas: HTMLCanvasElement) {
     last_frame = now
 
     (scope, time) = (microscope.scope, microscope.time)
-    if not @is_on_screen or notebook.is_open or shown == (scope, time) { continue }
+    if not @is_any_part_in_window or notebook.is_open or shown == (scope, time) { continue }
     sight = Sight { picture: render(scope, time), scope, time }
     show(canvas, sight.picture)
     studio.see(sight)

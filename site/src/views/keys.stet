@@ -1,6 +1,5 @@
-// The keyboard, and the help sheet that lists it.
+// The keyboard, and the list of its keys for Help.
 import browser
-import widgets/dialog
 import widgets/shortcuts { Command }
 import ../rules/point { Point }
 import ../state/microscope
@@ -8,6 +7,7 @@ import ../state/notebook
 import ../state/ruler
 import ../state/studio
 import ./eyepiece
+import ./help
 
 type Deed =
   | focus(microns: F64)
@@ -44,7 +44,6 @@ const commands: List<Command<Deed>> = [
 ]
 
 var listener = shortcuts.Listener()
-var shows_help = false
 
 // The arrows that have scrolled the page since they last went down.
 var scrolling = Set<Text>()
@@ -52,65 +51,33 @@ var scrolling = Set<Text>()
 // While someone is far down the notebook, no key works the microscope. An open portrait keeps its
 // own keys, but they come here if nothing in it has the focus.
 pub fn press(event: KeyEvent) {
-  if is_left_to_scroll(event) or notebook.is_open or not eyepiece.is_on_screen { return }
+  remember_if_scrolling(event)
+  if is_for_scrolling(event) or notebook.is_open or not eyepiece.is_any_part_in_window { return }
   match @listener.press(event, commands) else return {
     :focus(microns) => microscope.turn_focus(microns)
     :slide(pixels) => microscope.step_by(pixels)
     :change_lens(steps) => microscope.step_lens(steps)
     :next => microscope.follow_next()
     :follow => microscope.toggle_following()
-    :keep => studio.finish()
+    :keep => studio.keep()
     :measure => ruler.toggle()
     :mark => ruler.mark()
     :pause => microscope.toggle_pause()
-    :help => show_help()
+    :help => help.open()
   }
 }
 
 // An arrow that turned the focus with the eyepiece's middle out of sight could finish a portrait
 // unseen. So could one that's still held from scrolling.
-fn is_left_to_scroll(event: KeyEvent) -> Bool {
-  if event.key is not ("ArrowUp" | "ArrowDown") { return false }
+fn remember_if_scrolling(event: KeyEvent) {
+  if event.key is not ("ArrowUp" | "ArrowDown") { return }
   if not event.repeat { _ = @scrolling.swap_remove(event.key) }
-
-  // The Focus slider's own arrows are never for scrolling.
-  if document.active_element?.id == "focus" { return false }
-  if not eyepiece.is_middle_in_window() { @scrolling.add(event.key) }
-  @scrolling.has(event.key)
+  if not is_in_slider() and not eyepiece.is_middle_in_window() { @scrolling.add(event.key) }
 }
 
-pub fn show_help() { @shows_help = true }
+fn is_for_scrolling(event: KeyEvent) -> Bool { @scrolling.has(event.key) and not is_in_slider() }
 
-pub view Help() {
-  if @shows_help {
-    <dialog.Dialog class="help light" aria-label="Help" on.close={@shows_help = false}>
-      <div class="columns">
-        <div class="stack wide">
-          <h2>"Making a portrait"</h2>
-          <ol>
-            <li>
-              "Drag the water to slide the stage. Click a creature, and the stage follows it."
-            </li>
-            <li>"Pick a lens. A stronger one shows finer detail, but a thinner slice of it."</li>
-            <li>
-              "When the creature rests, sweep the focus through its band on the slider. Only what the eyepiece shows is captured, so a hurried sweep leaves gaps to go back for. While a swimmer is passing, capturing waits for clear water."
-            </li>
-            <li>
-              "When the band is all gold, the portrait goes into your notebook. One that's cut short goes in too, if it's at least half done. A finished portrait, which is 100% sharp, replaces your unfinished ones of the same creature under the same lens, except any that have measurements."
-            </li>
-          </ol>
-          <p>"If they won't sit for long enough, Pause holds the whole drop still."</p>
-          <h2>"Measuring a portrait"</h2>
-          <p>
-            "Open one in the notebook, and drag across it to lay a line, or press Add measurement. Escape cancels a drag. A portrait holds eight lines, and each can have a label."
-          </p>
-          <p>
-            "Adjust gives a line two handles. Drag one, or Tab to it and use the arrows: 1 µm, or 10 with Shift. Download has the lines and a key, and Download measurements gives a table of them all."
-          </p>
-          <button class="primary" on.click={@shows_help = false}>"Back to the drop"</button>
-        </div>
-        <shortcuts.Sheet commands={commands}/>
-      </div>
-    </dialog.Dialog>
-  }
-}
+// The Focus slider's own arrows are never for scrolling.
+fn is_in_slider() -> Bool { document.active_element?.id == "focus" }
+
+pub view KeyList() { <shortcuts.Sheet commands={commands}/> }
