@@ -262,9 +262,10 @@ The code is in site/src, and starts at app.stet.
   new portrait that's saved goes on to replacing.stet, and a change that fails goes on to
   warnings.stet and other_tabs.stet.
 - **views/** draws the page, and takes the pointer and the keys.
-- **tests/** has the tests that open the page, by subject, and first_portrait.tests runs the example
-  above. Their shared steps are in helpers/. Other tests lie beside the code that they check. The
-  tests' plain models and their numbers for a plate are kept apart from the page's on purpose.
+- **tests/** has the page's tests by subject, and their shared steps in helpers/. Its
+  first_portrait.tests runs the example above. A module's own tests lie beside it, so app.tests has
+  those of the page as a whole. The tests' plain models and their numbers for a plate are kept apart
+  from the page's on purpose.
 
 The claims about what the page calls are in app.stet, scene/scene.stet, state/replacing.stet,
 state/saving.stet, state/studio.stet, views/entry_page.stet, views/eyepiece.stet and

@@ -1,7 +1,7 @@
 // The page as a whole, in windows of any size and under any use.
 import test_tabs { css, wait }
-import ./helpers/microscope { eyepiece, focus_on, open_microscope }
-import ./helpers/notebook { captions }
+import ./tests/helpers/microscope { eyepiece, focus_on, open_microscope }
+import ./tests/helpers/notebook as notebook_steps { captions }
 
 with test_tabs
 
